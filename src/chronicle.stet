@@ -1,0 +1,63 @@
+// What has happened in one version, and what was true at each moment of it.
+import ./facts { Fact }
+import ./questions { Question, Turn }
+
+// How much of the chronicle a reader has to ask for to see an event.
+pub type Prominence = headline | notable | everyday
+
+pub data Event {
+  question: Question,
+  outcome: Size,  // a position among the outcomes of the question's rule
+  text: Text,
+  effects: List<Fact>,
+  prominence: Prominence,
+}
+
+// A fact, and the question whose outcome made it true.
+pub data Setting { question: Question, fact: Fact }
+
+// A question on which nothing happened has no event.
+pub type Chronicle {
+  pub readonly events: List<Event> = [],
+  settings: Map<Fact, List<Setting>> = Map(),  // the events' effects, in order, by their blanks
+}
+
+pub fn Chronicle.new() -> Chronicle { Chronicle {} }
+
+pub fn Chronicle.record(edit self, take event: Event) {
+  require @events.last() is not some(last) or last.question.turn() < event.question.turn()
+
+  for fact in event.effects {
+    @settings.get_or_insert(fact.blank(), []).push(Setting { question: event.question, fact })
+  }
+
+  @events.push(event)
+}
+
+// Returns the chronicle as it stood just before this turn.
+pub fn Chronicle.until(self, turn: Turn) -> Chronicle {
+  var past = Chronicle.new()
+  for event in @events {
+    if event.question.turn() < turn { past.record(event) }
+  }
+
+  past
+}
+
+pub fn Chronicle.event(self, question: Question) -> read Event? {
+  @events.first_where(event => event.question == question)
+}
+
+pub fn Chronicle.outcome(self, question: Question) -> Size? { @event(question)?.outcome }
+
+// Returns the last word on this fact's subject before the turn, if there was one.
+pub fn Chronicle.setting(self, subject: Fact, turn: Turn) -> Setting? {
+  (try @settings.get(subject.blank())).last_where(setting => setting.question.turn() < turn)
+}
+
+// Returns what was true of this fact's subject just before the turn.
+pub fn Chronicle.state(self, subject: Fact, turn: Turn) -> Fact {
+  @setting(subject, turn)?.fact else subject.blank()
+}
+
+pub fn Chronicle.holds(self, fact: Fact, turn: Turn) -> Bool { @state(fact, turn) == fact }

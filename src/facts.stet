@@ -1,0 +1,30 @@
+// Everything that can be true of the town or of a person at some moment. Events set facts, and
+// facts are all that a later event can depend on, so they're the only paths of influence.
+
+pub table Mine | state: Str {
+  booming      | "booming"
+  working      | "working steadily"
+  thin         | "running thin"
+  closed       | "closed"
+}
+
+pub type Price = high | fair | low
+
+pub type Fact = mine(Mine) | price(Price)
+
+// Returns what's true of the same subject until an event says otherwise. Two facts have the same
+// blank when they're about the same thing, and then the later one replaces the earlier.
+pub fn Fact.blank(self) -> Fact {
+  match self {
+    :mine(_) => :mine(:working)
+    :price(_) => :price(:fair)
+  }
+}
+
+// A clause in the past tense, for the historian to put in a sentence.
+pub fn Fact.clause(self) -> Text {
+  match self {
+    :mine(mine) => "the mine was {mine.state}"
+    :price(price) => "the price of copper was {price.name}"
+  }
+}
