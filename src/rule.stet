@@ -1,0 +1,78 @@
+// A rule says how one question may turn out, and which facts bear on it. Rules are plain data, made
+// without a look at any version, so nothing can affect an outcome unless its rule lists it. That's
+// what lets the historian find the cause of every difference.
+import ./chronicle { Chronicle, Prominence }
+import ./facts { Fact }
+import ./luck
+import ./questions { Question }
+
+pub data Condition { fact: Fact, is_wanted: Bool }
+
+pub fn when(fact: Fact) -> Condition { Condition { fact, is_wanted: true } }
+pub fn unless(fact: Fact) -> Condition { Condition { fact, is_wanted: false } }
+
+// Changes an outcome's odds, in thousandths, while the condition is met.
+pub data Sway { condition: Condition, shift: i16 }
+
+pub fn sway(shift: i16, fact: Fact) -> Sway { Sway { condition: when(fact), shift } }
+pub fn sway_unless(shift: i16, fact: Fact) -> Sway { Sway { condition: unless(fact), shift } }
+
+pub data Outcome {
+  text: Text,
+  odds: i16,                    // Odds of 0 or less leave it to sways and decrees.
+  needs: List<Condition> = [],  // Without these it can't happen, even by decree.
+  sways: List<Sway> = [],
+  effects: List<Fact> = [],
+  prominence: Prominence = :everyday,
+}
+
+pub data Rule {
+  needs: List<Condition> = [],   // Without these the question doesn't arise.
+  outcomes: List<Outcome> = [],  // Each has its own roll, and the first to come up happens.
+  otherwise: Text? = none,       // Words for nothing happening, if a reader may decree that.
+}
+
+// The rule of a question that can't arise in any version, such as one about a child's trade.
+pub fn never_arises() -> Rule { Rule {} }
+
+pub type Choice = outcome(Size) | nothing
+
+// One question in one version. Only what came before the question is visible from here.
+pub data Occasion { past: read Chronicle, question: Question }
+
+pub fn Occasion.meets(self, condition: Condition) -> Bool {
+  @past.holds(condition.fact, @question.turn()) == condition.is_wanted
+}
+
+pub fn Occasion.meets_all(self, conditions: [Condition]) -> Bool {
+  conditions.all(condition => @meets(condition))
+}
+
+pub fn Occasion.odds(self, outcome: Outcome) -> Int {
+  outcome.odds + outcome.sways.sum(sway => if @meets(sway.condition) { Int(sway.shift) } else { 0 })
+}
+
+pub fn Occasion.allows(self, rule: Rule, choice: Choice) -> Bool {
+  @meets_all(rule.needs) and match choice {
+    :outcome(at) => at < rule.outcomes.size and @meets_all(rule.outcomes[at].needs)
+    :nothing => rule.otherwise is not none
+  }
+}
+
+// Whether luck favors this outcome. The roll is the same in every version, and only the odds move.
+pub fn Occasion.comes_up(self, outcome: Outcome, roll: luck.Roll) -> Bool {
+  @meets_all(outcome.needs) and roll < @odds(outcome)
+}
+
+// Decides the question. A decree that isn't possible here lapses, and leaves it to luck.
+pub fn Occasion.settle(self, rule: Rule, seed: u64, decree: Choice?) -> Choice {
+  if rule.outcomes.is_empty() or not @meets_all(rule.needs) { return :nothing }
+  if decree is some(choice) and @allows(rule, choice) { return choice }
+
+  fortune = @question.fortune(seed)
+  for at, outcome in rule.outcomes {
+    if @comes_up(outcome, luck.roll(fortune, at)) { return :outcome(at) }
+  }
+
+  :nothing
+}
