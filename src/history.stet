@@ -1,0 +1,67 @@
+// One version of the century: a seed, some decrees, and everything that follows from them.
+import ./agenda
+import ./chronicle { Chronicle, Event }
+import ./people { first_year, last_year }
+import ./questions { Question, Turn, start_of }
+import ./rule { Choice, Occasion }
+import ./rulebook
+
+pub type History {
+  pub readonly seed: u64,
+  pub readonly decrees: Map<Question, Choice>,
+  pub readonly chronicle: Chronicle,
+}
+
+// Returns the century as luck alone would have it.
+pub fn History.new(seed: u64) -> History {
+  resume(seed, Map(), Chronicle.new(), start_of(first_year))
+}
+
+// Returns the version in which this question goes another way. The other decrees still stand.
+pub fn History.branch(self, question: Question, choice: Choice) -> History {
+  var decrees = copy @decrees
+  decrees[question] = choice
+  resume(@seed, decrees, @chronicle.until(question.turn()), question.turn())
+}
+
+pub fn History.occasion(self, question: Question) -> Occasion {
+  Occasion { past: @chronicle, question }
+}
+
+// Whether there's a decree about this question, and it was possible when its time came.
+pub fn History.is_decreed(self, question: Question) -> Bool {
+  @decrees.get(question) is some(choice)
+    and @occasion(question).allows(rulebook.rule_for(question), choice)
+}
+
+// Runs the century from `start` to its end. `chronicle` holds what happened before that.
+fn resume(
+  seed: u64,
+  take decrees: Map<Question, Choice>,
+  take chronicle: Chronicle,
+  start: Turn,
+) -> History {
+  for year in start.year..=last_year {
+    for question in agenda.for_year(year) {
+      if question.turn() < start { continue }
+      if happening(chronicle, question, seed, decrees.get(question)) is some(event) {
+        chronicle.record(event)
+      }
+    }
+  }
+
+  History { seed, decrees, chronicle }
+}
+
+fn happening(past: Chronicle, question: Question, seed: u64, decree: Choice?) -> Event? {
+  rule = rulebook.rule_for(question)
+  :outcome(at) = Occasion { past, question }.settle(rule, seed, decree) else return none
+  outcome = rule.outcomes[at]
+  Event {
+    question,
+    outcome: at,
+    text: outcome.text,
+    effects: outcome.effects,
+    prominence: outcome.prominence,
+  }
+}

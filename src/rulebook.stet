@@ -1,0 +1,12 @@
+// Finds the rule for each question.
+import ./questions { Question }
+import ./rule { Rule }
+import ./rules/mine
+
+pub fn rule_for(question: Question) -> Rule {
+  year = question.year
+  match question.matter {
+    :market => mine.market(year)
+    :assay => mine.assay(year)
+  }
+}
