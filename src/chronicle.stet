@@ -1,5 +1,6 @@
 // What has happened in one version, and what was true at each moment of it.
 import ./facts { Fact }
+import ./people { Person }
 import ./questions { Question, Turn }
 
 // How much of the chronicle a reader has to ask for to see an event.
@@ -61,3 +62,19 @@ pub fn Chronicle.state(self, subject: Fact, turn: Turn) -> Fact {
 }
 
 pub fn Chronicle.holds(self, fact: Fact, turn: Turn) -> Bool { @state(fact, turn) == fact }
+
+// Returns everyone who is born here or settles here, in the order that they appear.
+pub fn Chronicle.cast(self) -> List<Person> {
+  var cast = List<Person>()
+  for event in @events {
+    for fact in event.effects {
+      if fact is :presence(person, :here) { cast.push(person) }
+    }
+  }
+
+  cast
+}
+
+pub fn Chronicle.residents(self, turn: Turn) -> List<Person> {
+  @cast().filter(person => @holds(:presence(person, :here), turn))
+}

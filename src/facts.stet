@@ -1,5 +1,6 @@
 // Everything that can be true of the town or of a person at some moment. Events set facts, and
 // facts are all that a later event can depend on, so they're the only paths of influence.
+import ./people { Person }
 
 pub table Mine | state: Str {
   booming      | "booming"
@@ -10,7 +11,14 @@ pub table Mine | state: Str {
 
 pub type Price = high | fair | low
 
-pub type Fact = mine(Mine) | price(Price)
+pub table Presence | state: Str {
+  unknown          | "had never been seen in the town"
+  here             | "lived in the town"
+  gone             | "had left the town"
+  dead             | "was dead"
+}
+
+pub type Fact = mine(Mine) | price(Price) | presence(Person, Presence)
 
 // Returns what's true of the same subject until an event says otherwise. Two facts have the same
 // blank when they're about the same thing, and then the later one replaces the earlier.
@@ -18,6 +26,7 @@ pub fn Fact.blank(self) -> Fact {
   match self {
     :mine(_) => :mine(:working)
     :price(_) => :price(:fair)
+    :presence(person, _) => :presence(person, :unknown)
   }
 }
 
@@ -26,5 +35,6 @@ pub fn Fact.clause(self) -> Text {
   match self {
     :mine(mine) => "the mine was {mine.state}"
     :price(price) => "the price of copper was {price.name}"
+    :presence(person, presence) => "{person} {presence.state}"
   }
 }

@@ -42,7 +42,7 @@ fn resume(
   start: Turn,
 ) -> History {
   for year in start.year..=last_year {
-    for question in agenda.for_year(year) {
+    for question in agenda.for_year(chronicle, seed, year) {
       if question.turn() < start { continue }
       if happening(chronicle, question, seed, decrees.get(question)) is some(event) {
         chronicle.record(event)

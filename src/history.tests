@@ -22,3 +22,11 @@ test "a later decree lapses while it's impossible, and returns when it's possibl
   expect not failed.is_decreed(second_assay) and failed.chronicle.event(second_assay) is none
   expect failed.branch(first_assay, :outcome(3)).chronicle.outcome(second_assay) == 2
 }
+
+test "a town whose mine fails has fewer people" {
+  original = History.new(each(1, 2, 3))
+  failed = original.branch(first_assay, mine_fails)
+  expect original.chronicle.residents(start_of(1871)).size == 16
+  expect failed.chronicle.residents(start_of(1900)).size
+    < original.chronicle.residents(start_of(1900)).size
+}

@@ -8,6 +8,8 @@ import ./names { Family }
 pub const first_year = 1870
 pub const last_year = 1969
 
+pub const adult_age = 18
+
 pub type Year = Int where first_year <= it <= last_year
 
 // `born` comes first, so that people are ordered from the eldest.
@@ -39,6 +41,11 @@ pub fn Person.their(self) -> Str {
 pub type Nature = steady | bold | bookish | frail
 
 pub fn Person.nature(self) -> Nature { Nature.all[luck.pick(@tag / 2, Nature.all.size)] }
+
+// Picks one of `count` details, such as a place, that color an event without bearing on any other.
+pub fn Person.whim(self, year: Year, count: Size) -> Size {
+  luck.pick(luck.blend(@tag, u64(year)), count)
+}
 
 // Brothers and sisters, parents, aunts, uncles and first cousins all share one of two surnames.
 pub fn are_kin(a: Person, b: Person) -> Bool {

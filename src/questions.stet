@@ -4,16 +4,18 @@
 import bytes { Bytes }
 import fnv
 import ./luck
-import ./people { Year }
+import ./people { Person, Year }
 
-pub type Matter = market | assay
+pub type Matter = market | assay | death(Person) | departure(Person) | arrival(Person)
 
 pub data Question { year: Year, matter: Matter }
 
 Question is Bytes
 
 // A question's place in time. Questions are settled in this order in every version.
-pub data Turn { year: Int, stage: Int = 0 }
+pub data Turn { year: Int, stage: Int = 0, first: Person = nobody }
+
+const nobody = Person { born: 0, tag: 0, family: 0, mothers_family: 0, name_turn: 0 }
 
 Turn is Ordered
 
@@ -26,6 +28,9 @@ pub fn Question.turn(self) -> Turn {
   match @matter {
     :market => Turn { year, stage: 1 }
     :assay => Turn { year, stage: 2 }
+    :death(first) => Turn { year, stage: 3, first }
+    :departure(first) => Turn { year, stage: 4, first }
+    :arrival(first) => Turn { year, stage: 5, first }
   }
 }
 

@@ -4,12 +4,14 @@
 import ./chronicle { Chronicle, Prominence }
 import ./facts { Fact }
 import ./luck
+import ./people { Person }
 import ./questions { Question }
 
 pub data Condition { fact: Fact, is_wanted: Bool }
 
 pub fn when(fact: Fact) -> Condition { Condition { fact, is_wanted: true } }
 pub fn unless(fact: Fact) -> Condition { Condition { fact, is_wanted: false } }
+pub fn here(person: Person) -> Condition { when(:presence(person, :here)) }
 
 // Changes an outcome's odds, in thousandths, while the condition is met.
 pub data Sway { condition: Condition, shift: i16 }

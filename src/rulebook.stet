@@ -1,6 +1,7 @@
 // Finds the rule for each question.
 import ./questions { Question }
 import ./rule { Rule }
+import ./rules/lives
 import ./rules/mine
 
 pub fn rule_for(question: Question) -> Rule {
@@ -8,5 +9,8 @@ pub fn rule_for(question: Question) -> Rule {
   match question.matter {
     :market => mine.market(year)
     :assay => mine.assay(year)
+    :death(person) => lives.death(person, year)
+    :departure(person) => lives.departure(person, year)
+    :arrival(person) => lives.arrival(person, year)
   }
 }

@@ -1,0 +1,81 @@
+// The rules by which people come to the town, leave it and die.
+import ../facts { Fact }
+import ../luck { certain }
+import ../names
+import ../people { Person, Year, adult_age, first_year }
+import ../rule { Outcome, Rule, Sway, here, never_arises, sway }
+
+pub fn arrival(person: Person, year: Year) -> Rule {
+  Rule {
+    outcomes: [
+      Outcome {
+        text: "{person} comes from {names.homeland(person.family)}, aged {person.age(year)}.",
+        odds: if year == first_year { certain } else { 330 },
+        sways: [sway(300, :mine(:booming)), sway(-120, :mine(:thin)), sway(-240, :mine(:closed))],
+        effects: [:presence(person, :here)],
+      },
+    ],
+    otherwise: "{person} never comes to the town.",
+  }
+}
+
+const destinations: List<Text> = [
+  "Butte", "San Francisco", "Detroit", "the Klondike", "Chicago", "Bisbee", "Seattle", "Denver",
+]
+
+pub fn departure(person: Person, year: Year) -> Rule {
+  age = person.age(year)
+  if not adult_age <= age <= 60 { return never_arises() }
+
+  restlessness: i16 = if age < 32 and person.nature() == :bold { 10 } else { 0 }
+  Rule {
+    needs: [here(person)],
+    outcomes: [
+      Outcome {
+        text: "{person} leaves for {destinations[person.whim(year, destinations.size)]}.",
+        odds: 4 + restlessness,
+        sways: [sway(-6, :mine(:booming)), sway(5, :mine(:thin)), sway(14, :mine(:closed))],
+        effects: [:presence(person, :gone)],
+      },
+    ],
+    otherwise: "{person} thinks of leaving, and stays.",
+  }
+}
+
+pub fn death(person: Person, year: Year) -> Rule {
+  age = person.age(year)
+  Rule {
+    needs: [here(person)],
+    outcomes: [
+      dies(person, year, if age < 70 { "of an illness" } else { "of old age" }, mortality(age)),
+    ],
+    otherwise: "{person} comes close to death, and lives.",
+  }
+}
+
+fn dies(
+  person: Person,
+  year: Year,
+  how: Str,
+  odds: i16,
+  needs: [Fact] = [],
+  take sways: List<Sway> = [],
+) -> Outcome {
+  Outcome {
+    text: "{person} dies {how}, aged {person.age(year)}.",
+    odds,
+    needs: needs.map(fact => rule.when(fact)),
+    sways,
+    effects: [:presence(person, :dead)],
+  }
+}
+
+table mortality(age: Int) -> i16 {
+  0..=2   => 20
+  3..=49  => 3
+  50..=59 => 12
+  60..=69 => 30
+  70..=79 => 85
+  80..=94 => 220
+  else    => certain
+}
