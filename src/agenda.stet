@@ -4,10 +4,28 @@ import ./chronicle { Chronicle }
 import ./people { Year }
 import ./questions { Matter, Question, start_of }
 
+// The list is made from how things stood as the year began. That's enough because births, meetings
+// and arrivals, which bring in new people and new couples, come after every question about those.
 pub fn for_year(past: Chronicle, seed: u64, year: Year) -> List<Question> {
+  residents = past.residents(start_of(year))
   var matters: List<Matter> = [:market, :assay]
-  for person in past.residents(start_of(year)) {
+  for person in residents {
     matters.extend([:death(person), :departure(person)])
+    if past.state(:bond(person, :single), start_of(year))
+        is :bond(_, :courting(partner) | :married(partner)) {
+      matters.push(:parting(person, partner))
+      if person.is_woman() {
+        matters.extend([:birth(person, partner), :wedding(person, partner)])
+      }
+    }
+
+    for other in residents {
+      if people.could_court(person, other, year) { matters.push(:meeting(person, other)) }
+    }
+  }
+
+  for child in past.children() {
+    if residents.has(child.person()) { matters.push(:uprooting(child)) }
   }
 
   for person in people.travelers(seed, year) { matters.push(:arrival(person)) }

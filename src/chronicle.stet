@@ -1,6 +1,6 @@
 // What has happened in one version, and what was true at each moment of it.
 import ./facts { Fact }
-import ./people { Person }
+import ./people { Child, Person }
 import ./questions { Question, Turn }
 
 // How much of the chronicle a reader has to ask for to see an event.
@@ -77,4 +77,11 @@ pub fn Chronicle.cast(self) -> List<Person> {
 
 pub fn Chronicle.residents(self, turn: Turn) -> List<Person> {
   @cast().filter(person => @holds(:presence(person, :here), turn))
+}
+
+pub fn Chronicle.children(self) -> List<Child> {
+  @events.filter_map(event => {
+    :birth(mother, father) = event.question.matter else return none
+    Child { mother, father, born: event.question.year }
+  })
 }

@@ -18,7 +18,14 @@ pub table Presence | state: Str {
   dead             | "was dead"
 }
 
-pub type Fact = mine(Mine) | price(Price) | presence(Person, Presence)
+pub type Bond = single | courting(Person) | married(Person)
+
+pub type Fact =
+  | mine(Mine)
+  | price(Price)
+  | presence(Person, Presence)
+  | met(woman: Person, man: Person, Bool)
+  | bond(Person, Bond)
 
 // Returns what's true of the same subject until an event says otherwise. Two facts have the same
 // blank when they're about the same thing, and then the later one replaces the earlier.
@@ -27,6 +34,8 @@ pub fn Fact.blank(self) -> Fact {
     :mine(_) => :mine(:working)
     :price(_) => :price(:fair)
     :presence(person, _) => :presence(person, :unknown)
+    :met(woman, man, _) => :met(woman, man, false)
+    :bond(person, _) => :bond(person, :single)
   }
 }
 
@@ -36,5 +45,10 @@ pub fn Fact.clause(self) -> Text {
     :mine(mine) => "the mine was {mine.state}"
     :price(price) => "the price of copper was {price.name}"
     :presence(person, presence) => "{person} {presence.state}"
+    :met(woman, man, true) => "{woman} and {man} had met"
+    :met(woman, man, false) => "{woman} and {man} had never met"
+    :bond(person, :single) => "{person} was unattached"
+    :bond(person, :courting(other)) => "{person} was courting {other}"
+    :bond(person, :married(other)) => "{person} was married to {other}"
   }
 }

@@ -34,6 +34,19 @@ pub fn History.is_decreed(self, question: Question) -> Bool {
     and @occasion(question).allows(rulebook.rule_for(question), choice)
 }
 
+// Returns the other ways that this question could have gone, as things stood.
+pub fn History.alternatives(self, question: Question) -> List<Choice> {
+  rule = rulebook.rule_for(question)
+  var choices = List.filled_by(rule.outcomes.size, at => Choice.outcome(at))
+  choices.push(:nothing)
+  choices.filter(choice => choice != @choice(question) and @occasion(question).allows(rule, choice))
+}
+
+// Returns the way that this question went.
+pub fn History.choice(self, question: Question) -> Choice {
+  if @chronicle.outcome(question) is some(at) { :outcome(at) } else { :nothing }
+}
+
 // Runs the century from `start` to its end. `chronicle` holds what happened before that.
 fn resume(
   seed: u64,

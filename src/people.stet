@@ -52,6 +52,22 @@ pub fn are_kin(a: Person, b: Person) -> Bool {
   [a.family, a.mothers_family].any(family => family == b.family or family == b.mothers_family)
 }
 
+pub fn could_court(woman: Person, man: Person, year: Year) -> Bool {
+  woman.is_woman()
+    and not man.is_woman()
+    and not are_kin(woman, man)
+    and adult_age <= woman.age(year) <= 50
+    and adult_age <= man.age(year)
+    and -5 <= man.age(year) - woman.age(year) <= 12
+}
+
+// Someone who was born in the town, for the rules that depend on their parents.
+pub data Child { mother: Person, father: Person, born: Year }
+
+Child is Bytes
+
+pub fn Child.person(self) -> Person { child_of(@mother, @father, @born) }
+
 pub fn child_of(mother: Person, father: Person, year: Year) -> Person {
   couple = luck.blend(mother.tag, father.tag)
 

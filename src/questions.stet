@@ -4,16 +4,32 @@
 import bytes { Bytes }
 import fnv
 import ./luck
-import ./people { Person, Year }
+import ./people { Child, Person, Year }
 
-pub type Matter = market | assay | death(Person) | departure(Person) | arrival(Person)
+pub type Matter =
+  | market
+  | assay
+  | death(Person)
+  | departure(Person)
+  | parting(Person, partner: Person)
+  | uprooting(Child)
+  | birth(mother: Person, father: Person)
+  | wedding(bride: Person, groom: Person)
+  | meeting(woman: Person, man: Person)
+  | arrival(Person)
 
 pub data Question { year: Year, matter: Matter }
 
 Question is Bytes
 
 // A question's place in time. Questions are settled in this order in every version.
-pub data Turn { year: Int, stage: Int = 0, first: Person = nobody }
+pub data Turn {
+  year: Int,
+  stage: Int = 0,
+  detail: Int = 0,
+  first: Person = nobody,
+  second: Person = nobody,
+}
 
 const nobody = Person { born: 0, tag: 0, family: 0, mothers_family: 0, name_turn: 0 }
 
@@ -30,7 +46,27 @@ pub fn Question.turn(self) -> Turn {
     :assay => Turn { year, stage: 2 }
     :death(first) => Turn { year, stage: 3, first }
     :departure(first) => Turn { year, stage: 4, first }
-    :arrival(first) => Turn { year, stage: 5, first }
+    :parting(first, second) => Turn { year, stage: 5, first, second }
+    :uprooting(child) => turn_of_child(year, 6, child)
+    :birth(first, second) => Turn { year, stage: 7, first, second }
+    :wedding(first, second) => Turn { year, stage: 8, first, second }
+    :meeting(first, second) => Turn { year, stage: 9, first, second }
+    :arrival(first) => Turn { year, stage: 10, first }
+  }
+}
+
+fn turn_of_child(year: Year, stage: Int, child: Child) -> Turn {
+  Turn { year, stage, detail: child.born, first: child.mother, second: child.father }
+}
+
+// Returns the people in whose lives this question's outcome is an event.
+pub fn Question.subjects(self) -> List<Person> {
+  match @matter {
+    :market | :assay => []
+    :death(person) | :departure(person) | :parting(person, _) | :arrival(person) => [person]
+    :uprooting(child) => [child.person()]
+    :birth(mother, father) => [people.child_of(mother, father, @year), mother, father]
+    :wedding(woman, man) | :meeting(woman, man) => [woman, man]
   }
 }
 

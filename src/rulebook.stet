@@ -1,6 +1,7 @@
 // Finds the rule for each question.
 import ./questions { Question }
 import ./rule { Rule }
+import ./rules/family
 import ./rules/lives
 import ./rules/mine
 
@@ -11,6 +12,11 @@ pub fn rule_for(question: Question) -> Rule {
     :assay => mine.assay(year)
     :death(person) => lives.death(person, year)
     :departure(person) => lives.departure(person, year)
+    :parting(person, partner) => family.parting(person, partner)
+    :uprooting(child) => family.uprooting(child, year)
+    :birth(mother, father) => family.birth(mother, father, year)
+    :wedding(bride, groom) => family.wedding(bride, groom)
+    :meeting(woman, man) => family.meeting(woman, man, year)
     :arrival(person) => lives.arrival(person, year)
   }
 }

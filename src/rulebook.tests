@@ -1,0 +1,84 @@
+// These tests read a history from the start as a skeptical reader would, with no help from the
+// rules' own conditions or from the chronicle's lookups.
+import ./history { History }
+import ./people { Person }
+import ./samples { Whim, altered }
+
+fn expect_plausible(history: History) {
+  var seen = Set<Person>(), present = Set<Person>(), met = Set<(Person, Person)>()
+  var spouses = Map<Person, Person>()
+  for event in history.chronicle.events {
+    year = event.question.year
+    match event.question.matter {
+      :meeting(woman, man) => {
+        expect woman.is_woman() and not man.is_woman()
+        expect woman.age(year) >= 18 and man.age(year) >= 18
+        expect woman.family != man.family and woman.mothers_family != man.mothers_family
+        met.add((woman, man))
+      }
+      :birth(mother, father) => {
+        expect met.has((mother, father)) and present.has(mother) and present.has(father)
+      }
+      else => {}
+    }
+
+    for fact in event.effects {
+      match fact {
+        :presence(person, :here) => {
+          // There are two ways into the town, and nobody comes twice.
+          expect not seen.has(person)
+          expect people.travelers(history.seed, year).has(person)
+            or (event.question.matter is :birth(mother, father)
+              and person == people.child_of(mother, father, year))
+          seen.add(person)
+          present.add(person)
+        }
+        :bond(person, :married(spouse)) => {
+          expect not spouses.has(person)
+          spouses[person] = spouse
+        }
+        :bond(person, :single) => spouses.swap_remove(person)
+        else => {}
+      }
+    }
+
+    expect event.question.subjects().all(person => present.has(person))
+    for fact in event.effects {
+      if fact is :presence(person, :gone | :dead) { present.swap_remove(person) }
+    }
+  }
+
+  expect present.all(person => person.age(people.last_year) <= 100)
+}
+
+test "nobody is born to strangers, acts while dead or gone, or has two spouses" (
+  seed: u64,
+  first: Whim,
+  second: Whim,
+) {
+  set_time_limit(120s)
+  original = History.new(seed)
+  expect_plausible(original)
+  expect_plausible(altered(altered(original, first), second))
+}
+
+test "keeping a couple apart removes their children and their grandchildren" {
+  var history = History.new(1)
+  events = copy history.chronicle.events
+  children = history.chronicle.children()
+  grandchild = children.first_where(child => children.any(other => other.person() == child.mother))
+    else panic("this town has a third generation")
+  child = children.first_where(child => child.person() == grandchild.mother) else panic("as above")
+  expect events.any(event => event.question.matter == :meeting(child.mother, child.father))
+
+  // They may get another chance in a later year.
+  while history.chronicle.events.first_where(
+    event => event.question.matter == :meeting(child.mother, child.father)
+  ) is some(meeting) {
+    history = history.branch(meeting.question, :nothing)
+  }
+
+  cast = history.chronicle.cast()
+  expect cast.has(child.mother) and cast.has(child.father)
+  expect not cast.has(child.person()) and not cast.has(grandchild.person())
+}
