@@ -10,7 +10,8 @@ pub fn for_year(past: Chronicle, seed: u64, year: Year) -> List<Question> {
   residents = past.residents(start_of(year))
   var matters: List<Matter> = [:market, :assay]
   for person in residents {
-    matters.extend([:death(person), :departure(person)])
+    matters.extend([:prospect(person), :death(person), :departure(person)])
+    matters.extend([:layoff(person), :calling(person), :fortune(person)])
     if past.state(:bond(person, :single), start_of(year))
         is :bond(_, :courting(partner) | :married(partner)) {
       matters.push(:parting(person, partner))
@@ -25,7 +26,7 @@ pub fn for_year(past: Chronicle, seed: u64, year: Year) -> List<Question> {
   }
 
   for child in past.children() {
-    if residents.has(child.person()) { matters.push(:uprooting(child)) }
+    if residents.has(child.person()) { matters.extend([:uprooting(child), :inheritance(child)]) }
   }
 
   for person in people.travelers(seed, year) { matters.push(:arrival(person)) }

@@ -20,12 +20,28 @@ pub table Presence | state: Str {
 
 pub type Bond = single | courting(Person) | married(Person)
 
+pub table Trade | title: Str {
+  idle          | "without a trade"
+  miner         | "a miner"
+  farmer        | "a farmer"
+  shopkeeper    | "a shopkeeper"
+  dressmaker    | "a dressmaker"
+}
+
+pub table Means | state: Str {
+  poor          | "poor"
+  modest        | "of modest means"
+  rich          | "rich"
+}
+
 pub type Fact =
   | mine(Mine)
   | price(Price)
   | presence(Person, Presence)
   | met(woman: Person, man: Person, Bool)
   | bond(Person, Bond)
+  | trade(Person, Trade)
+  | means(Person, Means)
 
 // Returns what's true of the same subject until an event says otherwise. Two facts have the same
 // blank when they're about the same thing, and then the later one replaces the earlier.
@@ -36,6 +52,8 @@ pub fn Fact.blank(self) -> Fact {
     :presence(person, _) => :presence(person, :unknown)
     :met(woman, man, _) => :met(woman, man, false)
     :bond(person, _) => :bond(person, :single)
+    :trade(person, _) => :trade(person, :idle)
+    :means(person, _) => :means(person, :modest)
   }
 }
 
@@ -50,5 +68,7 @@ pub fn Fact.clause(self) -> Text {
     :bond(person, :single) => "{person} was unattached"
     :bond(person, :courting(other)) => "{person} was courting {other}"
     :bond(person, :married(other)) => "{person} was married to {other}"
+    :trade(person, trade) => "{person} was {trade.title}"
+    :means(person, means) => "{person} was {means.state}"
   }
 }

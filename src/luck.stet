@@ -12,8 +12,8 @@ pub fn blend(first: u64, second: u64) -> u64 {
   splitmix.mix(splitmix.mix(first +% splitmix.increment) +% second)
 }
 
-// Returns the roll for one outcome of the occasion that `fortune` stands for.
-pub fn roll(fortune: u64, outcome: Size) -> Roll { pick(blend(fortune, u64(outcome)), certain) }
+// Returns the roll for one outcome of the occasion that `dice` stands for.
+pub fn roll(dice: u64, outcome: Size) -> Roll { pick(blend(dice, u64(outcome)), certain) }
 
 // Turns a well-mixed number into one from 0 to `count - 1`.
 pub fn pick(number: u64, count: Size) -> Size {
@@ -26,9 +26,9 @@ pub fn pick(number: u64, count: Size) -> Size {
 test "rolls are even, and one outcome's says nothing of the next one's" {
   var low = 0, both_low = 0
   for occasion in 0..10_000 {
-    fortune = blend(7, u64(occasion))
-    if roll(fortune, 0) < 500 { low += 1 }
-    if roll(fortune, 0) < 500 and roll(fortune, 1) < 500 { both_low += 1 }
+    dice = blend(7, u64(occasion))
+    if roll(dice, 0) < 500 { low += 1 }
+    if roll(dice, 0) < 500 and roll(dice, 1) < 500 { both_low += 1 }
   }
 
   expect 4800 < low < 5200

@@ -42,7 +42,7 @@ pub type Nature = steady | bold | bookish | frail
 
 pub fn Person.nature(self) -> Nature { Nature.all[luck.pick(@tag / 2, Nature.all.size)] }
 
-// Picks one of `count` details, such as a place, that color an event without bearing on any other.
+// Picks one of `count` details, such as a place, that are the same in every version.
 pub fn Person.whim(self, year: Year, count: Size) -> Size {
   luck.pick(luck.blend(@tag, u64(year)), count)
 }

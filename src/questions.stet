@@ -9,10 +9,15 @@ import ./people { Child, Person, Year }
 pub type Matter =
   | market
   | assay
+  | prospect(Person)
   | death(Person)
   | departure(Person)
   | parting(Person, partner: Person)
   | uprooting(Child)
+  | inheritance(Child)
+  | layoff(Person)
+  | calling(Person)
+  | fortune(Person)
   | birth(mother: Person, father: Person)
   | wedding(bride: Person, groom: Person)
   | meeting(woman: Person, man: Person)
@@ -44,14 +49,19 @@ pub fn Question.turn(self) -> Turn {
   match @matter {
     :market => Turn { year, stage: 1 }
     :assay => Turn { year, stage: 2 }
-    :death(first) => Turn { year, stage: 3, first }
-    :departure(first) => Turn { year, stage: 4, first }
-    :parting(first, second) => Turn { year, stage: 5, first, second }
-    :uprooting(child) => turn_of_child(year, 6, child)
-    :birth(first, second) => Turn { year, stage: 7, first, second }
-    :wedding(first, second) => Turn { year, stage: 8, first, second }
-    :meeting(first, second) => Turn { year, stage: 9, first, second }
-    :arrival(first) => Turn { year, stage: 10, first }
+    :prospect(first) => Turn { year, stage: 3, first }
+    :death(first) => Turn { year, stage: 4, first }
+    :departure(first) => Turn { year, stage: 5, first }
+    :parting(first, second) => Turn { year, stage: 6, first, second }
+    :uprooting(child) => turn_of_child(year, 7, child)
+    :inheritance(child) => turn_of_child(year, 8, child)
+    :layoff(first) => Turn { year, stage: 9, first }
+    :calling(first) => Turn { year, stage: 10, first }
+    :fortune(first) => Turn { year, stage: 11, first }
+    :birth(first, second) => Turn { year, stage: 12, first, second }
+    :wedding(first, second) => Turn { year, stage: 13, first, second }
+    :meeting(first, second) => Turn { year, stage: 14, first, second }
+    :arrival(first) => Turn { year, stage: 15, first }
   }
 }
 
@@ -64,13 +74,12 @@ pub fn Question.subjects(self) -> List<Person> {
   match @matter {
     :market | :assay => []
     :death(person) | :departure(person) | :parting(person, _) | :arrival(person) => [person]
-    :uprooting(child) => [child.person()]
+    :prospect(person) | :layoff(person) | :calling(person) | :fortune(person) => [person]
+    :uprooting(child) | :inheritance(child) => [child.person()]
     :birth(mother, father) => [people.child_of(mother, father, @year), mother, father]
     :wedding(woman, man) | :meeting(woman, man) => [woman, man]
   }
 }
 
 // The luck of this question, which nothing that happens can change.
-pub fn Question.fortune(self, seed: u64) -> u64 {
-  luck.blend(seed, fnv.hash_64(bytes.encode(self)))
-}
+pub fn Question.dice(self, seed: u64) -> u64 { luck.blend(seed, fnv.hash_64(bytes.encode(self))) }

@@ -71,9 +71,9 @@ pub fn Occasion.settle(self, rule: Rule, seed: u64, decree: Choice?) -> Choice {
   if rule.outcomes.is_empty() or not @meets_all(rule.needs) { return :nothing }
   if decree is some(choice) and @allows(rule, choice) { return choice }
 
-  fortune = @question.fortune(seed)
+  dice = @question.dice(seed)
   for at, outcome in rule.outcomes {
-    if @comes_up(outcome, luck.roll(fortune, at)) { return :outcome(at) }
+    if @comes_up(outcome, luck.roll(dice, at)) { return :outcome(at) }
   }
 
   :nothing

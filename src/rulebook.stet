@@ -4,16 +4,22 @@ import ./rule { Rule }
 import ./rules/family
 import ./rules/lives
 import ./rules/mine
+import ./rules/work
 
 pub fn rule_for(question: Question) -> Rule {
   year = question.year
   match question.matter {
     :market => mine.market(year)
     :assay => mine.assay(year)
+    :prospect(person) => mine.prospect(person, year)
     :death(person) => lives.death(person, year)
     :departure(person) => lives.departure(person, year)
     :parting(person, partner) => family.parting(person, partner)
     :uprooting(child) => family.uprooting(child, year)
+    :inheritance(child) => work.inheritance(child, year)
+    :layoff(person) => work.layoff(person, year)
+    :calling(person) => work.calling(person, year)
+    :fortune(person) => work.fortune(person, year)
     :birth(mother, father) => family.birth(mother, father, year)
     :wedding(bride, groom) => family.wedding(bride, groom)
     :meeting(woman, man) => family.meeting(woman, man, year)

@@ -1,7 +1,9 @@
 // These tests read a history from the start as a skeptical reader would, with no help from the
 // rules' own conditions or from the chronicle's lookups.
+import ./chronicle { Chronicle }
 import ./history { History }
 import ./people { Person }
+import ./questions { start_of }
 import ./samples { Whim, altered }
 
 fn expect_plausible(history: History) {
@@ -81,4 +83,18 @@ test "keeping a couple apart removes their children and their grandchildren" {
   cast = history.chronicle.cast()
   expect cast.has(child.mother) and cast.has(child.father)
   expect not cast.has(child.person()) and not cast.has(grandchild.person())
+}
+
+test "when the mine fails its miners are out of work that year, and nobody takes their place" {
+  original = History.new(each(1, 2, 3))
+  failed = original.branch(Question { year: 1878, matter: :assay }, :outcome(0)).chronicle
+  expect miner_count(failed, 1878) > 0
+  for year in 1879..=1900 {
+    if failed.holds(:mine(:closed), start_of(year)) { expect miner_count(failed, year) == 0 }
+  }
+}
+
+fn miner_count(chronicle: Chronicle, year: Int) -> Int {
+  turn = start_of(year)
+  chronicle.residents(turn).count(person => chronicle.holds(:trade(person, :miner), turn))
 }

@@ -50,7 +50,11 @@ pub fn wedding(bride: Person, groom: Person) -> Rule {
       Outcome {
         text: "{bride} marries {groom}.",
         odds: 600,
-        sways: [sway(-120, :mine(:closed))],
+        sways: [
+          sway(-250, :trade(groom, :idle)),
+          sway(-200, :means(groom, :poor)),
+          sway(250, :means(groom, :rich)),
+        ],
         effects: [:bond(bride, :married(groom)), :bond(groom, :married(bride))],
         prominence: :notable,
       },
@@ -79,6 +83,7 @@ pub fn birth(mother: Person, father: Person, year: Year) -> Rule {
       Outcome {
         text: "{child} is born to {mother} and {father}.",
         odds: if mother.age(year) < 34 { 230 } else { 130 },
+        sways: [sway(-80, :means(father, :poor)), sway(-50, :trade(father, :idle))],
         effects: [:presence(child, :here)],
       },
     ],

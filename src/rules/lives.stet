@@ -1,21 +1,38 @@
 // The rules by which people come to the town, leave it and die.
-import ../facts { Fact }
+import ../facts { Fact, Trade }
 import ../luck { certain }
 import ../names
 import ../people { Person, Year, adult_age, first_year }
-import ../rule { Outcome, Rule, Sway, here, never_arises, sway }
+import ../rule { Outcome, Rule, Sway, here, never_arises, sway, unless, when }
 
 pub fn arrival(person: Person, year: Year) -> Rule {
+  trade = travelers_trade(person, year)
+  calling = if trade == :idle { "" } else { " {trade.title}," }
   Rule {
+    needs: if trade == :miner { [unless(:mine(:closed))] } else { [] },
     outcomes: [
       Outcome {
-        text: "{person} comes from {names.homeland(person.family)}, aged {person.age(year)}.",
+        text: "{person} comes from {names.homeland(person.family)},{calling} aged {person.age(year)}.",
         odds: if year == first_year { certain } else { 330 },
-        sways: [sway(300, :mine(:booming)), sway(-120, :mine(:thin)), sway(-240, :mine(:closed))],
-        effects: [:presence(person, :here)],
+        sways: if trade == :farmer {
+          []
+        } else {
+          [sway(300, :mine(:booming)), sway(-120, :mine(:thin)), sway(-220, :mine(:closed))]
+        },
+        effects: [:presence(person, :here), :trade(person, trade)],
       },
     ],
     otherwise: "{person} never comes to the town.",
+  }
+}
+
+fn travelers_trade(person: Person, year: Year) -> Trade {
+  match (person.is_woman(), person.whim(year, 8)) {
+    (_, 0) => :shopkeeper
+    (true, 1) => :dressmaker
+    (true, _) => :idle
+    (false, 1 | 2) => :farmer
+    (false, _) => :miner
   }
 }
 
@@ -34,7 +51,15 @@ pub fn departure(person: Person, year: Year) -> Rule {
       Outcome {
         text: "{person} leaves for {destinations[person.whim(year, destinations.size)]}.",
         odds: 4 + restlessness,
-        sways: [sway(-6, :mine(:booming)), sway(5, :mine(:thin)), sway(14, :mine(:closed))],
+        sways: [
+          sway(-6, :mine(:booming)),
+          sway(4, :mine(:thin)),
+          sway(10, :mine(:closed)),
+          sway(if person.is_woman() { 0 } else { 30 }, :trade(person, :idle)),
+          sway(20, :means(person, :poor)),
+          sway(-15, :trade(person, :farmer)),
+          sway(-15, :means(person, :rich)),
+        ],
         effects: [:presence(person, :gone)],
       },
     ],
@@ -47,7 +72,14 @@ pub fn death(person: Person, year: Year) -> Rule {
   Rule {
     needs: [here(person)],
     outcomes: [
-      dies(person, year, if age < 70 { "of an illness" } else { "of old age" }, mortality(age)),
+      dies(person, year, "of miner's lung", i16(age - 38), needs: [:trade(person, :miner)]),
+      dies(
+        person,
+        year,
+        if age < 70 { "of an illness" } else { "of old age" },
+        mortality(age),
+        sways: [sway(8, :means(person, :poor))],
+      ),
     ],
     otherwise: "{person} comes close to death, and lives.",
   }
@@ -64,7 +96,7 @@ fn dies(
   Outcome {
     text: "{person} dies {how}, aged {person.age(year)}.",
     odds,
-    needs: needs.map(fact => rule.when(fact)),
+    needs: needs.map(fact => when(fact)),
     sways,
     effects: [:presence(person, :dead)],
   }

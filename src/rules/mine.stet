@@ -1,8 +1,8 @@
 // The rules of copper: its price, and the ground that it comes from.
 import ../facts { Price }
 import ../luck { certain }
-import ../people { Year, first_year }
-import ../rule { Outcome, Rule, never_arises, sway, unless, when }
+import ../people { Person, Year, first_year }
+import ../rule { Outcome, Rule, here, never_arises, sway, unless, when }
 
 // The world's market owes nothing to the town, so only a decree about it can change it.
 pub fn market(year: Year) -> Rule {
@@ -64,5 +64,32 @@ pub fn assay(year: Year) -> Rule {
         prominence: :headline,
       },
     ],
+  }
+}
+
+pub fn prospect(person: Person, year: Year) -> Rule {
+  if person.nature() != :bold or not 20 <= person.age(year) <= 60 { return never_arises() }
+
+  Rule {
+    needs: [here(person)],
+    outcomes: [
+      Outcome {
+        text: "{person} finds a new lode in the hills, and the mine opens again.",
+        odds: 1,
+        needs: [when(:mine(:closed))],
+        sways: [sway(3, :price(:high))],
+        effects: [:mine(:working), :means(person, :rich)],
+        prominence: :headline,
+      },
+      Outcome {
+        text: "{person} finds where the lost vein goes, and the mine booms.",
+        odds: 1,
+        needs: [when(:mine(:thin))],
+        sways: [sway(6, :trade(person, :miner))],
+        effects: [:mine(:booming), :means(person, :rich)],
+        prominence: :headline,
+      },
+    ],
+    otherwise: "{person} goes prospecting, and finds only green stains on the rock.",
   }
 }
