@@ -1,6 +1,7 @@
 // Lists the questions to ask in a year. It's only a shortcut: asking every question about everyone
 // would give the same history, since the ones that are left out couldn't arise.
 import ./chronicle { Chronicle }
+import ./facts { Building }
 import ./people { Year }
 import ./questions { Matter, Question, start_of }
 
@@ -9,6 +10,11 @@ import ./questions { Matter, Question, start_of }
 pub fn for_year(past: Chronicle, seed: u64, year: Year) -> List<Question> {
   residents = past.residents(start_of(year))
   var matters: List<Matter> = [:market, :assay]
+  for building in Building.all {
+    matters.push(:closing(building))
+    for person in residents { matters.push(:founding(building, person)) }
+  }
+
   for person in residents {
     matters.extend([:prospect(person), :death(person), :departure(person)])
     matters.extend([:layoff(person), :calling(person), :fortune(person)])
@@ -26,7 +32,9 @@ pub fn for_year(past: Chronicle, seed: u64, year: Year) -> List<Question> {
   }
 
   for child in past.children() {
-    if residents.has(child.person()) { matters.extend([:uprooting(child), :inheritance(child)]) }
+    if residents.has(child.person()) {
+      matters.extend([:uprooting(child), :inheritance(child), :schooling(child)])
+    }
   }
 
   for person in people.travelers(seed, year) { matters.push(:arrival(person)) }

@@ -34,14 +34,33 @@ pub table Means | state: Str {
   rich          | "rich"
 }
 
+pub table Building | the: Str               | some: Str             | the_end: Str                            | first_year: Int {
+  school           | "the school"           | "a school"            | "The school closes its doors"           | 1872
+  firehouse        | "the firehouse"        | "a firehouse"         | "The firehouse sells its engine"        | 1872
+  railroad         | "the railroad"         | "a railroad spur"     | "The last train leaves on the railroad" | 1880
+  hospital         | "the hospital"         | "a hospital"          | "The hospital closes"                   | 1885
+  opera_house      | "the opera house"      | "an opera house"      | "The opera house goes dark"             | 1880
+  union_hall       | "the union hall"       | "a union hall"        | "The union hall is padlocked"           | 1880
+  ditch            | "the irrigation ditch" | "an irrigation ditch" | "The irrigation ditch silts up"         | 1880
+  museum           | "the mining museum"    | "a mining museum"     | "The mining museum closes"              | 1946
+}
+
+// Something that stays with a person.
+pub table Mark | with_it: Str             | without_it: Str {
+  schooled     | "had been to school"     | "had no schooling"
+  admired      | "had a name in the town" | "had made no name in the town"
+}
+
 pub type Fact =
   | mine(Mine)
   | price(Price)
+  | stands(Building, Bool)
   | presence(Person, Presence)
   | met(woman: Person, man: Person, Bool)
   | bond(Person, Bond)
   | trade(Person, Trade)
   | means(Person, Means)
+  | mark(Person, Mark, Bool)
 
 // Returns what's true of the same subject until an event says otherwise. Two facts have the same
 // blank when they're about the same thing, and then the later one replaces the earlier.
@@ -49,11 +68,13 @@ pub fn Fact.blank(self) -> Fact {
   match self {
     :mine(_) => :mine(:working)
     :price(_) => :price(:fair)
+    :stands(building, _) => :stands(building, false)
     :presence(person, _) => :presence(person, :unknown)
     :met(woman, man, _) => :met(woman, man, false)
     :bond(person, _) => :bond(person, :single)
     :trade(person, _) => :trade(person, :idle)
     :means(person, _) => :means(person, :modest)
+    :mark(person, mark, _) => :mark(person, mark, false)
   }
 }
 
@@ -62,6 +83,8 @@ pub fn Fact.clause(self) -> Text {
   match self {
     :mine(mine) => "the mine was {mine.state}"
     :price(price) => "the price of copper was {price.name}"
+    :stands(building, true) => "the town had {building.some}"
+    :stands(building, false) => "the town was without {building.some}"
     :presence(person, presence) => "{person} {presence.state}"
     :met(woman, man, true) => "{woman} and {man} had met"
     :met(woman, man, false) => "{woman} and {man} had never met"
@@ -70,5 +93,7 @@ pub fn Fact.clause(self) -> Text {
     :bond(person, :married(other)) => "{person} was married to {other}"
     :trade(person, trade) => "{person} was {trade.title}"
     :means(person, means) => "{person} was {means.state}"
+    :mark(person, mark, true) => "{person} {mark.with_it}"
+    :mark(person, mark, false) => "{person} {mark.without_it}"
   }
 }

@@ -3,6 +3,7 @@
 // lets the historian lay two versions side by side.
 import bytes { Bytes }
 import fnv
+import ./facts { Building }
 import ./luck
 import ./people { Child, Person, Year }
 
@@ -15,6 +16,9 @@ pub type Matter =
   | parting(Person, partner: Person)
   | uprooting(Child)
   | inheritance(Child)
+  | closing(Building)
+  | founding(Building, Person)
+  | schooling(Child)
   | layoff(Person)
   | calling(Person)
   | fortune(Person)
@@ -55,13 +59,16 @@ pub fn Question.turn(self) -> Turn {
     :parting(first, second) => Turn { year, stage: 6, first, second }
     :uprooting(child) => turn_of_child(year, 7, child)
     :inheritance(child) => turn_of_child(year, 8, child)
-    :layoff(first) => Turn { year, stage: 9, first }
-    :calling(first) => Turn { year, stage: 10, first }
-    :fortune(first) => Turn { year, stage: 11, first }
-    :birth(first, second) => Turn { year, stage: 12, first, second }
-    :wedding(first, second) => Turn { year, stage: 13, first, second }
-    :meeting(first, second) => Turn { year, stage: 14, first, second }
-    :arrival(first) => Turn { year, stage: 15, first }
+    :closing(building) => Turn { year, stage: 9, detail: Int(building) }
+    :founding(building, first) => Turn { year, stage: 10, detail: Int(building), first }
+    :schooling(child) => turn_of_child(year, 11, child)
+    :layoff(first) => Turn { year, stage: 12, first }
+    :calling(first) => Turn { year, stage: 13, first }
+    :fortune(first) => Turn { year, stage: 14, first }
+    :birth(first, second) => Turn { year, stage: 15, first, second }
+    :wedding(first, second) => Turn { year, stage: 16, first, second }
+    :meeting(first, second) => Turn { year, stage: 17, first, second }
+    :arrival(first) => Turn { year, stage: 18, first }
   }
 }
 
@@ -72,10 +79,11 @@ fn turn_of_child(year: Year, stage: Int, child: Child) -> Turn {
 // Returns the people in whose lives this question's outcome is an event.
 pub fn Question.subjects(self) -> List<Person> {
   match @matter {
-    :market | :assay => []
+    :market | :assay | :closing(_) => []
+    :founding(_, person) => [person]
     :death(person) | :departure(person) | :parting(person, _) | :arrival(person) => [person]
     :prospect(person) | :layoff(person) | :calling(person) | :fortune(person) => [person]
-    :uprooting(child) | :inheritance(child) => [child.person()]
+    :uprooting(child) | :inheritance(child) | :schooling(child) => [child.person()]
     :birth(mother, father) => [people.child_of(mother, father, @year), mother, father]
     :wedding(woman, man) | :meeting(woman, man) => [woman, man]
   }

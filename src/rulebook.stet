@@ -1,6 +1,7 @@
 // Finds the rule for each question.
 import ./questions { Question }
 import ./rule { Rule }
+import ./rules/buildings
 import ./rules/family
 import ./rules/lives
 import ./rules/mine
@@ -17,6 +18,9 @@ pub fn rule_for(question: Question) -> Rule {
     :parting(person, partner) => family.parting(person, partner)
     :uprooting(child) => family.uprooting(child, year)
     :inheritance(child) => work.inheritance(child, year)
+    :closing(building) => buildings.closing(building)
+    :founding(building, person) => buildings.founding(building, person, year)
+    :schooling(child) => buildings.schooling(child, year)
     :layoff(person) => work.layoff(person, year)
     :calling(person) => work.calling(person, year)
     :fortune(person) => work.fortune(person, year)

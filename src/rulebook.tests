@@ -98,3 +98,15 @@ fn miner_count(chronicle: Chronicle, year: Int) -> Int {
   turn = start_of(year)
   chronicle.residents(turn).count(person => chronicle.holds(:trade(person, :miner), turn))
 }
+
+test "a town with a mine usually has a school, and one without usually doesn't" {
+  var with_mine = 0, without_mine = 0
+  for seed in 0..10 {
+    original = History.new(u64(seed))
+    failed = original.branch(Question { year: 1878, matter: :assay }, :outcome(0))
+    if original.chronicle.holds(:stands(:school, true), start_of(1905)) { with_mine += 1 }
+    if failed.chronicle.holds(:stands(:school, true), start_of(1905)) { without_mine += 1 }
+  }
+
+  expect with_mine >= 7 and without_mine <= 4
+}

@@ -32,6 +32,7 @@ pub fn meeting(woman: Person, man: Person, year: Year) -> Rule {
       Outcome {
         text: "{woman} meets {man} {place}.",
         odds: if names.homeland(woman.family) == names.homeland(man.family) { 110 } else { 55 },
+        sways: [sway(25, :stands(:opera_house, true))],
         effects: [
           :met(woman, man, true),
           :bond(woman, :courting(man)),

@@ -15,11 +15,21 @@ pub fn arrival(person: Person, year: Year) -> Rule {
         text: "{person} comes from {names.homeland(person.family)},{calling} aged {person.age(year)}.",
         odds: if year == first_year { certain } else { 330 },
         sways: if trade == :farmer {
-          []
+          [sway(400, :stands(:ditch, true))]
         } else {
-          [sway(300, :mine(:booming)), sway(-120, :mine(:thin)), sway(-220, :mine(:closed))]
+          [
+            sway(300, :mine(:booming)),
+            sway(-120, :mine(:thin)),
+            sway(-220, :mine(:closed)),
+            sway(120, :stands(:railroad, true)),
+            sway(150, :stands(:museum, true)),
+          ]
         },
-        effects: [:presence(person, :here), :trade(person, trade)],
+        effects: [
+          :presence(person, :here),
+          :trade(person, trade),
+          :mark(person, :schooled, person.nature() == :bookish),
+        ],
       },
     ],
     otherwise: "{person} never comes to the town.",
@@ -57,6 +67,9 @@ pub fn departure(person: Person, year: Year) -> Rule {
           sway(10, :mine(:closed)),
           sway(if person.is_woman() { 0 } else { 30 }, :trade(person, :idle)),
           sway(20, :means(person, :poor)),
+          sway(8, :mark(person, :schooled, true)),
+          sway(-15, :mark(person, :admired, true)),
+          sway(-8, :stands(:ditch, true)),
           sway(-15, :trade(person, :farmer)),
           sway(-15, :means(person, :rich)),
         ],
@@ -78,7 +91,10 @@ pub fn death(person: Person, year: Year) -> Rule {
         year,
         if age < 70 { "of an illness" } else { "of old age" },
         mortality(age),
-        sways: [sway(8, :means(person, :poor))],
+        sways: [
+          sway(8, :means(person, :poor)),
+          sway(-mortality(age) / 4, :stands(:hospital, true)),
+        ],
       ),
     ],
     otherwise: "{person} comes close to death, and lives.",

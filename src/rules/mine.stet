@@ -39,7 +39,12 @@ pub fn assay(year: Year) -> Rule {
       Outcome {
         text: "The mine fails. The pumps are drawn and the shafts left to flood.",
         odds: 3 * depth - 200,
-        sways: [sway(250, :mine(:thin)), sway(120, :price(:low)), sway(-200, :price(:high))],
+        sways: [
+          sway(250, :mine(:thin)),
+          sway(120, :price(:low)),
+          sway(-200, :price(:high)),
+          sway(-80, :stands(:railroad, true)),
+        ],
         effects: [:mine(:closed)],
         prominence: :headline,
       },

@@ -10,10 +10,13 @@ pub fn calling(person: Person, year: Year) -> Rule {
   shop = takes_up(person, :shopkeeper, "opens a shop on Main Street", 30, sways: [
     sway(50, :mine(:booming)),
     sway(-30, :mine(:closed)),
+    sway(40, :stands(:museum, true)),
+    sway(40, :mark(person, :schooled, true)),
     sway(150, :means(person, :rich)),
   ])
   farm = takes_up(person, :farmer, "takes up a farm in the valley", 40, sways: [
     sway(80, :mine(:closed)),
+    sway(250, :stands(:ditch, true)),
   ])
   Rule {
     needs: [here(person), when(:trade(person, :idle))],
@@ -30,6 +33,7 @@ fn mining(man: Person) -> Outcome {
   takes_up(man, :miner, "goes down the mine", 450, needs: [unless(:mine(:closed))], sways: [
     sway(350, :mine(:booming)),
     sway(-320, :mine(:thin)),
+    sway(-250, :mark(man, :schooled, true)),
     sway(-900, :means(man, :rich)),
   ])
 }
@@ -102,6 +106,7 @@ pub fn fortune(person: Person, year: Year) -> Rule {
           sway(20, :trade(person, :shopkeeper)),
           sway(9, :mine(:booming)),
           sway(5, :price(:high)),
+          sway(4, :stands(:railroad, true)),
           sway(-10, :mine(:closed)),
         ],
         effects: [:means(person, :rich)],
