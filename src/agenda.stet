@@ -1,7 +1,7 @@
 // Lists the questions to ask in a year. It's only a shortcut: asking every question about everyone
 // would give the same history, since the ones that are left out couldn't arise.
 import ./chronicle { Chronicle }
-import ./facts { Building }
+import ./facts { Building, Calamity }
 import ./people { Year }
 import ./questions { Matter, Question, start_of }
 
@@ -10,8 +10,9 @@ import ./questions { Matter, Question, start_of }
 pub fn for_year(past: Chronicle, seed: u64, year: Year) -> List<Question> {
   residents = past.residents(start_of(year))
   var matters: List<Matter> = [:market, :assay]
+  for kind in Calamity.all { matters.push(:calamity(kind)) }
   for building in Building.all {
-    matters.push(:closing(building))
+    matters.extend([:blaze(building), :closing(building)])
     for person in residents { matters.push(:founding(building, person)) }
   }
 

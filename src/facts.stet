@@ -1,6 +1,6 @@
 // Everything that can be true of the town or of a person at some moment. Events set facts, and
 // facts are all that a later event can depend on, so they're the only paths of influence.
-import ./people { Person }
+import ./people { Person, Year }
 
 pub table Mine | state: Str {
   booming      | "booming"
@@ -51,10 +51,18 @@ pub table Mark | with_it: Str             | without_it: Str {
   admired      | "had a name in the town" | "had made no name in the town"
 }
 
+pub table Calamity | noun: Str {
+  cave_in          | "cave-in"
+  fire             | "great fire"
+  fever            | "fever"
+  war              | "war"
+}
+
 pub type Fact =
   | mine(Mine)
   | price(Price)
   | stands(Building, Bool)
+  | struck(Calamity, Year, Bool)
   | presence(Person, Presence)
   | met(woman: Person, man: Person, Bool)
   | bond(Person, Bond)
@@ -69,6 +77,7 @@ pub fn Fact.blank(self) -> Fact {
     :mine(_) => :mine(:working)
     :price(_) => :price(:fair)
     :stands(building, _) => :stands(building, false)
+    :struck(calamity, year, _) => :struck(calamity, year, false)
     :presence(person, _) => :presence(person, :unknown)
     :met(woman, man, _) => :met(woman, man, false)
     :bond(person, _) => :bond(person, :single)
@@ -85,6 +94,8 @@ pub fn Fact.clause(self) -> Text {
     :price(price) => "the price of copper was {price.name}"
     :stands(building, true) => "the town had {building.some}"
     :stands(building, false) => "the town was without {building.some}"
+    :struck(calamity, year, true) => "there was a {calamity.noun} in {year}"
+    :struck(calamity, year, false) => "there was no {calamity.noun} in {year}"
     :presence(person, presence) => "{person} {presence.state}"
     :met(woman, man, true) => "{woman} and {man} had met"
     :met(woman, man, false) => "{woman} and {man} had never met"

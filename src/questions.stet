@@ -3,7 +3,7 @@
 // lets the historian lay two versions side by side.
 import bytes { Bytes }
 import fnv
-import ./facts { Building }
+import ./facts { Building, Calamity }
 import ./luck
 import ./people { Child, Person, Year }
 
@@ -11,6 +11,8 @@ pub type Matter =
   | market
   | assay
   | prospect(Person)
+  | calamity(Calamity)
+  | blaze(Building)
   | death(Person)
   | departure(Person)
   | parting(Person, partner: Person)
@@ -54,21 +56,23 @@ pub fn Question.turn(self) -> Turn {
     :market => Turn { year, stage: 1 }
     :assay => Turn { year, stage: 2 }
     :prospect(first) => Turn { year, stage: 3, first }
-    :death(first) => Turn { year, stage: 4, first }
-    :departure(first) => Turn { year, stage: 5, first }
-    :parting(first, second) => Turn { year, stage: 6, first, second }
-    :uprooting(child) => turn_of_child(year, 7, child)
-    :inheritance(child) => turn_of_child(year, 8, child)
-    :closing(building) => Turn { year, stage: 9, detail: Int(building) }
-    :founding(building, first) => Turn { year, stage: 10, detail: Int(building), first }
-    :schooling(child) => turn_of_child(year, 11, child)
-    :layoff(first) => Turn { year, stage: 12, first }
-    :calling(first) => Turn { year, stage: 13, first }
-    :fortune(first) => Turn { year, stage: 14, first }
-    :birth(first, second) => Turn { year, stage: 15, first, second }
-    :wedding(first, second) => Turn { year, stage: 16, first, second }
-    :meeting(first, second) => Turn { year, stage: 17, first, second }
-    :arrival(first) => Turn { year, stage: 18, first }
+    :calamity(kind) => Turn { year, stage: 4, detail: Int(kind) }
+    :blaze(building) => Turn { year, stage: 5, detail: Int(building) }
+    :death(first) => Turn { year, stage: 6, first }
+    :departure(first) => Turn { year, stage: 7, first }
+    :parting(first, second) => Turn { year, stage: 8, first, second }
+    :uprooting(child) => turn_of_child(year, 9, child)
+    :inheritance(child) => turn_of_child(year, 10, child)
+    :closing(building) => Turn { year, stage: 11, detail: Int(building) }
+    :founding(building, first) => Turn { year, stage: 12, detail: Int(building), first }
+    :schooling(child) => turn_of_child(year, 13, child)
+    :layoff(first) => Turn { year, stage: 14, first }
+    :calling(first) => Turn { year, stage: 15, first }
+    :fortune(first) => Turn { year, stage: 16, first }
+    :birth(first, second) => Turn { year, stage: 17, first, second }
+    :wedding(first, second) => Turn { year, stage: 18, first, second }
+    :meeting(first, second) => Turn { year, stage: 19, first, second }
+    :arrival(first) => Turn { year, stage: 20, first }
   }
 }
 
@@ -79,7 +83,7 @@ fn turn_of_child(year: Year, stage: Int, child: Child) -> Turn {
 // Returns the people in whose lives this question's outcome is an event.
 pub fn Question.subjects(self) -> List<Person> {
   match @matter {
-    :market | :assay | :closing(_) => []
+    :market | :assay | :calamity(_) | :blaze(_) | :closing(_) => []
     :founding(_, person) => [person]
     :death(person) | :departure(person) | :parting(person, _) | :arrival(person) => [person]
     :prospect(person) | :layoff(person) | :calling(person) | :fortune(person) => [person]

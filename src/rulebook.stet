@@ -2,6 +2,7 @@
 import ./questions { Question }
 import ./rule { Rule }
 import ./rules/buildings
+import ./rules/calamities
 import ./rules/family
 import ./rules/lives
 import ./rules/mine
@@ -13,6 +14,8 @@ pub fn rule_for(question: Question) -> Rule {
     :market => mine.market(year)
     :assay => mine.assay(year)
     :prospect(person) => mine.prospect(person, year)
+    :calamity(kind) => calamities.calamity(kind, year)
+    :blaze(building) => calamities.blaze(building, year)
     :death(person) => lives.death(person, year)
     :departure(person) => lives.departure(person, year)
     :parting(person, partner) => family.parting(person, partner)

@@ -110,3 +110,14 @@ test "a town with a mine usually has a school, and one without usually doesn't" 
 
   expect with_mine >= 7 and without_mine <= 4
 }
+
+test "a cave-in that's decreed away takes nobody with it" {
+  original = History.new(1)
+  death = original.chronicle.events.first_where(event => event.text.contains("dies in the cave-in"))
+    else panic("this town has a deadly cave-in")
+  year = death.question.year
+  spared = original.branch(Question { year, matter: :calamity(:cave_in) }, :nothing)
+  expect not spared.chronicle.events.any(
+    event => event.question.year == year and event.text.contains("cave-in")
+  )
+}

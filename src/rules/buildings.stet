@@ -9,10 +9,11 @@ pub fn founding(building: Building, person: Person, year: Year) -> Rule {
   Rule {
     needs: [here(person), unless(:stands(building, true))],
     outcomes: [
-      founded(building, person, "pays for", -10, :means(person, :rich)),
+      founded(building, person, year, "pays for", -10, :means(person, :rich)),
       founded(
         building,
         person,
+        year,
         "raises a subscription for",
         -20,
         natural_founder(building, person),
@@ -25,6 +26,7 @@ pub fn founding(building: Building, person: Person, year: Year) -> Rule {
 fn founded(
   building: Building,
   person: Person,
+  year: Year,
   verb: Str,
   odds: i16,
   qualification: Fact,
@@ -33,7 +35,7 @@ fn founded(
     text: "{person} {verb} {building.some}.",
     odds,
     needs: [when(qualification)],
-    sways: demand_for(building),
+    sways: demand_for(building, year),
     effects: [:stands(building, true), :mark(person, :admired, true)],
     prominence: :headline,
   }
@@ -49,12 +51,21 @@ fn natural_founder(building: Building, person: Person) -> Fact {
   }
 }
 
-fn demand_for(building: Building) -> List<Sway> {
+fn demand_for(building: Building, year: Year) -> List<Sway> {
   match building {
     :school => [sway_unless(45, :mine(:closed)), sway(40, :mine(:booming))]
-    :firehouse => [sway_unless(22, :mine(:closed)), sway(20, :mine(:booming))]
+    :firehouse => [
+      sway_unless(20, :mine(:closed)),
+      sway(15, :mine(:booming)),
+      sway(150, :struck(:fire, year, true)),
+    ]
     :railroad => [sway(45, :mine(:booming)), sway(20, :price(:high)), sway(15, :mine(:working))]
-    :hospital => [sway(21, :mine(:booming)), sway(12, :mine(:working))]
+    :hospital => [
+      sway(21, :mine(:booming)),
+      sway(12, :mine(:working)),
+      sway(80, :struck(:fever, year, true)),
+      sway(40, :struck(:cave_in, year, true)),
+    ]
     :opera_house => [sway(22, :mine(:booming)), sway(8, :stands(:railroad, true))]
     :union_hall => []
     :ditch => [sway(32, :mine(:closed)), sway(23, :mine(:thin))]

@@ -82,23 +82,46 @@ pub fn departure(person: Person, year: Year) -> Rule {
 
 pub fn death(person: Person, year: Year) -> Rule {
   age = person.age(year)
-  Rule {
-    needs: [here(person)],
-    outcomes: [
-      dies(person, year, "of miner's lung", i16(age - 38), needs: [:trade(person, :miner)]),
-      dies(
-        person,
-        year,
-        if age < 70 { "of an illness" } else { "of old age" },
-        mortality(age),
-        sways: [
-          sway(8, :means(person, :poor)),
-          sway(-mortality(age) / 4, :stands(:hospital, true)),
-        ],
-      ),
-    ],
-    otherwise: "{person} comes close to death, and lives.",
+  is_miner = Fact.trade(person, :miner)
+  is_poor = Fact.means(person, :poor)
+  has_hospital = Fact.stands(:hospital, true)
+  is_weak = age < 6 or age > 60 or person.nature() == :frail
+  var outcomes: List<Outcome> = [
+    dies(
+      person,
+      year,
+      "in the cave-in",
+      200,
+      needs: [:struck(:cave_in, year, true), is_miner],
+      sways: [sway(-70, has_hospital)],
+    ),
+    dies(person, year, "in the fire", 20, needs: [:struck(:fire, year, true)], sways: [
+      sway(-12, :stands(:firehouse, true)),
+    ]),
+    dies(
+      person,
+      year,
+      "of the fever",
+      if is_weak { 130 } else { 35 },
+      needs: [:struck(:fever, year, true)],
+      sways: [sway(50, is_poor), sway(-35, has_hospital)],
+    ),
+    dies(person, year, "of miner's lung", i16(age - 38), needs: [is_miner]),
+    dies(
+      person,
+      year,
+      if age < 70 { "of an illness" } else { "of old age" },
+      mortality(age),
+      sways: [sway(8, is_poor), sway(-mortality(age) / 4, has_hospital)],
+    ),
+  ]
+  if not person.is_woman() and adult_age <= age <= 34 {
+    outcomes.push(dies(person, year, "in the war", 170, needs: [:struck(:war, year, true)], sways: [
+      sway(-100, is_miner),
+    ]))
   }
+
+  Rule { needs: [here(person)], outcomes, otherwise: "{person} comes close to death, and lives." }
 }
 
 fn dies(

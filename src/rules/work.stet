@@ -116,7 +116,11 @@ pub fn fortune(person: Person, year: Year) -> Rule {
         text: "{person} loses {person.their()} fortune.",
         odds: 5,
         needs: [when(:means(person, :rich))],
-        sways: [sway(45, :price(:low)), sway(50, :mine(:closed))],
+        sways: [
+          sway(45, :price(:low)),
+          sway(50, :mine(:closed)),
+          sway(200, :struck(:fire, year, true)),
+        ],
         effects: [:means(person, :poor)],
         prominence: :notable,
       },
