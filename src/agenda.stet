@@ -1,7 +1,7 @@
 // Lists the questions to ask in a year. It's only a shortcut: asking every question about everyone
 // would give the same history, since the ones that are left out couldn't arise.
 import ./chronicle { Chronicle }
-import ./facts { Building, Calamity }
+import ./facts { Building, Calamity, Post }
 import ./people { Year }
 import ./questions { Matter, Question, start_of }
 
@@ -16,8 +16,22 @@ pub fn for_year(past: Chronicle, seed: u64, year: Year) -> List<Question> {
     for person in residents { matters.push(:founding(building, person)) }
   }
 
+  for post in Post.all {
+    if past.state(:post(post, none), start_of(year)) is :post(_, some(holder)) {
+      matters.push(:vacancy(post, holder))
+    }
+
+    for person in residents { matters.push(:appointment(post, person)) }
+  }
+
   for person in residents {
-    matters.extend([:prospect(person), :death(person), :departure(person)])
+    matters.extend([
+      :prospect(person),
+      :strike(person),
+      :candidacy(person),
+      :death(person),
+      :departure(person),
+    ])
     matters.extend([:layoff(person), :calling(person), :fortune(person)])
     if past.state(:bond(person, :single), start_of(year))
         is :bond(_, :courting(partner) | :married(partner)) {

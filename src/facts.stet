@@ -26,6 +26,8 @@ pub table Trade | title: Str {
   farmer        | "a farmer"
   shopkeeper    | "a shopkeeper"
   dressmaker    | "a dressmaker"
+  teacher       | "a teacher"
+  doctor        | "a doctor"
 }
 
 pub table Means | state: Str {
@@ -49,6 +51,7 @@ pub table Building | the: Str               | some: Str             | the_end: S
 pub table Mark | with_it: Str             | without_it: Str {
   schooled     | "had been to school"     | "had no schooling"
   admired      | "had a name in the town" | "had made no name in the town"
+  blacklisted  | "was on the blacklist"   | "was not on the blacklist"
 }
 
 pub table Calamity | noun: Str {
@@ -56,6 +59,17 @@ pub table Calamity | noun: Str {
   fire             | "great fire"
   fever            | "fever"
   war              | "war"
+  wage_cut         | "cut in wages"
+}
+
+pub type Strike = avoided | won | broken
+
+pub type Post = mayor | teacher | doctor
+
+pub table Party | platform: Str                | holders: Str {
+  labor         | "on the miners' ticket"      | "the miners' friends"
+  company       | "with the company's backing" | "the company's friends"
+  reform        | "as a reformer"              | "reformers"
 }
 
 pub type Fact =
@@ -63,6 +77,12 @@ pub type Fact =
   | price(Price)
   | stands(Building, Bool)
   | struck(Calamity, Year, Bool)
+  | aggrieved(Bool)
+  | timbered(Bool)
+  | walkout(Year, Strike)
+  | elected(Year, Bool)
+  | town_hall(Party?)
+  | post(Post, Person?)
   | presence(Person, Presence)
   | met(woman: Person, man: Person, Bool)
   | bond(Person, Bond)
@@ -78,6 +98,12 @@ pub fn Fact.blank(self) -> Fact {
     :price(_) => :price(:fair)
     :stands(building, _) => :stands(building, false)
     :struck(calamity, year, _) => :struck(calamity, year, false)
+    :aggrieved(_) => :aggrieved(false)
+    :timbered(_) => :timbered(false)
+    :walkout(year, _) => :walkout(year, :avoided)
+    :elected(year, _) => :elected(year, false)
+    :town_hall(_) => :town_hall(none)
+    :post(post, _) => :post(post, none)
     :presence(person, _) => :presence(person, :unknown)
     :met(woman, man, _) => :met(woman, man, false)
     :bond(person, _) => :bond(person, :single)
@@ -96,6 +122,19 @@ pub fn Fact.clause(self) -> Text {
     :stands(building, false) => "the town was without {building.some}"
     :struck(calamity, year, true) => "there was a {calamity.noun} in {year}"
     :struck(calamity, year, false) => "there was no {calamity.noun} in {year}"
+    :aggrieved(true) => "the miners had a grievance"
+    :aggrieved(false) => "the miners were content"
+    :timbered(true) => "the mine was soundly timbered"
+    :timbered(false) => "the mine was cheaply timbered"
+    :walkout(year, :avoided) => "nobody had called a strike in {year}"
+    :walkout(year, :won) => "a strike had been won in {year}"
+    :walkout(year, :broken) => "a strike had been broken in {year}"
+    :elected(year, true) => "the election of {year} was already won"
+    :elected(year, false) => "the election of {year} was still open"
+    :town_hall(some(party)) => "{party.holders} held the town hall"
+    :town_hall(none) => "no party held the town hall"
+    :post(post, some(person)) => "{person} was the {post.name}"
+    :post(post, none) => "the town had no {post.name}"
     :presence(person, presence) => "{person} {presence.state}"
     :met(woman, man, true) => "{woman} and {man} had met"
     :met(woman, man, false) => "{woman} and {man} had never met"

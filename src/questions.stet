@@ -3,7 +3,7 @@
 // lets the historian lay two versions side by side.
 import bytes { Bytes }
 import fnv
-import ./facts { Building, Calamity }
+import ./facts { Building, Calamity, Post }
 import ./luck
 import ./people { Child, Person, Year }
 
@@ -13,6 +13,7 @@ pub type Matter =
   | prospect(Person)
   | calamity(Calamity)
   | blaze(Building)
+  | strike(leader: Person)
   | death(Person)
   | departure(Person)
   | parting(Person, partner: Person)
@@ -20,6 +21,9 @@ pub type Matter =
   | inheritance(Child)
   | closing(Building)
   | founding(Building, Person)
+  | vacancy(Post, holder: Person)
+  | candidacy(Person)
+  | appointment(Post, Person)
   | schooling(Child)
   | layoff(Person)
   | calling(Person)
@@ -58,21 +62,25 @@ pub fn Question.turn(self) -> Turn {
     :prospect(first) => Turn { year, stage: 3, first }
     :calamity(kind) => Turn { year, stage: 4, detail: Int(kind) }
     :blaze(building) => Turn { year, stage: 5, detail: Int(building) }
-    :death(first) => Turn { year, stage: 6, first }
-    :departure(first) => Turn { year, stage: 7, first }
-    :parting(first, second) => Turn { year, stage: 8, first, second }
-    :uprooting(child) => turn_of_child(year, 9, child)
-    :inheritance(child) => turn_of_child(year, 10, child)
-    :closing(building) => Turn { year, stage: 11, detail: Int(building) }
-    :founding(building, first) => Turn { year, stage: 12, detail: Int(building), first }
-    :schooling(child) => turn_of_child(year, 13, child)
-    :layoff(first) => Turn { year, stage: 14, first }
-    :calling(first) => Turn { year, stage: 15, first }
-    :fortune(first) => Turn { year, stage: 16, first }
-    :birth(first, second) => Turn { year, stage: 17, first, second }
-    :wedding(first, second) => Turn { year, stage: 18, first, second }
-    :meeting(first, second) => Turn { year, stage: 19, first, second }
-    :arrival(first) => Turn { year, stage: 20, first }
+    :strike(first) => Turn { year, stage: 6, first }
+    :death(first) => Turn { year, stage: 7, first }
+    :departure(first) => Turn { year, stage: 8, first }
+    :parting(first, second) => Turn { year, stage: 9, first, second }
+    :uprooting(child) => turn_of_child(year, 10, child)
+    :inheritance(child) => turn_of_child(year, 11, child)
+    :closing(building) => Turn { year, stage: 12, detail: Int(building) }
+    :founding(building, first) => Turn { year, stage: 13, detail: Int(building), first }
+    :vacancy(post, first) => Turn { year, stage: 14, detail: Int(post), first }
+    :candidacy(first) => Turn { year, stage: 15, first }
+    :appointment(post, first) => Turn { year, stage: 16, detail: Int(post), first }
+    :schooling(child) => turn_of_child(year, 17, child)
+    :layoff(first) => Turn { year, stage: 18, first }
+    :calling(first) => Turn { year, stage: 19, first }
+    :fortune(first) => Turn { year, stage: 20, first }
+    :birth(first, second) => Turn { year, stage: 21, first, second }
+    :wedding(first, second) => Turn { year, stage: 22, first, second }
+    :meeting(first, second) => Turn { year, stage: 23, first, second }
+    :arrival(first) => Turn { year, stage: 24, first }
   }
 }
 
@@ -83,8 +91,10 @@ fn turn_of_child(year: Year, stage: Int, child: Child) -> Turn {
 // Returns the people in whose lives this question's outcome is an event.
 pub fn Question.subjects(self) -> List<Person> {
   match @matter {
-    :market | :assay | :calamity(_) | :blaze(_) | :closing(_) => []
-    :founding(_, person) => [person]
+    :market | :assay | :calamity(_) | :blaze(_) | :closing(_) | :vacancy(_, _) => []
+    :founding(_, person) | :strike(person) | :candidacy(person) | :appointment(_, person) => [
+      person,
+    ]
     :death(person) | :departure(person) | :parting(person, _) | :arrival(person) => [person]
     :prospect(person) | :layoff(person) | :calling(person) | :fortune(person) => [person]
     :uprooting(child) | :inheritance(child) | :schooling(child) => [child.person()]

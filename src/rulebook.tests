@@ -1,6 +1,7 @@
 // These tests read a history from the start as a skeptical reader would, with no help from the
 // rules' own conditions or from the chronicle's lookups.
 import ./chronicle { Chronicle }
+import ./facts { Post }
 import ./history { History }
 import ./people { Person }
 import ./questions { start_of }
@@ -120,4 +121,26 @@ test "a cave-in that's decreed away takes nobody with it" {
   expect not spared.chronicle.events.any(
     event => event.question.year == year and event.text.contains("cave-in")
   )
+}
+
+test "every post is held by someone who lives in the town, as each year begins" (
+  seed: u64,
+  whim: Whim,
+) {
+  set_time_limit(120s)
+  chronicle = altered(History.new(seed), whim).chronicle
+  for year in 1871..=1970 {
+    for post in Post.all {
+      if chronicle.state(:post(post, none), start_of(year)) is :post(_, some(holder)) {
+        expect chronicle.holds(:presence(holder, :here), start_of(year))
+      }
+    }
+  }
+}
+
+test "every century has its marriages, strikes, fires, fortunes and mayors" {
+  events = History.new(each(1, 2, 3)).chronicle.events
+  for word in ["marries", "on strike", "Fire breaks out", "fortune", "elected mayor"] {
+    expect events.any(event => event.text.contains(word))
+  }
 }

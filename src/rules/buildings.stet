@@ -10,6 +10,7 @@ pub fn founding(building: Building, person: Person, year: Year) -> Rule {
     needs: [here(person), unless(:stands(building, true))],
     outcomes: [
       founded(building, person, year, "pays for", -10, :means(person, :rich)),
+      founded(building, person, year, "persuades the council to build", 10, :post(:mayor, person)),
       founded(
         building,
         person,
@@ -67,20 +68,25 @@ fn demand_for(building: Building, year: Year) -> List<Sway> {
       sway(40, :struck(:cave_in, year, true)),
     ]
     :opera_house => [sway(22, :mine(:booming)), sway(8, :stands(:railroad, true))]
-    :union_hall => []
+    :union_hall => [
+      sway(70, :walkout(year, :won)),
+      sway(22, :aggrieved(true)),
+      sway(-30, :town_hall(:company)),
+      sway(-100, :mine(:closed)),
+    ]
     :ditch => [sway(32, :mine(:closed)), sway(23, :mine(:thin))]
     :museum => [sway(32, :mine(:closed))]
   }
 }
 
-pub fn closing(building: Building) -> Rule {
+pub fn closing(building: Building, year: Year) -> Rule {
   Rule {
     needs: [when(:stands(building, true))],
     outcomes: [
       Outcome {
         text: "{building.the_end}.",
         odds: -20,
-        sways: neglect_of(building),
+        sways: neglect_of(building, year),
         effects: [:stands(building, false)],
         prominence: :headline,
       },
@@ -89,14 +95,23 @@ pub fn closing(building: Building) -> Rule {
   }
 }
 
-fn neglect_of(building: Building) -> List<Sway> {
+fn neglect_of(building: Building, year: Year) -> List<Sway> {
   match building {
-    :school => [sway(100, :mine(:closed)), sway(-60, :stands(:ditch, true))]
+    :school => [
+      sway(70, :mine(:closed)),
+      sway(-45, :stands(:ditch, true)),
+      sway(70, :post(:teacher, none)),
+      sway(-25, :town_hall(:reform)),
+    ]
     :firehouse => [sway(45, :mine(:closed))]
     :railroad => [sway(110, :mine(:closed)), sway(-90, :stands(:ditch, true))]
-    :hospital => [sway(110, :mine(:closed)), sway(25, :mine(:thin))]
+    :hospital => [sway(110, :mine(:closed)), sway(25, :mine(:thin)), sway(60, :post(:doctor, none))]
     :opera_house => [sway(140, :mine(:closed)), sway(40, :mine(:thin)), sway(20, :price(:low))]
-    :union_hall => [sway(220, :mine(:closed))]
+    :union_hall => [
+      sway(220, :mine(:closed)),
+      sway(450, :walkout(year, :broken)),
+      sway(35, :town_hall(:company)),
+    ]
     :ditch | :museum => []
   }
 }
@@ -115,6 +130,7 @@ pub fn schooling(child: Child, year: Year) -> Rule {
         needs: [when(:stands(:school, true))],
         sways: [
           sway(250, :mark(child.mother, :schooled, true)),
+          sway(-250, :post(:teacher, none)),
           sway(-300, :means(child.father, :poor)),
         ],
         effects,

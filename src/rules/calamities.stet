@@ -12,6 +12,7 @@ pub fn calamity(kind: Calamity, year: Year) -> Rule {
     :fire => fire(year)
     :fever => fever(year)
     :war => war(year)
+    :wage_cut => wage_cut(year)
   }
 }
 
@@ -22,8 +23,8 @@ fn cave_in(year: Year) -> Rule {
       Outcome {
         text: "The timbers give way on the {(year - first_year) / 4 * 100 + 200}-foot level, with a shift below.",
         odds: 50,
-        sways: [sway(45, :mine(:booming))],
-        effects: [:struck(:cave_in, year, true)],
+        sways: [sway(45, :mine(:booming)), sway(-45, :timbered(true))],
+        effects: [:struck(:cave_in, year, true), :aggrieved(true)],
         prominence: :headline,
       },
     ],
@@ -91,6 +92,27 @@ fn war(year: Year) -> Rule {
       },
     ],
     otherwise: "The country stays out of the war.",
+  }
+}
+
+fn wage_cut(year: Year) -> Rule {
+  Rule {
+    needs: [unless(:mine(:closed))],
+    outcomes: [
+      Outcome {
+        text: "The company cuts the miners' wages, and economizes on timber.",
+        odds: 10,
+        sways: [
+          sway(70, :price(:low)),
+          sway(25, :mine(:thin)),
+          sway(25, :town_hall(:company)),
+          sway(-30, :stands(:union_hall, true)),
+        ],
+        effects: [:struck(:wage_cut, year, true), :aggrieved(true), :timbered(false)],
+        prominence: :notable,
+      },
+    ],
+    otherwise: "The company thinks better of cutting wages.",
   }
 }
 

@@ -3,7 +3,7 @@ import ../facts { Fact, Trade }
 import ../luck { certain }
 import ../names
 import ../people { Person, Year, adult_age, first_year }
-import ../rule { Outcome, Rule, Sway, here, never_arises, sway, unless, when }
+import ../rule { Outcome, Rule, Sway, here, never_arises, sway, sway_unless, unless, when }
 
 pub fn arrival(person: Person, year: Year) -> Rule {
   trade = travelers_trade(person, year)
@@ -67,6 +67,8 @@ pub fn departure(person: Person, year: Year) -> Rule {
           sway(10, :mine(:closed)),
           sway(if person.is_woman() { 0 } else { 30 }, :trade(person, :idle)),
           sway(20, :means(person, :poor)),
+          sway(30, :walkout(year, :broken)),
+          sway(70, :mark(person, :blacklisted, true)),
           sway(8, :mark(person, :schooled, true)),
           sway(-15, :mark(person, :admired, true)),
           sway(-8, :stands(:ditch, true)),
@@ -106,7 +108,9 @@ pub fn death(person: Person, year: Year) -> Rule {
       needs: [:struck(:fever, year, true)],
       sways: [sway(50, is_poor), sway(-35, has_hospital)],
     ),
-    dies(person, year, "of miner's lung", i16(age - 38), needs: [is_miner]),
+    dies(person, year, "of miner's lung", i16(age - 38), needs: [is_miner], sways: [
+      sway_unless(-6, :post(:doctor, none)),
+    ]),
     dies(
       person,
       year,

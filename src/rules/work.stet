@@ -30,12 +30,19 @@ pub fn calling(person: Person, year: Year) -> Rule {
 }
 
 fn mining(man: Person) -> Outcome {
-  takes_up(man, :miner, "goes down the mine", 450, needs: [unless(:mine(:closed))], sways: [
-    sway(350, :mine(:booming)),
-    sway(-320, :mine(:thin)),
-    sway(-250, :mark(man, :schooled, true)),
-    sway(-900, :means(man, :rich)),
-  ])
+  takes_up(
+    man,
+    :miner,
+    "goes down the mine",
+    450,
+    needs: [unless(:mine(:closed)), unless(:mark(man, :blacklisted, true))],
+    sways: [
+      sway(350, :mine(:booming)),
+      sway(-320, :mine(:thin)),
+      sway(-250, :mark(man, :schooled, true)),
+      sway(-900, :means(man, :rich)),
+    ],
+  )
 }
 
 fn dressmaking(woman: Person) -> Outcome {
