@@ -1,7 +1,6 @@
 // Who a person is. That depends only on where they came from, and never on what else has happened,
 // so the same person can be recognized in every version: the child of the same two parents, born in
 // the same year, or the same traveler who may or may not have stopped here.
-import bytes { Bytes }
 import ./luck
 import ./names { Family }
 
@@ -22,7 +21,6 @@ pub data Person {
 }
 
 Person is Ordered
-Person is Bytes
 
 pub Person is Shown {
   fn text(self) -> Text {
@@ -63,8 +61,6 @@ pub fn could_court(woman: Person, man: Person, year: Year) -> Bool {
 
 // Someone who was born in the town, for the rules that depend on their parents.
 pub data Child { mother: Person, father: Person, born: Year }
-
-Child is Bytes
 
 pub fn Child.person(self) -> Person { child_of(@mother, @father, @born) }
 

@@ -1,8 +1,6 @@
 // A question is an occasion on which something may happen, such as whether the mine holds in 1884.
 // It means the same in every version, so it's what a decree names, what luck is drawn for, and what
 // lets the historian lay two versions side by side.
-import bytes { Bytes }
-import fnv
 import ./facts { Building, Calamity, Post }
 import ./luck
 import ./people { Child, Person, Year }
@@ -34,8 +32,6 @@ pub type Matter =
   | arrival(Person)
 
 pub data Question { year: Year, matter: Matter }
-
-Question is Bytes
 
 // A question's place in time. Questions are settled in this order in every version.
 pub data Turn {
@@ -104,4 +100,12 @@ pub fn Question.subjects(self) -> List<Person> {
 }
 
 // The luck of this question, which nothing that happens can change.
-pub fn Question.dice(self, seed: u64) -> u64 { luck.blend(seed, fnv.hash_64(bytes.encode(self))) }
+pub fn Question.dice(self, seed: u64) -> u64 {
+  turn = @turn()
+  var dice = seed
+  for part in [u64(turn.year), u64(turn.stage), u64(turn.detail), turn.first.tag, turn.second.tag] {
+    dice = luck.blend(dice, part)
+  }
+
+  dice
+}

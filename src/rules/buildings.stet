@@ -10,7 +10,7 @@ pub fn founding(building: Building, person: Person, year: Year) -> Rule {
     needs: [here(person), unless(:stands(building, true))],
     outcomes: [
       founded(building, person, year, "pays for", -10, :means(person, :rich)),
-      founded(building, person, year, "persuades the council to build", 10, :post(:mayor, person)),
+      founded(building, person, year, "persuades the council to build", -12, :post(:mayor, person)),
       founded(
         building,
         person,
@@ -60,7 +60,7 @@ fn demand_for(building: Building, year: Year) -> List<Sway> {
       sway(15, :mine(:booming)),
       sway(150, :struck(:fire, year, true)),
     ]
-    :railroad => [sway(45, :mine(:booming)), sway(20, :price(:high)), sway(15, :mine(:working))]
+    :railroad => [sway(45, :mine(:booming)), sway(20, :price(:high)), sway(12, :mine(:working))]
     :hospital => [
       sway(21, :mine(:booming)),
       sway(12, :mine(:working)),
@@ -74,7 +74,7 @@ fn demand_for(building: Building, year: Year) -> List<Sway> {
       sway(-30, :town_hall(:company)),
       sway(-100, :mine(:closed)),
     ]
-    :ditch => [sway(32, :mine(:closed)), sway(23, :mine(:thin))]
+    :ditch => [sway(24, :mine(:closed)), sway(21, :mine(:thin))]
     :museum => [sway(32, :mine(:closed))]
   }
 }

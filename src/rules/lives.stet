@@ -15,7 +15,7 @@ pub fn arrival(person: Person, year: Year) -> Rule {
         text: "{person} comes from {names.homeland(person.family)},{calling} aged {person.age(year)}.",
         odds: if year == first_year { certain } else { 330 },
         sways: if trade == :farmer {
-          [sway(400, :stands(:ditch, true))]
+          [sway(-100, :mine(:closed)), sway(400, :stands(:ditch, true))]
         } else {
           [
             sway(300, :mine(:booming)),
@@ -64,7 +64,7 @@ pub fn departure(person: Person, year: Year) -> Rule {
         sways: [
           sway(-6, :mine(:booming)),
           sway(4, :mine(:thin)),
-          sway(10, :mine(:closed)),
+          sway(16, :mine(:closed)),
           sway(if person.is_woman() { 0 } else { 30 }, :trade(person, :idle)),
           sway(20, :means(person, :poor)),
           sway(30, :walkout(year, :broken)),
@@ -74,6 +74,7 @@ pub fn departure(person: Person, year: Year) -> Rule {
           sway(-8, :stands(:ditch, true)),
           sway(-15, :trade(person, :farmer)),
           sway(-15, :means(person, :rich)),
+          sway(-80, :post(:mayor, person)),
         ],
         effects: [:presence(person, :gone)],
       },

@@ -38,7 +38,7 @@ pub fn assay(year: Year) -> Rule {
     outcomes: [
       Outcome {
         text: "The mine fails. The pumps are drawn and the shafts left to flood.",
-        odds: 3 * depth - 200,
+        odds: 5 * depth - 230,
         sways: [
           sway(250, :mine(:thin)),
           sway(120, :price(:low)),
