@@ -37,6 +37,11 @@ pub data Rule {
 // The rule of a question that can't arise in any version, such as one about a child's trade.
 pub fn never_arises() -> Rule { Rule {} }
 
+// Returns everything that can bear on the question.
+pub fn Rule.conditions(self) -> List<Condition> {
+  @needs + @outcomes.flat_map(outcome => outcome.needs + outcome.sways.map(sway => sway.condition))
+}
+
 pub type Choice = outcome(Size) | nothing
 
 // One question in one version. Only what came before the question is visible from here.
@@ -50,8 +55,12 @@ pub fn Occasion.meets_all(self, conditions: [Condition]) -> Bool {
   conditions.all(condition => @meets(condition))
 }
 
+pub fn Occasion.pull(self, sway: Sway) -> Int {
+  if @meets(sway.condition) { sway.shift } else { 0 }
+}
+
 pub fn Occasion.odds(self, outcome: Outcome) -> Int {
-  outcome.odds + outcome.sways.sum(sway => if @meets(sway.condition) { Int(sway.shift) } else { 0 })
+  outcome.odds + outcome.sways.sum(sway => @pull(sway))
 }
 
 pub fn Occasion.allows(self, rule: Rule, choice: Choice) -> Bool {

@@ -1,0 +1,101 @@
+// Finds where two versions differ, and why.
+//
+// Luck is shared, so a question can only go two ways if a decree says so, or if a fact in its rule
+// differs. A fact can only differ if an earlier question went two ways. Following those two steps
+// back has to end at a decree.
+import ./facts { Fact }
+import ./history { History }
+import ./questions { Question, Turn }
+import ./rule { Choice, Condition, Occasion, Outcome, Rule }
+import ./rulebook
+
+// Two versions of the same town.
+pub data Pair { a: read History, b: read History }
+
+// `cause` went two ways, so the circumstance differed when `effect` came up, and it went two ways.
+pub data Link { effect: Question, circumstance: Fact, cause: Question }
+
+// The links run backward in time, from the difference that was asked about to the decree.
+pub data Chain { links: List<Link>, decree: Question }
+
+pub fn Pair.differs_on(self, question: Question) -> Bool {
+  @a.choice(question) != @b.choice(question)
+}
+
+// Returns every question that went two ways, in order of time.
+pub fn Pair.differences(self) -> List<Question> {
+  var asked = Set.of(@a.chronicle.events.map(event => event.question))
+  for event in @b.chronicle.events { asked.add(event.question) }
+  asked.keys().filter(question => @differs_on(question)).sorted_by(question => question.turn())
+}
+
+// Whether a decree that only one version has decided this question there.
+pub fn Pair.is_parted_by_decree(self, question: Question) -> Bool {
+  @a.decrees.get(question) != @b.decrees.get(question)
+    and (@a.is_decreed(question) or @b.is_decreed(question))
+}
+
+pub fn Pair.trace(self, question: Question) -> Chain {
+  require @differs_on(question)
+
+  var links = List<Link>(), effect = question
+  while not @is_parted_by_decree(effect) {
+    condition = @turning_point(effect) else panic("the same circumstances meet the same luck")
+    cause = @source(condition.fact, effect.turn()) else panic("only an event changes a fact")
+    links.push(Link { effect, circumstance: condition.fact, cause })
+    effect = cause
+  }
+
+  Chain { links, decree: effect }
+}
+
+// Returns the question that made this fact true in one version and not in the other, as of a turn.
+// The event that made it true is the better answer, unless both versions have that event.
+pub fn Pair.source(self, fact: Fact, turn: Turn) -> Question? {
+  in_a = @a.chronicle.setting(fact, turn)
+  in_b = @b.chronicle.setting(fact, turn)
+  for candidate in if @a.chronicle.holds(fact, turn) { [in_a, in_b] } else { [in_b, in_a] } {
+    if candidate is some(setting) and @differs_on(setting.question) { return setting.question }
+  }
+
+  none
+}
+
+// Returns the condition that did most to send this question two ways.
+fn Pair.turning_point(self, question: Question) -> Condition? {
+  rule = rulebook.rule_for(question)
+  in_a = @a.occasion(question)
+  in_b = @b.occasion(question)
+  if first_differing(rule.needs, in_a, in_b) is some(need) { return need }
+
+  // A decree that both versions have may have lapsed in one.
+  if @a.decrees.get(question) is some(:outcome(at))
+      and @a.is_decreed(question) != @b.is_decreed(question) {
+    return first_differing(rule.outcomes[at].needs, in_a, in_b)
+  }
+
+  // Outcomes are tried in order, so the earlier of the two was tried in both and came up in one.
+  at_a = position(rule, @a.choice(question))
+  at_b = position(rule, @b.choice(question))
+  if at_a < at_b {
+    advantage(rule.outcomes[at_a], in_a, in_b)
+  } else {
+    advantage(rule.outcomes[at_b], in_b, in_a)
+  }
+}
+
+fn position(rule: Rule, choice: Choice) -> Size {
+  if choice is :outcome(at) { at } else { rule.outcomes.size }
+}
+
+// Returns the strongest reason that an outcome came up on one occasion and not on the other.
+fn advantage(outcome: Outcome, came_up: Occasion, did_not: Occasion) -> Condition? {
+  if first_differing(outcome.needs, came_up, did_not) is some(need) { return need }
+
+  helpful = outcome.sways.filter(sway => came_up.pull(sway) > did_not.pull(sway))
+  helpful.max_by(sway => Int(sway.shift).abs())?.condition
+}
+
+fn first_differing(conditions: [Condition], one: Occasion, other: Occasion) -> Condition? {
+  conditions.first_where(condition => one.meets(condition) != other.meets(condition))
+}

@@ -1,0 +1,115 @@
+import ./chronicle { Chronicle, Event }
+import ./samples { Whim, altered }
+
+const first_assay = Question { year: 1878, matter: :assay }
+
+// Reads what was true just before a question straight from the events.
+fn state_before(history: History, subject: Fact, question: Question) -> Fact {
+  for _, event in reverse history.chronicle.events {
+    if event.question.turn() >= question.turn() { continue }
+    if event.effects.last_where(fact => fact.blank() == subject.blank()) is some(fact) {
+      return fact
+    }
+  }
+
+  subject.blank()
+}
+
+fn sets(history: History, question: Question, subject: Fact) -> Bool {
+  history.chronicle.event(question) is some(event)
+    and event.effects.any(fact => fact.blank() == subject.blank())
+}
+
+fn expect_sound(pair: Pair, link: Link) {
+  expect link.cause.turn() < link.effect.turn()
+  expect pair.a.chronicle.event(link.cause)?.outcome != pair.b.chronicle.event(link.cause)?.outcome
+  expect sets(pair.a, link.cause, link.circumstance) or sets(pair.b, link.cause, link.circumstance)
+  expect (state_before(pair.a, link.circumstance, link.effect) == link.circumstance)
+    != (state_before(pair.b, link.circumstance, link.effect) == link.circumstance)
+  expect rulebook.rule_for(link.effect)
+    .conditions()
+    .any(condition => condition.fact == link.circumstance)
+}
+
+fn expect_all_explained(pair: Pair) {
+  differences = pair.differences()
+  for event in pair.a.chronicle.events + pair.b.chronicle.events {
+    is_shared = pair.a.chronicle.events.has(event) and pair.b.chronicle.events.has(event)
+    expect differences.has(event.question) != is_shared
+  }
+
+  for question in differences {
+    chain = pair.trace(question)
+    expect pair.a.decrees.get(chain.decree) != pair.b.decrees.get(chain.decree)
+
+    // The rest of the chain is the chain of an earlier difference, so it has been checked already.
+    if chain.links.first() is some(link) {
+      expect link.effect == question
+      expect_sound(pair, link)
+      expect pair.trace(link.cause) == Chain { links: copy chain.links[1..], decree: chain.decree }
+    } else {
+      expect chain.decree == question
+    }
+  }
+}
+
+test "every difference between a version and its branch leads back to the decree" (
+  seed: u64,
+  first: Whim,
+  second: Whim,
+) {
+  set_time_limit(240s)
+  parent = altered(History.new(seed), first)
+  expect_all_explained(Pair { a: parent, b: altered(parent, second) })
+}
+
+test "so does every difference between distant cousins, whose shared decrees may lapse" {
+  set_time_limit(120s)
+  seed: u16 = each(2, 3, 4, 8, 13, 16)
+  var trunk = History.new(seed)
+  for step in u16(0)..12 {
+    trunk = altered(trunk, Whim { event: seed + step * 5, choice: u8(step) })
+  }
+
+  left = altered(trunk.branch(first_assay, :outcome(0)), Whim { event: seed, choice: 0 })
+  right = altered(altered(trunk, Whim { event: 1, choice: 1 }), Whim { event: seed, choice: 0 })
+  expect_all_explained(Pair { a: left, b: right })
+  expect_all_explained(Pair { a: trunk, b: left })
+}
+
+test "undoing the century's last birth changes nothing else" {
+  original = History.new(1)
+  last = original.chronicle.events.last_where(event => event.question.matter is :birth(_, _))
+    else panic("there are births")
+  spared = original.branch(last.question, :nothing)
+  expect Pair { a: original, b: spared }.differences() == [last.question]
+}
+
+test "the cause that's named is one that pushed the outcome the way it went" {
+  var hard_times = Chronicle.new()
+  effects: List<Fact> = [:mine(:thin), :price(:low), :aggrieved(true)]
+  hard_times.record(Event {
+    question: first_assay,
+    outcome: 0,
+    text: "",
+    effects,
+    prominence: :everyday,
+  })
+
+  outcome = Outcome {
+    text: "",
+    odds: 0,
+    sways: [
+      rule.sway(10, :price(:low)),
+      rule.sway(-90, :aggrieved(true)),
+      rule.sway(50, :mine(:thin)),
+    ],
+  }
+
+  question = Question { year: 1900, matter: :assay }
+  good_times = Chronicle.new()
+  hard = Occasion { past: hard_times, question }
+  good = Occasion { past: good_times, question }
+  expect advantage(outcome, hard, good) == rule.when(:mine(:thin))
+  expect advantage(outcome, good, hard) == rule.when(:aggrieved(true))
+}
