@@ -1,7 +1,7 @@
 // The only module that reads or prints.
 import cli
-import ./history { History }
-import ./names
+import io
+import ./session { Session }
 
 // Tells a century of a copper town, and what would have followed if one event had gone otherwise.
 data Options {
@@ -13,10 +13,20 @@ Options is cli.Cli { seed as "--seed N" }
 fn main() -> u8 {
   options = cli.read<Options>("mine") catch e { return cli.report(e) }
   seed = options.seed else u64(Random.below(1_000_000))
-  Console.print(names.town(seed))
-  for event in History.new(seed).chronicle.events {
-    Console.print("{event.question.year} {event.text}")
-  }
-
+  converse(seed) catch e { return io.report(1, "mine: {e}") }
   0
+}
+
+fn converse(seed: u64) {
+  var session = Session.new(seed)
+  print(session.opening())
+
+  var input = io.stdin()
+  while not session.is_over and input.read_line() is some(line) {
+    print(session.answer(line.utf8_lossy()))
+  }
+}
+
+fn print(text: Str) {
+  for line in text.lines() { Console.print(line) }
 }

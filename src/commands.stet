@@ -1,0 +1,48 @@
+// What a reader can type.
+import ./historian/annals { Years }
+import ./people { Year, first_year, last_year }
+
+pub type Command = read(Years?) | find(words: List<Text>) | help | quit
+
+// A line that can't be acted on, and what to tell the reader.
+pub data Refusal { advice: Text }
+
+pub table Verb | usage: Str     | purpose: Str {
+  read         | "read [YEARS]" | "the century in outline, or everything in 1884, 1880-1890 or all"
+  find         | "find WORDS"   | "every event that mentions the words"
+  help         | "help"         | "this list"
+  quit         | "quit"         | "close the book"
+}
+
+// Returns none for a blank line.
+pub fn parse(line: Str) -> Command? {
+  words = line.lower_ascii().words().map(word => "{word}")
+  verb = Verb.from_name(try words.first())
+    else fail Refusal { advice: "That isn't a command. Type help to see them." }
+  match (verb, words[1..]) {
+    (:read, []) => :read(none)
+    (:read, [years]) => :read(parse_years(years))
+    (:find, [_, ..]) => :find(copy words[1..])
+    (:help, _) => :help
+    (:quit, []) => :quit
+    else => fail Refusal { advice: "Write it as: {verb.usage}" }
+  }
+}
+
+fn parse_years(word: Str) -> Years {
+  if word == "all" { return annals.century }
+
+  (first, last) = word.cut('-')
+  from = parse_year(first)
+  to = parse_year(last else first)
+  if from > to {
+    fail Refusal { advice: "Put the earlier year first, as in 1880-1890." }
+  }
+
+  Years { from, to }
+}
+
+fn parse_year(word: Str) -> Year {
+  if word.parse_digits(10) is some(number) and Year.of(number) is some(year) { return year }
+  fail Refusal { advice: "The chronicle's years run from {first_year} to {last_year}." }
+}

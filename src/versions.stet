@@ -1,0 +1,64 @@
+// The versions that a reader has made, and the citations by which their events are named.
+import ./history { History }
+import ./people { Year }
+import ./questions { Question }
+import ./rule { Choice }
+import ./rulebook
+
+pub data Version { name: Text, history: History, parent: Size? }
+
+// Versions are only ever added, so a name or a citation keeps its meaning.
+pub type Shelf { pub readonly versions: List<Version> }
+
+pub fn Shelf.new(seed: u64) -> Shelf {
+  Shelf { versions: [Version { name: name_at(0), history: History.new(seed), parent: none }] }
+}
+
+pub fn Shelf.find(self, name: Str) -> Size? {
+  @versions.find_where(version => version.name.equals_no_case_ascii(name))
+}
+
+// Names run from A to Z, and then on from AA.
+fn name_at(at: Size) -> Text {
+  letter = Char(u8('A' + at % 26))
+  if at < 26 { "{letter}" } else { "{name_at(at / 26 - 1)}{letter}" }
+}
+
+// Returns the questions that the chronicle lists for a year, in order. Those are its events, and
+// whatever was prevented by decree.
+pub fn Version.entries(self, year: Year) -> List<Question> {
+  var entries = @history.chronicle.events.filter_map(event => if event.question.year == year {
+    event.question
+  } else {
+    none
+  })
+
+  for question, choice in @history.decrees {
+    if question.year == year and choice == :nothing and @history.is_decreed(question) {
+      entries.push(question)
+    }
+  }
+
+  entries.sorted_by(question => question.turn())
+}
+
+// Returns a citation such as B1884.3, for the third entry of 1884 in version B.
+pub fn Version.citation(self, question: Question) -> Text? {
+  "{@name}{question.year}.{(try @entries(question.year).find(question)) + 1}"
+}
+
+// Returns what the chronicle says of one of its entries.
+pub fn Version.telling(self, question: Question) -> Text {
+  words = wording(question, @history.choice(question))
+  if @history.is_decreed(question) { "By decree: {words}" } else { words }
+}
+
+pub fn wording(question: Question, choice: Choice) -> Text {
+  rule = rulebook.rule_for(question)
+  match choice {
+    :outcome(at) => rule.outcomes[at].text
+    :nothing => rule.otherwise else panic("nothing is only told of where it can be decreed")
+  }
+}
+
+expect [0, 25, 26, 27, 701, 702].map(at => name_at(at)) == ["A", "Z", "AA", "AB", "ZZ", "AAA"]
