@@ -2,16 +2,30 @@
 import ./historian/annals { Years }
 import ./people { Year, first_year, last_year }
 
-pub type Command = read(Years?) | find(words: List<Text>) | help | quit
+pub type Command =
+  | read(Years?)
+  | find(words: List<Text>)
+  | choices(Citation)
+  | decree(Citation, choice: Int)
+  | versions
+  | switch(version: Text)
+  | help
+  | quit
+
+// As in B1884.3. Without the letter, it's in the version that's being read.
+pub data Citation { version: Text?, year: Year, number: Int }
 
 // A line that can't be acted on, and what to tell the reader.
 pub data Refusal { advice: Text }
 
-pub table Verb | usage: Str     | purpose: Str {
-  read         | "read [YEARS]" | "the century in outline, or everything in 1884, 1880-1890 or all"
-  find         | "find WORDS"   | "every event that mentions the words"
-  help         | "help"         | "this list"
-  quit         | "quit"         | "close the book"
+pub table Verb | usage: Str         | purpose: Str {
+  read         | "read [YEARS]"     | "the century in outline, or everything in 1884, 1880-1890 or all"
+  find         | "find WORDS"       | "every event that mentions the words"
+  decree       | "decree EVENT [N]" | "list an event's other outcomes, or start a version with the Nth"
+  versions     | "versions"         | "every version so far, and the decree that made it"
+  switch       | "switch VERSION"   | "read another version"
+  help         | "help"             | "this list"
+  quit         | "quit"             | "close the book"
 }
 
 // Returns none for a blank line.
@@ -23,6 +37,11 @@ pub fn parse(line: Str) -> Command? {
     (:read, []) => :read(none)
     (:read, [years]) => :read(parse_years(years))
     (:find, [_, ..]) => :find(copy words[1..])
+    (:decree, [event]) => :choices(parse_citation(event))
+    (:decree, [event, number]) if parse_number(number) is some(choice) =>
+      :decree(parse_citation(event), choice)
+    (:versions, []) => :versions
+    (:switch, [version]) => :switch(version)
     (:help, _) => :help
     (:quit, []) => :quit
     else => fail Refusal { advice: "Write it as: {verb.usage}" }
@@ -43,6 +62,20 @@ fn parse_years(word: Str) -> Years {
 }
 
 fn parse_year(word: Str) -> Year {
-  if word.parse_digits(10) is some(number) and Year.of(number) is some(year) { return year }
+  if parse_number(word) is some(number) and Year.of(number) is some(year) { return year }
   fail Refusal { advice: "The chronicle's years run from {first_year} to {last_year}." }
 }
+
+fn parse_citation(word: Str) -> Citation {
+  letters = word.bytes.find_where(byte => not byte.is_letter()) else word.size
+  (year, after_dot) = word[letters..].cut('.')
+  number = parse_number(after_dot else "")
+    else fail Refusal { advice: "Name an event as the chronicle does, as in A1884.3." }
+  Citation {
+    version: if letters > 0 { word[..letters] } else { none },
+    year: parse_year(year),
+    number,
+  }
+}
+
+fn parse_number(word: Str) -> Int? { Int.of(try word.parse_digits(10)) }

@@ -26,3 +26,54 @@ test "a line that makes no sense gets advice" {
     expect session.says("read {years}") == "The chronicle's years run from 1870 to 1969."
   }
 }
+
+test "the opening offers to make the mine fail" (seed: u64) {
+  expect Session.new(seed).opening().contains("  1  The mine fails.")
+}
+
+test "a decree starts a new version, and the old one reads as it did" {
+  var session = Session.new(8)
+  original = session.answer("read all")
+  expect session.says("decree 1878.1 1").contains("You are reading version B.")
+  expect session.says("read 1878").starts_with("B1878.1 By decree: The mine fails.")
+  expect session.answer("read all") != original
+  expect session.says("switch a") == "You are reading version A."
+  expect session.answer("read all") == original
+}
+
+test "any version can be branched, whichever is being read" {
+  var session = Session.new(8)
+  _ = session.answer("decree A1878.1 1")
+  _ = session.answer("decree A1870.1 1")
+  _ = session.answer("decree B1870.2 1")
+  listed = session.says("versions")
+  expect listed.starts_with(
+    "A The century as luck had it. B From A, at B1878.1. By decree: The mine"
+  )
+  expect listed.contains("C From A, at C1870.1.") and listed.contains("* D From B, at D1870.2.")
+  expect session.says("read 1878").contains("By decree: The mine fails.")
+}
+
+test "what a decree prevented is listed, and can be decreed back" {
+  var session = Session.new(8)
+  original = session.says("find meets")
+  _ = session.answer("decree 1870.1 1")
+  expect session.says("decree B1870.1")
+    .contains("never comes to the town. You could decree instead: 1")
+  _ = session.answer("decree B1870.1 1")
+  expect session.says("find meets").replace("C1", "A1") == original
+}
+
+test "a decree that can't be made starts no version" {
+  var session = Session.new(8)
+  for number in ["0", "4", "9223372036854775807"] {
+    expect session.says("decree 1878.1 {number}")
+      == "There's no such outcome. To list them, type: decree A1878.1"
+  }
+
+  expect session.says("decree 1878.1 fail") == "Write it as: decree EVENT [N]"
+  expect session.says("decree 1878") == "Name an event as the chronicle does, as in A1884.3."
+  expect session.says("decree 1878.0 1") == "The chronicle of A has no such event in 1878."
+  expect session.says("decree B1878.1 1") == "There's no such version. Type versions to see them."
+  expect session.says("versions") == "* A The century as luck had it."
+}

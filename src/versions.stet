@@ -5,17 +5,32 @@ import ./questions { Question }
 import ./rule { Choice }
 import ./rulebook
 
-pub data Version { name: Text, history: History, parent: Size? }
+pub data Version { name: Text, history: History, origin: Origin? }
+
+// The version that another branched from, and the question that was decreed there.
+pub data Origin { parent: Size, question: Question }
 
 // Versions are only ever added, so a name or a citation keeps its meaning.
 pub type Shelf { pub readonly versions: List<Version> }
 
 pub fn Shelf.new(seed: u64) -> Shelf {
-  Shelf { versions: [Version { name: name_at(0), history: History.new(seed), parent: none }] }
+  Shelf { versions: [Version { name: name_at(0), history: History.new(seed), origin: none }] }
 }
 
 pub fn Shelf.find(self, name: Str) -> Size? {
   @versions.find_where(version => version.name.equals_no_case_ascii(name))
+}
+
+// Adds the version in which this question goes another way, and returns its position.
+pub fn Shelf.branch(edit self, parent: Size, question: Question, choice: Choice) -> Size {
+  history = @versions[parent].history.branch(question, choice)
+  @versions.push(Version {
+    name: name_at(@versions.size),
+    history,
+    origin: Origin { parent, question },
+  })
+
+  @versions.size - 1
 }
 
 // Names run from A to Z, and then on from AA.
@@ -45,6 +60,10 @@ pub fn Version.entries(self, year: Year) -> List<Question> {
 // Returns a citation such as B1884.3, for the third entry of 1884 in version B.
 pub fn Version.citation(self, question: Question) -> Text? {
   "{@name}{question.year}.{(try @entries(question.year).find(question)) + 1}"
+}
+
+pub fn Version.cite(self, question: Question) -> Text {
+  @citation(question) else panic("a version only cites its own entries")
 }
 
 // Returns what the chronicle says of one of its entries.
