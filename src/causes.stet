@@ -41,7 +41,7 @@ pub fn Pair.trace(self, question: Question) -> Chain {
   var links = List<Link>(), effect = question
   while not @is_parted_by_decree(effect) {
     condition = @turning_point(effect) else panic("the same circumstances meet the same luck")
-    cause = @source(condition.fact, effect.turn()) else panic("only an event changes a fact")
+    cause = @origin(condition.fact, effect.turn())
     links.push(Link { effect, circumstance: condition.fact, cause })
     effect = cause
   }
@@ -51,14 +51,22 @@ pub fn Pair.trace(self, question: Question) -> Chain {
 
 // Returns the question that made this fact true in one version and not in the other, as of a turn.
 // The event that made it true is the better answer, unless both versions have that event.
-pub fn Pair.source(self, fact: Fact, turn: Turn) -> Question? {
+pub fn Pair.origin(self, fact: Fact, turn: Turn) -> Question {
+  require @a.chronicle.holds(fact, turn) != @b.chronicle.holds(fact, turn)
+
   in_a = @a.chronicle.setting(fact, turn)
   in_b = @b.chronicle.setting(fact, turn)
   for candidate in if @a.chronicle.holds(fact, turn) { [in_a, in_b] } else { [in_b, in_a] } {
     if candidate is some(setting) and @differs_on(setting.question) { return setting.question }
   }
 
-  none
+  panic("only an event changes a fact")
+}
+
+// Returns a fact that bore on the question and was true in only one version, if there is one.
+pub fn Pair.changed_circumstance(self, question: Question) -> Fact? {
+  conditions = rulebook.rule_for(question).conditions()
+  first_differing(conditions, @a.occasion(question), @b.occasion(question))?.fact
 }
 
 // Returns the condition that did most to send this question two ways.

@@ -7,6 +7,9 @@ pub type Command =
   | find(words: List<Text>)
   | choices(Citation)
   | decree(Citation, choice: Int)
+  | differences(Years)
+  | why(Citation, against: Text?)
+  | why_words(words: List<Text>)
   | versions
   | switch(version: Text)
   | help
@@ -18,14 +21,16 @@ pub data Citation { version: Text?, year: Year, number: Int }
 // A line that can't be acted on, and what to tell the reader.
 pub data Refusal { advice: Text }
 
-pub table Verb | usage: Str         | purpose: Str {
-  read         | "read [YEARS]"     | "the century in outline, or everything in 1884, 1880-1890 or all"
-  find         | "find WORDS"       | "every event that mentions the words"
-  decree       | "decree EVENT [N]" | "list an event's other outcomes, or start a version with the Nth"
-  versions     | "versions"         | "every version so far, and the decree that made it"
-  switch       | "switch VERSION"   | "read another version"
-  help         | "help"             | "this list"
-  quit         | "quit"             | "close the book"
+pub table Verb | usage: Str            | purpose: Str {
+  read         | "read [YEARS]"        | "the century in outline, or everything in 1884, 1880-1890 or all"
+  find         | "find WORDS"          | "every event that mentions the words"
+  decree       | "decree EVENT [N]"    | "list an event's other outcomes, or start a version with the Nth"
+  differences  | "differences [YEARS]" | "every event on which the two versions last compared differ"
+  why          | "why EVENT [VERSION]" | "the causes of a difference; or try words, as in: why school"
+  versions     | "versions"            | "every version so far, and the decree that made it"
+  switch       | "switch VERSION"      | "read another version"
+  help         | "help"                | "this list"
+  quit         | "quit"                | "close the book"
 }
 
 // Returns none for a blank line.
@@ -40,6 +45,11 @@ pub fn parse(line: Str) -> Command? {
     (:decree, [event]) => :choices(parse_citation(event))
     (:decree, [event, number]) if parse_number(number) is some(choice) =>
       :decree(parse_citation(event), choice)
+    (:differences, []) => :differences(annals.century)
+    (:differences, [years]) => :differences(parse_years(years))
+    (:why, [event]) if is_citation(event) => :why(parse_citation(event), none)
+    (:why, [event, version]) if is_citation(event) => :why(parse_citation(event), version)
+    (:why, [_, ..]) => :why_words(copy words[1..])
     (:versions, []) => :versions
     (:switch, [version]) => :switch(version)
     (:help, _) => :help
@@ -65,6 +75,8 @@ fn parse_year(word: Str) -> Year {
   if parse_number(word) is some(number) and Year.of(number) is some(year) { return year }
   fail Refusal { advice: "The chronicle's years run from {first_year} to {last_year}." }
 }
+
+fn is_citation(word: Str) -> Bool { word.has('.') and word.bytes.any(byte => byte.is_digit()) }
 
 fn parse_citation(word: Str) -> Citation {
   letters = word.bytes.find_where(byte => not byte.is_letter()) else word.size

@@ -12,9 +12,9 @@ pub table Mine | state: Str {
 pub type Price = high | fair | low
 
 pub table Presence | state: Str {
-  unknown          | "had never been seen in the town"
-  here             | "lived in the town"
-  gone             | "had left the town"
+  unknown          | "had never appeared"
+  here             | "was living in town"
+  gone             | "had left town"
   dead             | "was dead"
 }
 
@@ -48,10 +48,10 @@ pub table Building | the: Str               | some: Str             | the_end: S
 }
 
 // Something that stays with a person.
-pub table Mark | with_it: Str             | without_it: Str {
-  schooled     | "had been to school"     | "had no schooling"
-  admired      | "had a name in the town" | "had made no name in the town"
-  blacklisted  | "was on the blacklist"   | "was not on the blacklist"
+pub table Mark | with_it: Str           | without_it: Str {
+  schooled     | "had been to school"   | "had no schooling"
+  admired      | "was admired"          | "was little known"
+  blacklisted  | "was on the blacklist" | "was not on the blacklist"
 }
 
 pub table Calamity | noun: Str {
@@ -113,37 +113,46 @@ pub fn Fact.blank(self) -> Fact {
   }
 }
 
-// A clause in the past tense, for the historian to put in a sentence.
-pub fn Fact.clause(self) -> Text {
+// A fact in the past tense, in two parts. Facts with the same blank have the same subject, so the
+// historian can contrast them without repeating it.
+pub data Clause { subject: Text, predicate: Text }
+
+pub Clause is Shown {
+  fn text(self) -> Text { "{@subject} {@predicate}" }
+}
+
+pub fn Fact.clause(self) -> Clause {
   match self {
-    :mine(mine) => "the mine was {mine.state}"
-    :price(price) => "the price of copper was {price.name}"
-    :stands(building, true) => "the town had {building.some}"
-    :stands(building, false) => "the town was without {building.some}"
-    :struck(calamity, year, true) => "there was a {calamity.noun} in {year}"
-    :struck(calamity, year, false) => "there was no {calamity.noun} in {year}"
-    :aggrieved(true) => "the miners had a grievance"
-    :aggrieved(false) => "the miners were content"
-    :timbered(true) => "the mine was soundly timbered"
-    :timbered(false) => "the mine was cheaply timbered"
-    :walkout(year, :avoided) => "nobody had called a strike in {year}"
-    :walkout(year, :won) => "a strike had been won in {year}"
-    :walkout(year, :broken) => "a strike had been broken in {year}"
-    :elected(year, true) => "the election of {year} was already won"
-    :elected(year, false) => "the election of {year} was still open"
-    :town_hall(some(party)) => "{party.holders} held the town hall"
-    :town_hall(none) => "no party held the town hall"
-    :post(post, some(person)) => "{person} was the {post.name}"
-    :post(post, none) => "the town had no {post.name}"
-    :presence(person, presence) => "{person} {presence.state}"
-    :met(woman, man, true) => "{woman} and {man} had met"
-    :met(woman, man, false) => "{woman} and {man} had never met"
-    :bond(person, :single) => "{person} was unattached"
-    :bond(person, :courting(other)) => "{person} was courting {other}"
-    :bond(person, :married(other)) => "{person} was married to {other}"
-    :trade(person, trade) => "{person} was {trade.title}"
-    :means(person, means) => "{person} was {means.state}"
-    :mark(person, mark, true) => "{person} {mark.with_it}"
-    :mark(person, mark, false) => "{person} {mark.without_it}"
+    :mine(mine) => say("the mine", "was {mine.state}")
+    :price(price) => say("the price of copper", "was {price.name}")
+    :stands(building, true) => say("the town", "had {building.some}")
+    :stands(building, false) => say("the town", "lacked {building.some}")
+    :struck(calamity, _, true) => say("the year", "had brought a {calamity.noun}")
+    :struck(calamity, _, false) => say("the year", "had brought no {calamity.noun}")
+    :aggrieved(true) => say("the miners", "had a grievance")
+    :aggrieved(false) => say("the miners", "were content")
+    :timbered(true) => say("the mine", "was soundly timbered")
+    :timbered(false) => say("the mine", "was cheaply timbered")
+    :walkout(_, :avoided) => say("the miners", "had not come out")
+    :walkout(_, :won) => say("the miners", "had just won a strike")
+    :walkout(_, :broken) => say("the miners", "had just lost a strike")
+    :elected(_, true) => say("the election", "had gone to someone else")
+    :elected(_, false) => say("the election", "was still open")
+    :town_hall(some(party)) => say("the town hall", "was held by {party.holders}")
+    :town_hall(none) => say("the town hall", "was held by no party")
+    :post(post, some(person)) => say("the town", "had {person} as {post.name}")
+    :post(post, none) => say("the town", "had no {post.name}")
+    :presence(person, presence) => say("{person}", presence.state)
+    :met(woman, man, true) => say("{woman} and {man}", "had met")
+    :met(woman, man, false) => say("{woman} and {man}", "had never met")
+    :bond(person, :single) => say("{person}", "was unattached")
+    :bond(person, :courting(other)) => say("{person}", "was courting {other}")
+    :bond(person, :married(other)) => say("{person}", "was married to {other}")
+    :trade(person, trade) => say("{person}", "was {trade.title}")
+    :means(person, means) => say("{person}", "was {means.state}")
+    :mark(person, mark, true) => say("{person}", mark.with_it)
+    :mark(person, mark, false) => say("{person}", mark.without_it)
   }
 }
+
+fn say(subject: Str, predicate: Str) -> Clause { Clause { subject, predicate } }

@@ -1,6 +1,7 @@
 // A reader's sitting: takes a line, and returns the answer to print.
 import ./commands { Citation, Command, Refusal, Verb }
 import ./historian/annals
+import ./historian/explanations { Study }
 import ./names
 import ./page { Page }
 import ./people { first_year, last_year }
@@ -12,7 +13,8 @@ const first_assay = Question { year: 1878, matter: :assay }
 
 pub type Session {
   shelf: Shelf,
-  current: Size = 0,  // the version that's being read
+  current: Size = 0,               // the version that's being read
+  compared: (Size, Size)? = none,  // the two versions that were last set side by side
   pub readonly is_over: Bool = false,
 }
 
@@ -60,6 +62,18 @@ fn Session.obey(edit self, command: Command, edit page: Page) {
       annals.write_choices(edit page, @shelf.versions[version], question)
     }
     :decree(citation, number) => @decree(citation, number, edit page)
+    :differences(years) => @study_of(@current).write_differences(edit page, years)
+    :why(citation, against) => {
+      (version, question) = @look_up(citation)
+      study = if against is some(name) {
+        @study(@version_named(name), version)
+      } else {
+        @study_of(version)
+      }
+
+      study.write_why(edit page, question)
+    }
+    :why_words(words) => @study_of(@current).write_why_of_words(edit page, words)
     :versions => annals.write_versions(edit page, @shelf, @current)
     :switch(name) => {
       @current = @version_named(name)
@@ -78,9 +92,34 @@ fn Session.decree(edit self, citation: Citation, number: Int, edit page: Page) {
     }
 
   @current = @shelf.branch(parent, question, choice)
+  @compared = (parent, @current)
   page.paragraph(
     "The century runs again. You are reading version {@shelf.versions[@current].name}."
   )
+}
+
+fn Session.study(self, a: Size, b: Size) -> Study {
+  if a == b {
+    fail Refusal { advice: "It takes two different versions to compare." }
+  }
+
+  Study { a: @shelf.versions[a], b: @shelf.versions[b] }
+}
+
+// Returns the versions that a question about this one is most likely to mean: the two that were
+// last compared if it was one of them, or else it and its parent. The original has no parent, so it
+// goes with the version that's being read, or with the newest.
+fn Session.counterparts(self, version: Size) -> (Size, Size) {
+  (a, b) = @compared
+    else fail Refusal { advice: "There's only one version so far. Decree something first." }
+  if version == a or version == b { return (a, b) }
+  if @shelf.versions[version].origin is some(origin) { return (origin.parent, version) }
+  (version, if @current == version { @shelf.versions.size - 1 } else { @current })
+}
+
+fn Session.study_of(self, version: Size) -> Study {
+  (a, b) = @counterparts(version)
+  @study(a, b)
 }
 
 fn Session.version_named(self, name: Str) -> Size {

@@ -77,3 +77,35 @@ test "a decree that can't be made starts no version" {
   expect session.says("decree B1878.1 1") == "There's no such version. Type versions to see them."
   expect session.says("versions") == "* A The century as luck had it."
 }
+
+test "why follows a difference forward from the decree" {
+  var session = Session.new(8)
+  _ = session.answer("decree 1878.1 1")
+  expect session.says("why 1878.1").starts_with("A and B differ here because you said so. A1878.1")
+  told = session.says("why thrown out of work")
+  expect told.starts_with("A and B differ here because of a decree, 1 step back.")
+  expect told.contains("B1878.1 By decree: The mine fails.")
+  expect told.contains("So in 1878, the mine was closed in B, but was booming in A.")
+  expect told.contains("is thrown out of work with the mine shut. [B only]")
+}
+
+test "why says so when nothing differs" {
+  var session = Session.new(8)
+  expect session.says("why 1870.1") == "There's only one version so far. Decree something first."
+  _ = session.answer("decree 1878.1 1")
+  expect session.says("why 1870.1").ends_with("Nothing that bore on it was different.")
+  expect session.says("why dragons") == "No difference between A and B mentions that."
+  expect session.says("differences 1870-1877") == "A and B agree on all of that."
+  expect session.says("why B1878.1 B") == "It takes two different versions to compare."
+}
+
+test "why sets an event against the last comparison, or else against its version's parent" {
+  var session = Session.new(8)
+  _ = session.answer("decree A1878.1 1")
+  _ = session.answer("decree B1870.1 1")
+  expect session.says("why B1878.1").contains("the same way in B and C")
+  expect session.says("why A1878.1").starts_with("A and C differ")
+  expect session.says("why B1878.1 A").starts_with("A and B differ")
+  _ = session.answer("decree A1870.2 1")
+  expect session.says("why B1878.1").starts_with("A and B differ")
+}

@@ -1,0 +1,118 @@
+// Puts differences and their chains of causes into words.
+import ../causes { Chain, Link, Pair }
+import ../facts { Fact }
+import ../page { Page }
+import ../questions { Question, Turn }
+import ../versions { Version }
+import ./annals { Years }
+
+// Two versions under study. The historian speaks of how `b` departs from `a`.
+pub data Study { a: read Version, b: read Version }
+
+pub fn Study.pair(self) -> Pair { Pair { a: @a.history, b: @b.history } }
+
+// Cites a question that at least one of the versions has an entry for.
+pub fn Study.cite(self, question: Question) -> Text { @b.citation(question) else @a.cite(question) }
+
+// Says what was true of a fact's subject in each version.
+pub fn Study.contrast(self, subject: Fact, turn: Turn) -> Text {
+  in_a = @a.history.chronicle.state(subject, turn).clause()
+  in_b = @b.history.chronicle.state(subject, turn).clause()
+  "{in_b} in {@b.name}, but {in_a.predicate} in {@a.name}"
+}
+
+pub fn Study.write_difference(self, edit page: Page, question: Question) {
+  for (version, other) in [(@a, @b), (@b, @a)] {
+    citation = version.citation(question) else continue
+    aside = if other.citation(question) is none { " [{version.name} only]" } else { "" }
+    page.entry(citation, "{version.telling(question)}{aside}")
+  }
+}
+
+pub fn Study.write_differences(self, edit page: Page, years: Years) {
+  differences = @pair().differences().filter(question => years.from <= question.year <= years.to)
+  for question in differences { @write_difference(edit page, question) }
+  if differences.is_empty() {
+    page.paragraph("{@a.name} and {@b.name} agree on all of that.")
+  }
+}
+
+// Tells the whole chain, forward from its decree.
+pub fn Study.write_chain(self, edit page: Page, chain: Chain) {
+  @write_difference(edit page, chain.decree)
+  for _, link in reverse chain.links { @write_link(edit page, link) }
+}
+
+fn Study.write_link(self, edit page: Page, link: Link) {
+  page.entry(
+    "   |",
+    "So in {link.effect.year}, {@contrast(link.circumstance, link.effect.turn())}.",
+  )
+  @write_difference(edit page, link.effect)
+}
+
+// Explains why an entry of either version is missing from the other, or why it isn't.
+pub fn Study.write_why(self, edit page: Page, question: Question) {
+  pair = @pair()
+  if pair.differs_on(question) {
+    chain = pair.trace(question)
+    steps = chain.links.size
+    page.paragraph(
+      if steps == 0 {
+        "{@a.name} and {@b.name} differ here because you said so."
+      } else {
+        "{@a.name} and {@b.name} differ here because of a decree, {steps.with_noun("step", "steps")} back."
+      }
+    )
+    page.gap()
+    @write_chain(edit page, chain)
+    return
+  }
+
+  teller = if @b.citation(question) is none { @a } else { @b }
+  annals.write_entry(edit page, teller, question)
+  page.gap()
+  fact = pair.changed_circumstance(question) else {
+    page.paragraph(
+      "It goes the same way in {@a.name} and {@b.name}. Nothing that bore on it was different."
+    )
+    return
+  }
+
+  page.paragraph(
+    "It goes the same way in {@a.name} and {@b.name}, although {@contrast(fact, question.turn())}. This is how that came about:"
+  )
+  page.gap()
+  @write_chain(edit page, pair.trace(pair.origin(fact, question.turn())))
+}
+
+// Explains the most prominent difference that mentions the words, and cites the next few.
+pub fn Study.write_why_of_words(self, edit page: Page, words: [Text]) {
+  var matches = @pair().differences().filter(question => {
+    [@a, @b].any(
+      version => version.history.chronicle.event(question) is some(event)
+        and annals.mentions(event.text, words)
+    )
+  })
+
+  matches.sort_by(question => @obscurity(question))
+  first = matches.first() else {
+    page.paragraph("No difference between {@a.name} and {@b.name} mentions that.")
+    return
+  }
+
+  @write_why(edit page, first)
+  if matches.size > 1 {
+    page.heading("You might also ask about")
+    for question in matches[1..].first_items(5) { @write_difference(edit page, question) }
+    if matches.size > 6 { page.remark("And {matches.size - 6} more.") }
+  }
+}
+
+// Orders questions from the headlines down, by the more prominent of their two events.
+pub fn Study.obscurity(self, question: Question) -> Int {
+  ranks = [@a, @b].filter_map(
+    version => version.history.chronicle.event(question).map(event => Int(event.prominence))
+  )
+  ranks.min() else panic("one of the versions has an event for it")
+}
