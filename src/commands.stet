@@ -7,9 +7,11 @@ pub type Command =
   | find(words: List<Text>)
   | choices(Citation)
   | decree(Citation, choice: Int)
+  | compare(versions: List<Text>)
   | differences(Years)
   | why(Citation, against: Text?)
   | why_words(words: List<Text>)
+  | person(words: List<Text>)
   | versions
   | switch(version: Text)
   | help
@@ -21,16 +23,18 @@ pub data Citation { version: Text?, year: Year, number: Int }
 // A line that can't be acted on, and what to tell the reader.
 pub data Refusal { advice: Text }
 
-pub table Verb | usage: Str            | purpose: Str {
-  read         | "read [YEARS]"        | "the century in outline, or everything in 1884, 1880-1890 or all"
-  find         | "find WORDS"          | "every event that mentions the words"
-  decree       | "decree EVENT [N]"    | "list an event's other outcomes, or start a version with the Nth"
-  differences  | "differences [YEARS]" | "every event on which the two versions last compared differ"
-  why          | "why EVENT [VERSION]" | "the causes of a difference; or try words, as in: why school"
-  versions     | "versions"            | "every version so far, and the decree that made it"
-  switch       | "switch VERSION"      | "read another version"
-  help         | "help"                | "this list"
-  quit         | "quit"                | "close the book"
+pub table Verb | usage: Str                    | purpose: Str {
+  read         | "read [YEARS]"                | "the century in outline, or everything in 1884, 1880-1890 or all"
+  find         | "find WORDS"                  | "every event that mentions the words"
+  decree       | "decree EVENT [N]"            | "list an event's other outcomes, or start a version with the Nth"
+  compare      | "compare [VERSION [VERSION]]" | "the historian's report on two versions"
+  differences  | "differences [YEARS]"         | "every event on which the two versions last compared differ"
+  why          | "why EVENT [VERSION]"         | "the causes of a difference; or try words, as in: why school"
+  person       | "person NAME"                 | "how one person fared in every version"
+  versions     | "versions"                    | "every version so far, and the decree that made it"
+  switch       | "switch VERSION"              | "read another version"
+  help         | "help"                        | "this list"
+  quit         | "quit"                        | "close the book"
 }
 
 // Returns none for a blank line.
@@ -45,11 +49,13 @@ pub fn parse(line: Str) -> Command? {
     (:decree, [event]) => :choices(parse_citation(event))
     (:decree, [event, number]) if parse_number(number) is some(choice) =>
       :decree(parse_citation(event), choice)
+    (:compare, [] | [_] | [_, _]) => :compare(copy words[1..])
     (:differences, []) => :differences(annals.century)
     (:differences, [years]) => :differences(parse_years(years))
     (:why, [event]) if is_citation(event) => :why(parse_citation(event), none)
     (:why, [event, version]) if is_citation(event) => :why(parse_citation(event), version)
     (:why, [_, ..]) => :why_words(copy words[1..])
+    (:person, [_, ..]) => :person(copy words[1..])
     (:versions, []) => :versions
     (:switch, [version]) => :switch(version)
     (:help, _) => :help

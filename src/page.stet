@@ -35,8 +35,9 @@ pub fn Page.remark(edit self, text: Str) { @entry("", text) }
 
 pub fn Page.text(self) -> Text { @lines.map(line => "{line}\n").join("") }
 
+// A tilde stands for a space at which a line mustn't break.
 fn wrap(text: Str, columns: Int) -> List<Text> {
-  wrapping.at_spaces(text, F64(columns), word => F64(word.size))
+  wrapping.at_spaces(text, F64(columns), word => F64(word.size)).map(row => row.replace("~", " "))
 }
 
 // Joins words as in "A, B and C".

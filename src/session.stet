@@ -1,6 +1,8 @@
 // A reader's sitting: takes a line, and returns the answer to print.
 import ./commands { Citation, Command, Refusal, Verb }
 import ./historian/annals
+import ./historian/biographies
+import ./historian/comparison
 import ./historian/explanations { Study }
 import ./names
 import ./page { Page }
@@ -62,6 +64,15 @@ fn Session.obey(edit self, command: Command, edit page: Page) {
       annals.write_choices(edit page, @shelf.versions[version], question)
     }
     :decree(citation, number) => @decree(citation, number, edit page)
+    :compare(names) => {
+      (a, b) = match names {
+        [first, second] => (@version_named(first), @version_named(second))
+        [other] => (@version_named(other), @current)
+        else => @counterparts(@current)
+      }
+
+      @compare(a, b, edit page)
+    }
     :differences(years) => @study_of(@current).write_differences(edit page, years)
     :why(citation, against) => {
       (version, question) = @look_up(citation)
@@ -74,6 +85,7 @@ fn Session.obey(edit self, command: Command, edit page: Page) {
       study.write_why(edit page, question)
     }
     :why_words(words) => @study_of(@current).write_why_of_words(edit page, words)
+    :person(words) => biographies.write_people(edit page, @shelf, words)
     :versions => annals.write_versions(edit page, @shelf, @current)
     :switch(name) => {
       @current = @version_named(name)
@@ -92,10 +104,15 @@ fn Session.decree(edit self, citation: Citation, number: Int, edit page: Page) {
     }
 
   @current = @shelf.branch(parent, question, choice)
-  @compared = (parent, @current)
-  page.paragraph(
-    "The century runs again. You are reading version {@shelf.versions[@current].name}."
-  )
+  @compare(parent, @current, edit page)
+  page.paragraph("You are reading version {@shelf.versions[@current].name}.")
+}
+
+fn Session.compare(edit self, a: Size, b: Size, edit page: Page) {
+  comparison.write_report(edit page, @study(a, b))
+  @compared = (a, b)
+  page.gap()
+  page.paragraph("Ask for more with: why EVENT, person NAME or differences YEARS.")
 }
 
 fn Session.study(self, a: Size, b: Size) -> Study {
@@ -139,5 +156,5 @@ fn Session.look_up(self, citation: Citation) -> (Size, Question) {
 }
 
 fn write_help(edit page: Page) {
-  for verb in Verb.all { page.entry(verb.usage, verb.purpose, column: 24) }
+  for verb in Verb.all { page.entry(verb.usage, verb.purpose, column: 29) }
 }

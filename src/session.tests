@@ -109,3 +109,69 @@ test "why sets an event against the last comparison, or else against its version
   _ = session.answer("decree A1870.2 1")
   expect session.says("why B1878.1").starts_with("A and B differ")
 }
+
+test "a person's lives are grouped by version, with the reason that each parts from the last" {
+  var session = Session.new(8)
+  _ = session.answer("decree A1878.1 1")
+  _ = session.answer("decree A1930.1 1")
+  told = session.says("person john RODDA")
+  expect told.contains(
+    "In A and C: Came in 1874; a miner; married Josephine Quinn; died in 1878, aged 30."
+  )
+  expect told.contains(
+    "In B: Came in 1874; a miner; married Josephine Quinn; a farmer; mayor in 1884;"
+  )
+  expect told.contains("This parts from A in 1878: A1878.1")
+  expect told.contains("A1878.4 John Rodda dies in the cave-in, aged 30. [A only] And then, in B:")
+  expect session.says("person Aino Maki")
+    .contains("In B: Never born: Jelena Matich and Ilmari Maki never meet.")
+}
+
+test "someone who is only in a branch can be asked about from anywhere" {
+  var session = Session.new(8)
+  expect session.says("person Joel Rodda") == "Nobody of that name appears in any version."
+  _ = session.answer("decree A1878.1 1")
+  _ = session.answer("switch A")
+  told = session.says("person Joel Rodda")
+  expect told.contains(
+    "In A: Never born: Josephine Quinn and John Rodda meet, but are not together in 1884."
+  )
+  expect told.contains("In B: Born in 1884;")
+}
+
+test "namesakes are told apart by their years of birth" {
+  var session = Session.new(8)
+  _ = session.answer("decree A1878.1 1")
+  expect session.says("person Dolores Ochoa")
+    .ends_with("shared. Dolores Ochoa 1879 Dolores Ochoa 1945")
+  expect session.says("person Dolores Ochoa 1945").starts_with("Dolores Ochoa, born 1945")
+}
+
+test "a decree is answered with the historian's report" {
+  var session = Session.new(8)
+  report = session.answer("decree A1878.1 1")
+  expect report.starts_with(session.answer("compare").trim())
+  told = session.says("compare A B")
+  expect told.contains("Nothing differs until that moment in 1878.")
+  expect told.contains("The town lacked a firehouse in B, but had a firehouse in A.")
+  expect told.contains("Why B ends without the firehouse")
+  expect told.contains("Why Jalmari Koski, a stranger to A, became mayor")
+  expect told.contains("In B: Never born: Jelena Matich and Ilmari Maki never meet.")
+  expect session.says("compare A") == told
+  expect session.says("compare B A").starts_with("The historian compares A with B")
+  expect session.says("compare B") == "It takes two different versions to compare."
+}
+
+test "the report tells of a decree that has lapsed" {
+  var session = Session.new(8)
+  _ = session.answer("decree A1887.1 2")
+  expect session.says("decree B1878.1 1")
+    .contains("A decree for 1887 lapses in C, where the mine was closed:")
+}
+
+test "two versions that came out the same are said to be" {
+  var session = Session.new(8)
+  _ = session.answer("decree A1870.1 1")
+  _ = session.answer("decree B1870.1 1")
+  expect session.says("compare A C").contains("They are the same in every event.")
+}

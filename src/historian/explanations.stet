@@ -24,7 +24,7 @@ pub fn Study.contrast(self, subject: Fact, turn: Turn) -> Text {
 pub fn Study.write_difference(self, edit page: Page, question: Question) {
   for (version, other) in [(@a, @b), (@b, @a)] {
     citation = version.citation(question) else continue
-    aside = if other.citation(question) is none { " [{version.name} only]" } else { "" }
+    aside = if other.citation(question) is none { " [{version.name}~only]" } else { "" }
     page.entry(citation, "{version.telling(question)}{aside}")
   }
 }

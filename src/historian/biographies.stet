@@ -1,0 +1,148 @@
+// Tells how one person fared, in one version or across them all.
+import ../causes { Pair }
+import ../chronicle { Chronicle, Event }
+import ../facts { Fact }
+import ../page { Page, in_prose }
+import ../people { Person, Year, last_year }
+import ../questions { Question, end_of_century }
+import ../versions { Shelf }
+import ./annals
+import ./explanations { Study }
+
+// The events of a person's life. It's empty if they never appear.
+pub fn life_of(person: Person, chronicle: Chronicle) -> List<Event> {
+  chronicle.events.filter(event => event.question.subjects().has(person))
+}
+
+// Returns the first question that went two ways for this person, if any did.
+pub fn fork_in_life(person: Person, pair: Pair) -> Question? {
+  events = life_of(person, pair.a.chronicle) + life_of(person, pair.b.chronicle)
+  forks = events.map(event => event.question).filter(question => pair.differs_on(question))
+  forks.min_by(question => question.turn())
+}
+
+// Sums up a life in a sentence or two.
+pub fn epitaph(person: Person, chronicle: Chronicle) -> Text {
+  life = life_of(person, chronicle)
+  first = life.first() else panic("only those who appear have an epitaph")
+  var parts: List<Text> = [
+    "{if first.question.matter is :birth(_, _) { "Born" } else { "Came" }} in {first.question.year}",
+  ]
+  for event in life {
+    for fact in event.effects {
+      if milestone(person, fact, event.question.year) is some(part) { parts.push_unique(part) }
+    }
+  }
+
+  children = life[1..].count(event => event.question.matter is :birth(_, _))
+  has_ended = not chronicle.holds(:presence(person, :here), end_of_century)
+  ending = if has_ended {
+    parts.pop() else panic("a life that ends has an ending")
+  } else {
+    "still there in {last_year}"
+  }
+
+  if children > 0 { parts.push(children.with_noun("child", "children")) }
+  "{parts.join("; ")}; {ending}."
+}
+
+fn milestone(person: Person, fact: Fact, year: Year) -> Text? {
+  match fact {
+    :trade(who, trade) if who == person and trade != :idle => "{trade.title}"
+    :bond(who, :married(spouse)) if who == person => "married {spouse}"
+    :means(who, :rich) if who == person => "grew rich"
+    :means(who, :poor) if who == person => "knew poverty"
+    :post(:mayor, some(who)) if who == person => "mayor in {year}"
+    :stands(building, true) => "founded {building.the}"
+    :walkout(_, :won | :broken) => "led the strike of {year}"
+    :presence(who, :gone) if who == person => "left in {year}"
+    :presence(who, :dead) if who == person => "died in {year}, aged {person.age(year)}"
+    else => none
+  }
+}
+
+// Says why someone isn't in a version. `entrance` is how they appear in another.
+pub fn absence(entrance: Question, chronicle: Chronicle) -> Text {
+  :birth(mother, father) = entrance.matter else return "Never comes to the town."
+  if chronicle.holds(:bond(mother, :married(father)), entrance.turn()) {
+    "Never born: {mother} and {father} marry, but have no child in {entrance.year}."
+  } else if chronicle.holds(:met(mother, father, true), entrance.turn()) {
+    "Never born: {mother} and {father} meet, but are not together in {entrance.year}."
+  } else if chronicle.holds(:met(mother, father, true), end_of_century) {
+    "Never born: {mother} and {father} meet too late."
+  } else {
+    "Never born: {mother} and {father} never meet."
+  }
+}
+
+// Tells of everyone whose name and year of birth include all the words, or asks which is meant.
+pub fn write_people(edit page: Page, shelf: Shelf, words: [Text]) {
+  var everyone = Set<Person>()
+  for version in shelf.versions { everyone.extend(version.history.chronicle.cast()) }
+  matches = everyone.keys()
+    .filter(person => {
+      label = "{person} {person.born}".lower_ascii()
+      words.all(word => label.words().has(word))
+    })
+    .sorted()
+
+  first = matches.first() else {
+    page.paragraph("Nobody of that name appears in any version.")
+    return
+  }
+
+  // Namesakes who were born in the same year can't be told apart by asking, so all are told of.
+  if matches.all(person => "{person}" == "{first}" and person.born == first.born) {
+    for person in matches { write_person(edit page, shelf, person) }
+  } else {
+    page.paragraph("Which of these? Give the whole name, and the year of birth if it's shared.")
+    for person in matches { page.paragraph("{person} {person.born}") }
+  }
+}
+
+// Versions in which the person led the same life are told together.
+fn write_person(edit page: Page, shelf: Shelf, person: Person) {
+  lives = shelf.versions.map(
+    version => life_of(person, version.history.chronicle)
+      .map(event => (event.question, event.outcome))
+  )
+  (entrance, _) =
+    lives.filter_map(life => life.first()).first() else panic("the person is in some version")
+  page.heading("{person}, born {person.born}")
+  for at, version in shelf.versions {
+    if lives.find(lives[at]) != at { continue }
+
+    var names = List<Text>()
+    for other, life in lives {
+      if life == lives[at] { names.push(shelf.versions[other].name) }
+    }
+
+    chronicle = version.history.chronicle
+    summary = if lives[at].is_empty() {
+      absence(entrance, chronicle)
+    } else {
+      epitaph(person, chronicle)
+    }
+
+    page.gap()
+    page.paragraph("In {in_prose(names)}: {summary}")
+    if version.origin is some(origin) {
+      write_departure(edit page, Study { a: shelf.versions[origin.parent], b: version }, person)
+    } else {
+      for (question, _) in lives[at] { annals.write_entry(edit page, version, question) }
+    }
+  }
+}
+
+// Tells how a life in `b` came to part from the one in `a`, and the rest of it from there.
+fn write_departure(edit page: Page, study: Study, person: Person) {
+  fork = fork_in_life(person, study.pair())
+    else panic("a life is first told in the version that changed it")
+  page.paragraph("This parts from {study.a.name} in {fork.year}:")
+  study.write_chain(edit page, study.pair().trace(fork))
+
+  rest =
+    life_of(person, study.b.history.chronicle).filter(event => event.question.turn() > fork.turn())
+  if not rest.is_empty() { page.paragraph("And then, in {study.b.name}:") }
+  for event in rest { annals.write_entry(edit page, study.b, event.question) }
+}

@@ -1,0 +1,201 @@
+// The historian's report on two versions. Each difference in it comes with a citation, so that a
+// reader can ask why.
+import ../chronicle { Event }
+import ../facts { Building, Fact }
+import ../page { Page, in_prose }
+import ../people { Person, last_year }
+import ../questions { Question, end_of_century }
+import ../rule { Choice }
+import ../rulebook
+import ../versions { Version }
+import ./biographies
+import ./explanations { Study }
+
+const examples_per_list = 3
+
+pub fn write_report(edit page: Page, study: Study) {
+  differences = study.pair().differences()
+  page.heading("The historian compares {study.b.name} with {study.a.name}")
+  if differences.is_empty() {
+    page.paragraph("They are the same in every event.")
+    write_lapsed_decrees(edit page, study)
+    return
+  }
+
+  write_parting(edit page, study, differences)
+  write_lapsed_decrees(edit page, study)
+  write_final_state(edit page, study)
+  write_threads(edit page, study, differences)
+  write_lives(edit page, study)
+}
+
+fn write_parting(edit page: Page, study: Study, differences: [Question]) {
+  for question in differences {
+    if study.pair().is_parted_by_decree(question) { study.write_difference(edit page, question) }
+  }
+
+  first = differences[0]
+  shared = study.b.history.chronicle.events.count(
+    event => event.question.turn() > first.turn() and not differences.has(event.question)
+  )
+  page.gap()
+  page.paragraph(
+    "Nothing differs until that moment in {first.year}. From there on, the two agree on {shared.with_noun("event", "events")} and differ on {differences.size.with_commas()}."
+  )
+}
+
+fn write_lapsed_decrees(edit page: Page, study: Study) {
+  for (version, other) in [(study.a, study.b), (study.b, study.a)] {
+    for question, choice in version.history.decrees {
+      has_lapsed_in_both =
+        other.history.decrees.get(question) == choice and not other.history.is_decreed(question)
+      if version.history.is_decreed(question) or has_lapsed_in_both { continue }
+
+      page.gap()
+      page.paragraph(
+        "A decree for {question.year} lapses in {version.name}, where {obstacle(version, question, choice)}: \"{versions.wording(question, choice)}\""
+      )
+    }
+  }
+}
+
+fn obstacle(version: Version, question: Question, choice: Choice) -> Text {
+  rule = rulebook.rule_for(question)
+  needs = rule.needs + if choice is :outcome(at) { rule.outcomes[at].needs } else { [] }
+  unmet = needs.first_where(need => not version.history.occasion(question).meets(need))
+    else panic("a decree lapses only for want of something that it needs")
+  "{version.history.chronicle.state(unmet.fact, question.turn()).clause()}"
+}
+
+fn write_final_state(edit page: Page, study: Study) {
+  page.heading("The town at the end of {last_year}")
+  var subjects: List<Fact> = [:mine(:working), :post(:mayor, none)]
+  for building in Building.all { subjects.push(:stands(building, true)) }
+
+  var alike = List<Text>()
+  for subject in subjects {
+    fact = study.b.history.chronicle.state(subject, end_of_century)
+    if not study.a.history.chronicle.holds(fact, end_of_century) {
+      origin = study.pair().origin(fact, end_of_century)
+      page.entry(study.cite(origin), "{capitalized(study.contrast(fact, end_of_century))}.")
+    } else if fact is :stands(building, true) {
+      alike.push(building.some)
+    }
+  }
+
+  if not alike.is_empty() { page.remark("In both it had {in_prose(alike)}.") }
+  in_a = study.a.history.chronicle.residents(end_of_century).size
+  in_b = study.b.history.chronicle.residents(end_of_century).size
+  page.remark(
+    "Of the chronicle's people, {in_b} lived there in {study.b.name} and {in_a} in {study.a.name}."
+  )
+}
+
+fn capitalized(text: Str) -> Text { text[..1].upper_ascii() + text[1..] }
+
+// Follows the two most telling differences from their decrees.
+fn write_threads(edit page: Page, study: Study, differences: [Question]) {
+  threads = [lost_building(study), new_mayor(study, differences)].filter_map(thread => thread)
+  for (title, question) in threads {
+    page.heading(title)
+    study.write_chain(edit page, study.pair().trace(question))
+  }
+
+  if threads.is_empty()
+      and differences.last_where(question => not study.pair().is_parted_by_decree(question))
+        is some(last) {
+    page.heading("The last ripple, in {last.year}")
+    study.write_chain(edit page, study.pair().trace(last))
+  }
+}
+
+fn lost_building(study: Study) -> (Text, Question)? {
+  for (version, other) in [(study.b, study.a), (study.a, study.b)] {
+    for building in Building.all {
+      stands = Fact.stands(building, true)
+      if other.history.chronicle.holds(stands, end_of_century)
+          and not version.history.chronicle.holds(stands, end_of_century) {
+        return (
+          "Why {version.name} ends without {building.the}",
+          study.pair().origin(stands, end_of_century),
+        )
+      }
+    }
+  }
+
+  none
+}
+
+// Prefers a stranger: a mayor of `b` who never so much as appears in `a`.
+fn new_mayor(study: Study, differences: [Question]) -> (Text, Question)? {
+  elections = differences.filter_map(question => {
+    :candidacy(mayor) = question.matter else return none
+    is_new = study.b.history.chronicle.event(question) is not none
+      and study.a.history.chronicle.event(question) is none
+    if is_new { (mayor, question) } else { none }
+  })
+
+  known = study.a.history.chronicle.cast()
+  if elections.first_where(((mayor, _)) => not known.has(mayor)) is some((stranger, question)) {
+    return ("Why {stranger}, a stranger to {study.a.name}, became mayor", question)
+  }
+
+  (mayor, question) = try elections.first()
+  ("Why {mayor} became mayor in {question.year}", question)
+}
+
+fn write_lives(edit page: Page, study: Study) {
+  cast_a = study.a.history.chronicle.cast()
+  cast_b = study.b.history.chronicle.cast()
+  in_both = cast_a.filter(person => cast_b.has(person))
+  changed = in_both.filter(person => biographies.fork_in_life(person, study.pair()) is not none)
+
+  page.heading("Lives")
+  page.paragraph("Of the {in_both.size} people who are in both, {changed.size} lived differently.")
+  for person in changed
+      .sorted_by(person => -upheaval(study, person))
+      .first_items(examples_per_list) {
+    fork = biographies.fork_in_life(person, study.pair()) else panic("this life changed")
+    page.gap()
+    page.entry(study.cite(fork), "{person}, whose two lives part in {fork.year}.")
+    for version in [study.a, study.b] {
+      page.remark("In {version.name}: {biographies.epitaph(person, version.history.chronicle)}")
+    }
+  }
+
+  write_missing(edit page, study.a, study.b, cast_a.filter(person => not cast_b.has(person)))
+  write_missing(edit page, study.b, study.a, cast_b.filter(person => not cast_a.has(person)))
+}
+
+// How much a life changed, by the events that are in only one of its versions.
+fn upheaval(study: Study, person: Person) -> Int {
+  events = biographies.life_of(person, study.a.history.chronicle)
+    + biographies.life_of(person, study.b.history.chronicle)
+  weight(events.filter(event => study.pair().differs_on(event.question)))
+}
+
+fn weight(events: [Event]) -> Int {
+  events.sum(event => match event.prominence {
+    :headline => 6
+    :notable => 4
+    :everyday => 1
+  })
+}
+
+// Tells of the most eventful lives among those that `other` lacks.
+fn write_missing(edit page: Page, version: Version, other: Version, missing: [Person]) {
+  if missing.is_empty() { return }
+
+  chronicle = version.history.chronicle
+  page.gap()
+  page.paragraph(
+    "{missing.size.with_noun("person is", "people are")} only in {version.name}{if missing.size > examples_per_list { ", among them" } else { "" }}:"
+  )
+  for person in missing
+      .sorted_by(person => -weight(biographies.life_of(person, chronicle)))
+      .first_items(examples_per_list) {
+    entrance = biographies.life_of(person, chronicle)[0].question
+    page.entry(version.cite(entrance), "{person}. {biographies.epitaph(person, chronicle)}")
+    page.remark("In {other.name}: {biographies.absence(entrance, other.history.chronicle)}")
+  }
+}
