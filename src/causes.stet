@@ -97,7 +97,7 @@ fn position(rule: Rule, choice: Choice) -> Size {
 }
 
 // Returns the strongest reason that an outcome came up on one occasion and not on the other.
-fn advantage(outcome: Outcome, came_up: Occasion, did_not: Occasion) -> Condition? {
+pub fn advantage(outcome: Outcome, came_up: Occasion, did_not: Occasion) -> Condition? {
   if first_differing(outcome.needs, came_up, did_not) is some(need) { return need }
 
   helpful = outcome.sways.filter(sway => came_up.pull(sway) > did_not.pull(sway))

@@ -175,3 +175,21 @@ test "two versions that came out the same are said to be" {
   _ = session.answer("decree B1870.1 1")
   expect session.says("compare A C").contains("They are the same in every event.")
 }
+
+test "the report tells what happened anyway, and why agrees with it" {
+  var session = Session.new(8)
+  told = session.says("decree A1878.1 1")
+  expect told.contains("Against longer odds in B: B1878.2 Fire breaks out in the lumber yard")
+  expect session.says("why B1878.2")
+    .contains("It goes the same way in A and B, although the mine was closed in B")
+  expect told.contains("Sooner or later: A1941.1 The mine fails.")
+  expect told.contains("B1942.1 The young men are called to the war")
+  expect session.says("why B1942.1").ends_with("Nothing that bore on it was different.")
+}
+
+test "a school that vanishes is traced to its closing" {
+  var session = Session.new(3)
+  (_, some(thread)) = session.says("decree A1878.1 1").cut_text("Why B ends without the school")
+    else panic("the report has this thread")
+  expect thread.cut_text("Why ").0.ends_with("B1887.4 The school closes its doors. [B only] ")
+}

@@ -9,9 +9,8 @@ import ../rule { Choice }
 import ../rulebook
 import ../versions { Version }
 import ./biographies
-import ./explanations { Study }
-
-const examples_per_list = 3
+import ./explanations { Study, examples_per_list }
+import ./survivals
 
 pub fn write_report(edit page: Page, study: Study) {
   differences = study.pair().differences()
@@ -27,6 +26,7 @@ pub fn write_report(edit page: Page, study: Study) {
   write_final_state(edit page, study)
   write_threads(edit page, study, differences)
   write_lives(edit page, study)
+  survivals.write_what_happened_anyway(edit page, study, differences[0].turn())
 }
 
 fn write_parting(edit page: Page, study: Study, differences: [Question]) {
@@ -112,12 +112,12 @@ fn write_threads(edit page: Page, study: Study, differences: [Question]) {
 fn lost_building(study: Study) -> (Text, Question)? {
   for (version, other) in [(study.b, study.a), (study.a, study.b)] {
     for building in Building.all {
-      stands = Fact.stands(building, true)
-      if other.history.chronicle.holds(stands, end_of_century)
-          and not version.history.chronicle.holds(stands, end_of_century) {
+      lack = Fact.stands(building, false)
+      if version.history.chronicle.holds(lack, end_of_century)
+          and not other.history.chronicle.holds(lack, end_of_century) {
         return (
           "Why {version.name} ends without {building.the}",
-          study.pair().origin(stands, end_of_century),
+          study.pair().origin(lack, end_of_century),
         )
       }
     }

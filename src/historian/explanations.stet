@@ -6,6 +6,8 @@ import ../questions { Question, Turn }
 import ../versions { Version }
 import ./annals { Years }
 
+pub const examples_per_list = 3
+
 // Two versions under study. The historian speaks of how `b` departs from `a`.
 pub data Study { a: read Version, b: read Version }
 
