@@ -1,3 +1,6 @@
+import ./luck
+import ./samples { Whim, decree_for }
+
 fn Session.says(edit self, line: Str) -> Text { @answer(line).words().list().join(" ") }
 
 test "the outline leaves out everyday events, which their years have" {
@@ -192,4 +195,74 @@ test "a school that vanishes is traced to its closing" {
   (_, some(thread)) = session.says("decree A1878.1 1").cut_text("Why B ends without the school")
     else panic("the report has this thread")
   expect thread.cut_text("Why ").0.ends_with("B1887.4 The school closes its doors. [B only] ")
+}
+
+// Returns the citations that label an answer's entries.
+fn citations_in(answer: Str) -> List<Text> {
+  answer.lines().filter_map(line => {
+    label = line.cut(' ').0
+    is_citation = label.size > 6 and label[0] is 'A'..='Z' and label[1] == '1' and label[5] == '.'
+    if is_citation { "{label}" } else { none }
+  })
+}
+
+fn expect_tidy(answer: Str) {
+  expect answer.is_empty() or answer.ends_with("\n\n")
+  expect answer.lines().all(line => line.size <= 80 and not line.ends_with(" "))
+}
+
+test "whatever is decreed, everything that the report cites can be asked about" (
+  seed: u64,
+  whims: [(u8, Whim); 2],
+) {
+  set_time_limit(240s)
+  var session = Session.new(seed), report = ""
+  for (pick, whim) in whims {
+    version = copy session.shelf.versions[Int(pick) % session.shelf.versions.size]
+    (question, choice) = decree_for(version.history, whim)
+    number =
+      (version.history.alternatives(question).find(choice) else panic("it's one of them")) + 1
+    report = session.answer("decree {version.cite(question)} {number}")
+  }
+
+  expect_tidy(report)
+  expect report.starts_with("The historian compares C with")
+  for citation in Set.of(citations_in(report)) {
+    answer = session.answer("why {citation}")
+    expect_tidy(answer)
+    expect answer.contains(citation)
+    expect answer.contains("By decree:")
+      or answer.words().list().join(" ").ends_with("Nothing that bore on it was different.")
+  }
+
+  cast = session.shelf.versions[2].history.chronicle.cast()
+  person = cast[luck.pick(seed, cast.size)]
+  expect session.answer("person {person} {person.born}").starts_with("{person}, born {person.born}")
+}
+
+table Word | text: Str {
+  first    | "A"
+  second   | "b"
+  unknown  | "Q"
+  decreed  | "B1878.1"
+  replaced | "a1878.1"
+  bare     | "1900.2"
+  far      | "1969.999"
+  dot      | "1."
+  one      | "1"
+  years    | "1900-1901"
+  name     | "Rodda"
+  accented | "é1900.é"
+}
+
+test "any line gets an answer in whole lines" (lines: [(Verb, List<Word>); 8], noise: Text) {
+  set_time_limit(120s)
+  var session = Session.new(8)
+  _ = session.answer("decree A1878.1 1")
+  for (verb, words) in lines {
+    expect_tidy(
+      session.answer("{verb.name} {words.first_items(3).map(word => word.text).join(" ")}")
+    )
+    expect_tidy(session.answer("{verb.name} {noise}"))
+  }
 }

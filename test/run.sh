@@ -2,5 +2,38 @@
 # Tries the built program, $PROGRAM, as a reader would.
 set -eu
 
-"$PROGRAM" --seed 7 < /dev/null > out
-grep -q 'The mine' out
+expect_text() {
+  grep -qF -- "$2" "$1" || { echo "expected '$2' in $1"; exit 1; }
+}
+
+# Without a seed it picks one, and says which, so that the same town can be had again.
+"$PROGRAM" < /dev/null > first
+seed=$(sed -n 's/.*(seed \([0-9]*\)).*/\1/p' first)
+"$PROGRAM" --seed "$seed" < /dev/null | diff first -
+
+# Each answer is printed before the next line is read, even through pipes.
+mkfifo questions answers
+timeout 60 "$PROGRAM" --seed 8 < questions > answers &
+exec 3> questions 4< answers
+wait_for() {
+  while read -r line <&4; do
+    case $line in *"$1"*) return ;; esac
+  done
+  echo "the program never said '$1'"
+  exit 1
+}
+wait_for 'type: decree A1878.1 1'
+echo 'decree A1878.1 1' >&3
+wait_for 'You are reading version B.'
+printf 'find \377\376\n' >&3
+wait_for 'records nothing of that'
+echo quit >&3
+wait $!
+
+# A long sitting, with more versions than there are letters.
+{
+  for year in $(seq 1871 1969); do echo "decree $year.1 1"; done
+  printf 'compare A AB\ndifferences\nread all\nperson Onni Lahti\nversions\n'
+} | "$PROGRAM" --seed 8 > long
+expect_text long 'The historian compares AB with A'
+expect_text long 'Onni Lahti, born'
