@@ -83,17 +83,13 @@ fn Pair.turning_point(self, question: Question) -> Condition? {
   }
 
   // Outcomes are tried in order, so the earlier of the two was tried in both and came up in one.
-  at_a = position(rule, @a.choice(question))
-  at_b = position(rule, @b.choice(question))
+  at_a = rule.position(@a.choice(question))
+  at_b = rule.position(@b.choice(question))
   if at_a < at_b {
     advantage(rule.outcomes[at_a], in_a, in_b)
   } else {
     advantage(rule.outcomes[at_b], in_b, in_a)
   }
-}
-
-fn position(rule: Rule, choice: Choice) -> Size {
-  if choice is :outcome(at) { at } else { rule.outcomes.size }
 }
 
 // Returns the strongest reason that an outcome came up on one occasion and not on the other.

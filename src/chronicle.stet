@@ -22,11 +22,26 @@ pub type Chronicle {
   pub readonly events: List<Event> = [],
   settings: Map<Fact, List<Setting>> = Map(),  // the events' effects, in order, by their blanks
 }
+  claim every i in 0..@events.size {
+    every j in 0..i { @events[j].question.turn() < @events[i].question.turn() }
+  }
+
+  // Only events make facts true.
+  claim every blank, settings in @settings {
+    every setting in settings { setting.fact.blank() == blank and is_among(setting, @events) }
+  }
+
+pub spec fn is_among(setting: Setting, events: [Event]) -> Bool {
+  any event in events {
+    event.question == setting.question and event.effects.has(setting.fact)
+  }
+}
 
 pub fn Chronicle.new() -> Chronicle { Chronicle {} }
 
 pub fn Chronicle.record(edit self, take event: Event) {
   require @events.last() is not some(last) or last.question.turn() < event.question.turn()
+  claim @events == old @events + [old event]
 
   for fact in event.effects {
     @settings.get_or_insert(fact.blank(), []).push(Setting { question: event.question, fact })
@@ -35,8 +50,14 @@ pub fn Chronicle.record(edit self, take event: Event) {
   @events.push(event)
 }
 
+pub spec fn Chronicle.events_before(self, turn: Turn) -> [Event] {
+  @events.filter(event => event.question.turn() < turn)
+}
+
 // Returns the chronicle as it stood just before this turn.
 pub fn Chronicle.until(self, turn: Turn) -> Chronicle {
+  claim result.events == @events_before(turn)
+
   var past = Chronicle.new()
   for event in @events {
     if event.question.turn() < turn { past.record(event) }
@@ -53,6 +74,12 @@ pub fn Chronicle.outcome(self, question: Question) -> Size? { @event(question)?.
 
 // Returns the last word on this fact's subject before the turn, if there was one.
 pub fn Chronicle.setting(self, subject: Fact, turn: Turn) -> Setting? {
+  claim if result is some(setting) {
+    setting.question.turn() < turn
+      and setting.fact.blank() == subject.blank()
+      and is_among(setting, @events)
+  }
+
   (try @settings.get(subject.blank())).last_where(setting => setting.question.turn() < turn)
 }
 

@@ -19,6 +19,15 @@ pub fn History.new(seed: u64) -> History {
 
 // Returns the version in which this question goes another way. The other decrees still stand.
 pub fn History.branch(self, question: Question, choice: Choice) -> History {
+  // Everything before the changed event stays identical, and nothing is slipped in among it.
+  claim result.chronicle.events_before(question.turn()) == @chronicle.events_before(question.turn())
+
+  // The luck is the same, and so is every other decree.
+  claim result.seed == @seed and result.decrees.get(question) == choice
+  claim every other: Question {
+    other == question or result.decrees.get(other) == @decrees.get(other)
+  }
+
   var decrees = copy @decrees
   decrees[question] = choice
   resume(@seed, decrees, @chronicle.until(question.turn()), question.turn())
@@ -54,8 +63,15 @@ fn resume(
   take chronicle: Chronicle,
   start: Turn,
 ) -> History {
+  claim result.chronicle.events_before(start) == (old chronicle).events_before(start)
+  claim result.seed == seed and result.decrees == old decrees
+
   for year in start.year..=last_year {
+    invariant chronicle.events_before(start) == (old chronicle).events_before(start)
+
     for question in agenda.for_year(chronicle, seed, year) {
+      invariant chronicle.events_before(start) == (old chronicle).events_before(start)
+
       if question.turn() < start { continue }
       if happening(chronicle, question, seed, decrees.get(question)) is some(event) {
         chronicle.record(event)
@@ -67,6 +83,8 @@ fn resume(
 }
 
 fn happening(past: Chronicle, question: Question, seed: u64, decree: Choice?) -> Event? {
+  claim if result is some(event) { event.question == question }
+
   rule = rulebook.rule_for(question)
   :outcome(at) = Occasion { past, question }.settle(rule, seed, decree) else return none
   outcome = rule.outcomes[at]

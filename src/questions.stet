@@ -109,3 +109,8 @@ pub fn Question.dice(self, seed: u64) -> u64 {
 
   dice
 }
+
+// No two questions tie, so which comes first never depends on the version.
+pub proof fn turns_are_distinct(one: Question, other: Question) {
+  claim if one.turn() == other.turn() { one == other }
+}

@@ -44,6 +44,11 @@ pub fn Rule.conditions(self) -> List<Condition> {
 
 pub type Choice = outcome(Size) | nothing
 
+// Where a choice comes in the order that they're tried. Nothing happening comes last.
+pub fn Rule.position(self, choice: Choice) -> Size {
+  if choice is :outcome(at) { at } else { @outcomes.size }
+}
+
 // One question in one version. Only what came before the question is visible from here.
 pub data Occasion { past: read Chronicle, question: Question }
 
@@ -77,6 +82,21 @@ pub fn Occasion.comes_up(self, outcome: Outcome, roll: luck.Roll) -> Bool {
 
 // Decides the question. A decree that isn't possible here lapses, and leaves it to luck.
 pub fn Occasion.settle(self, rule: Rule, seed: u64, decree: Choice?) -> Choice {
+  // Nothing impossible happens, even by decree.
+  claim result == :nothing or @allows(rule, result)
+
+  // A decree that's possible is obeyed.
+  claim if decree is some(choice) and @allows(rule, choice) { result == choice }
+
+  // Otherwise the first outcome that comes up happens.
+  claim if @meets_all(rule.needs) and (decree is not some(choice) or not @allows(rule, choice)) {
+    every at, outcome in rule.outcomes {
+      if at <= rule.position(result) {
+        @comes_up(outcome, luck.roll(@question.dice(seed), at)) == (at == rule.position(result))
+      }
+    }
+  }
+
   if rule.outcomes.is_empty() or not @meets_all(rule.needs) { return :nothing }
   if decree is some(choice) and @allows(rule, choice) { return choice }
 
@@ -86,4 +106,30 @@ pub fn Occasion.settle(self, rule: Rule, seed: u64, decree: Choice?) -> Choice {
   }
 
   :nothing
+}
+
+// Whether every fact that the rule lists is the same on both occasions.
+pub spec fn are_alike(one: Occasion, other: Occasion, rule: Rule) -> Bool {
+  agree_on(one, other, rule.needs) and every outcome in rule.outcomes {
+    agree_on(one, other, outcome.needs)
+      and every sway in outcome.sways { one.meets(sway.condition) == other.meets(sway.condition) }
+  }
+}
+
+spec fn agree_on(one: Occasion, other: Occasion, conditions: [Condition]) -> Bool {
+  every condition in conditions { one.meets(condition) == other.meets(condition) }
+}
+
+// However else two pasts differ, a question goes the same way in both if its circumstances are
+// alike.
+pub proof fn same_circumstances_same_luck(
+  one: Occasion,
+  other: Occasion,
+  rule: Rule,
+  seed: u64,
+  decree: Choice?,
+) {
+  require one.question == other.question, are_alike(one, other, rule)
+
+  claim one.settle(rule, seed, decree) == other.settle(rule, seed, decree)
 }

@@ -23,6 +23,10 @@ pub fn Shelf.find(self, name: Str) -> Size? {
 
 // Adds the version in which this question goes another way, and returns its position.
 pub fn Shelf.branch(edit self, parent: Size, question: Question, choice: Choice) -> Size {
+  // The versions that were there stay as they were.
+  claim result == old @versions.size and @versions.size == result + 1
+  claim every at in 0..result { identical(@versions[at], (old @versions)[at]) }
+
   history = @versions[parent].history.branch(question, choice)
   @versions.push(Version {
     name: name_at(@versions.size),
