@@ -11,6 +11,26 @@ pub type History {
   pub readonly decrees: Map<Question, Choice>,
   pub readonly chronicle: Chronicle,
 }
+  // Nobody appears in a history where their parents never met.
+  claim accounts_for_everyone(@chronicle.events, @seed)
+
+// Whoever appears is one of the year's travelers, or the child of two people who met earlier.
+pub spec fn accounts_for_everyone(events: [Event], seed: u64) -> Bool {
+  every event in events { is_accounted_for(event, events, seed) }
+}
+
+pub spec fn is_accounted_for(event: Event, events: [Event], seed: u64) -> Bool {
+  question = event.question
+  (every fact in event.effects { rulebook.may_bring_about(question, fact) })
+    and match question.matter {
+      :arrival(person) => people.travelers(seed, question.year).has(person)
+      :birth(mother, father) => any earlier in events {
+        earlier.question.turn() < question.turn()
+          and earlier.question.matter == :meeting(mother, father)
+      }
+      else => true
+    }
+}
 
 // Returns the century as luck alone would have it.
 pub fn History.new(seed: u64) -> History {
@@ -63,14 +83,17 @@ fn resume(
   take chronicle: Chronicle,
   start: Turn,
 ) -> History {
+  proved require accounts_for_everyone(chronicle.events, seed)
   claim result.chronicle.events_before(start) == (old chronicle).events_before(start)
   claim result.seed == seed and result.decrees == old decrees
 
   for year in start.year..=last_year {
     invariant chronicle.events_before(start) == (old chronicle).events_before(start)
+    invariant accounts_for_everyone(chronicle.events, seed)
 
     for question in agenda.for_year(chronicle, seed, year) {
       invariant chronicle.events_before(start) == (old chronicle).events_before(start)
+      invariant accounts_for_everyone(chronicle.events, seed)
 
       if question.turn() < start { continue }
       if happening(chronicle, question, seed, decrees.get(question)) is some(event) {
@@ -83,7 +106,11 @@ fn resume(
 }
 
 fn happening(past: Chronicle, question: Question, seed: u64, decree: Choice?) -> Event? {
-  claim if result is some(event) { event.question == question }
+  proved require accounts_for_everyone(past.events, seed)
+  proved require agenda.invites_only_travelers(question, seed)
+  claim if result is some(event) {
+    event.question == question and is_accounted_for(event, past.events, seed)
+  }
 
   rule = rulebook.rule_for(question)
   :outcome(at) = Occasion { past, question }.settle(rule, seed, decree) else return none

@@ -1,6 +1,8 @@
 // Finds the rule for each question.
+import ./facts { Fact }
+import ./people
 import ./questions { Question }
-import ./rule { Rule }
+import ./rule { Rule, when }
 import ./rules/buildings
 import ./rules/calamities
 import ./rules/family
@@ -9,7 +11,26 @@ import ./rules/mine
 import ./rules/politics
 import ./rules/work
 
+// People only meet at their own meeting, and only appear by arriving or by being born.
+pub spec fn may_bring_about(question: Question, fact: Fact) -> Bool {
+  match fact {
+    :met(woman, man, true) => question.matter == :meeting(woman, man)
+    :presence(person, :here) => question.matter == :arrival(person)
+      or (question.matter is :birth(mother, father)
+        and person == people.child_of(mother, father, question.year))
+    else => true
+  }
+}
+
 pub fn rule_for(question: Question) -> Rule {
+  claim every outcome in result.outcomes {
+    every fact in outcome.effects { may_bring_about(question, fact) }
+  }
+
+  claim if question.matter is :birth(mother, father) {
+    result.outcomes.is_empty() or result.needs.has(when(:met(mother, father, true)))
+  }
+
   year = question.year
   match question.matter {
     :market => mine.market(year)
