@@ -3,8 +3,10 @@
 // Luck is shared, so a question can only go two ways if a decree says so, or if a fact in its rule
 // differs. A fact can only differ if an earlier question went two ways. Following those two steps
 // back has to end at a decree.
+import ./chronicle { Setting }
 import ./facts { Fact }
 import ./history { History }
+import ./luck
 import ./questions { Question, Turn }
 import ./rule { Choice, Condition, Occasion, Outcome, Rule }
 import ./rulebook
@@ -24,9 +26,12 @@ pub fn Pair.differs_on(self, question: Question) -> Bool {
 
 // Returns every question that went two ways, in order of time.
 pub fn Pair.differences(self) -> List<Question> {
-  var asked = Set.of(@a.chronicle.events.map(event => event.question))
-  for event in @b.chronicle.events { asked.add(event.question) }
-  asked.keys().filter(question => @differs_on(question)).sorted_by(question => question.turn())
+  claim every question: Question { result.has(question) == @differs_on(question) }
+
+  in_a = @a.chronicle.events.map(event => event.question)
+  in_b = @b.chronicle.events.map(event => event.question)
+  differing = (in_a + in_b).filter(question => @differs_on(question))
+  Set.of(differing).keys().sorted_by(question => question.turn())
 }
 
 // Whether a decree that only one version has decided this question there.
@@ -35,11 +40,48 @@ pub fn Pair.is_parted_by_decree(self, question: Question) -> Bool {
     and (@a.is_decreed(question) or @b.is_decreed(question))
 }
 
+// The earlier question went two ways and set a fact that the later one's rule lists, and that fact
+// was true in only one version when the later one came up.
+pub spec fn Pair.is_sound(self, link: Link) -> Bool {
+  turn = link.effect.turn()
+  link.cause.turn() < turn
+    and @differs_on(link.cause)
+    and @sets(link.cause, link.circumstance)
+    and rulebook.rule_for(link.effect).lists(link.circumstance)
+    and @a.chronicle.holds(link.circumstance, turn) != @b.chronicle.holds(link.circumstance, turn)
+}
+
+// Whether this question's event, in either version, had something to say of the fact's subject.
+pub spec fn Pair.sets(self, question: Question, subject: Fact) -> Bool {
+  any fact: Fact {
+    fact.blank() == subject.blank()
+      and (chronicle.is_among(Setting { question, fact }, @a.chronicle.events)
+        or chronicle.is_among(Setting { question, fact }, @b.chronicle.events))
+  }
+}
+
+// Whether the links join end to end, from one question back to another.
+pub spec fn leads(links: [Link], from: Question, to: Question) -> Bool {
+  if links.is_empty() { return from == to }
+  links[0].effect == from
+    and links[links.size - 1].cause == to
+    and every at in 1..links.size { links[at].effect == links[at - 1].cause }
+}
+
 pub fn Pair.trace(self, question: Question) -> Chain {
   require @differs_on(question)
 
+  // The chain has no gaps, every link in it is real, and it ends at a decree that made a
+  // difference.
+  claim leads(result.links, question, result.decree)
+  claim every link in result.links { @is_sound(link) }
+  claim @differs_on(result.decree) and @is_parted_by_decree(result.decree)
+
   var links = List<Link>(), effect = question
   while not @is_parted_by_decree(effect) {
+    invariant leads(links, question, effect) and @differs_on(effect)
+    invariant every link in links { @is_sound(link) }
+
     condition = @turning_point(effect) else panic("the same circumstances meet the same luck")
     cause = @origin(condition.fact, effect.turn())
     links.push(Link { effect, circumstance: condition.fact, cause })
@@ -53,6 +95,7 @@ pub fn Pair.trace(self, question: Question) -> Chain {
 // The event that made it true is the better answer, unless both versions have that event.
 pub fn Pair.origin(self, fact: Fact, turn: Turn) -> Question {
   require @a.chronicle.holds(fact, turn) != @b.chronicle.holds(fact, turn)
+  claim result.turn() < turn and @differs_on(result) and @sets(result, fact)
 
   in_a = @a.chronicle.setting(fact, turn)
   in_b = @b.chronicle.setting(fact, turn)
@@ -71,6 +114,11 @@ pub fn Pair.changed_circumstance(self, question: Question) -> Fact? {
 
 // Returns the condition that did most to send this question two ways.
 fn Pair.turning_point(self, question: Question) -> Condition? {
+  claim if result is some(condition) {
+    rulebook.rule_for(question).lists(condition.fact)
+      and @a.occasion(question).meets(condition) != @b.occasion(question).meets(condition)
+  }
+
   rule = rulebook.rule_for(question)
   in_a = @a.occasion(question)
   in_b = @b.occasion(question)
@@ -94,6 +142,17 @@ fn Pair.turning_point(self, question: Question) -> Condition? {
 
 // Returns the strongest reason that an outcome came up on one occasion and not on the other.
 pub fn advantage(outcome: Outcome, came_up: Occasion, did_not: Occasion) -> Condition? {
+  claim if result is some(condition) {
+    outcome.lists(condition.fact) and came_up.meets(condition) != did_not.meets(condition)
+  }
+
+  // There's always a reason to give.
+  claim every roll: luck.Roll {
+    if came_up.comes_up(outcome, roll) and not did_not.comes_up(outcome, roll) {
+      result is not none
+    }
+  }
+
   if first_differing(outcome.needs, came_up, did_not) is some(need) { return need }
 
   helpful = outcome.sways.filter(sway => came_up.pull(sway) > did_not.pull(sway))

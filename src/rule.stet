@@ -42,6 +42,14 @@ pub fn Rule.conditions(self) -> List<Condition> {
   @needs + @outcomes.flat_map(outcome => outcome.needs + outcome.sways.map(sway => sway.condition))
 }
 
+pub spec fn Rule.lists(self, fact: Fact) -> Bool {
+  (any need in @needs { need.fact == fact }) or any outcome in @outcomes { outcome.lists(fact) }
+}
+
+pub spec fn Outcome.lists(self, fact: Fact) -> Bool {
+  (any need in @needs { need.fact == fact }) or any sway in @sways { sway.condition.fact == fact }
+}
+
 pub type Choice = outcome(Size) | nothing
 
 // Where a choice comes in the order that they're tried. Nothing happening comes last.
