@@ -28,7 +28,7 @@ pub fn Session.opening(self) -> Text {
   var page = Page.new()
   page.paragraph("IF THE MINE HAD FAILED")
   page.paragraph(
-    "The chronicle of {names.town(seed)}, a copper town, {first_year} to {last_year} (seed {seed})"
+    "The chronicle of {names.town(seed)}, a copper town, {first_year} to {last_year} (seed~{seed})"
   )
   annals.write_outline(edit page, original)
   page.gap()

@@ -168,8 +168,9 @@ test "a decree is answered with the historian's report" {
 test "the report tells of a decree that has lapsed" {
   var session = Session.new(8)
   _ = session.answer("decree A1887.1 2")
-  expect session.says("decree B1878.1 1")
-    .contains("A decree for 1887 lapses in C, where the mine was closed:")
+  told = session.says("decree B1878.1 1")
+  expect told.contains("A decree for 1887 lapses in C: \"The mine cuts a rich new vein")
+  expect told.contains("can find.\" C1878.1 The mine was closed in C, but was booming in B.")
 }
 
 test "two versions that came out the same are said to be" {

@@ -4,7 +4,7 @@ import ../chronicle { Event }
 import ../facts { Building, Fact }
 import ../page { Page, in_prose }
 import ../people { Person, last_year }
-import ../questions { Question, end_of_century }
+import ../questions { Question, Turn, end_of_century }
 import ../rule { Choice }
 import ../rulebook
 import ../versions { Version }
@@ -44,27 +44,39 @@ fn write_parting(edit page: Page, study: Study, differences: [Question]) {
   )
 }
 
+// Tells of the decrees that both versions have, but that were possible in only one.
 fn write_lapsed_decrees(edit page: Page, study: Study) {
-  for (version, other) in [(study.a, study.b), (study.b, study.a)] {
-    for question, choice in version.history.decrees {
-      has_lapsed_in_both =
-        other.history.decrees.get(question) == choice and not other.history.is_decreed(question)
-      if version.history.is_decreed(question) or has_lapsed_in_both { continue }
-
-      page.gap()
-      page.paragraph(
-        "A decree for {question.year} lapses in {version.name}, where {obstacle(version, question, choice)}: \"{versions.wording(question, choice)}\""
-      )
+  for question, choice in study.a.history.decrees {
+    has_lapsed_in_a = not study.a.history.is_decreed(question)
+    has_lapsed_in_b = not study.b.history.is_decreed(question)
+    if study.b.history.decrees.get(question) != choice or has_lapsed_in_a == has_lapsed_in_b {
+      continue
     }
+
+    version = if has_lapsed_in_a { study.a } else { study.b }
+    obstacle = unmet_need(version, question, choice)
+    page.gap()
+    page.paragraph(
+      "A decree for {question.year} lapses in {version.name}: \"{versions.wording(question, choice)}\""
+    )
+    write_contrast(edit page, study, obstacle, question.turn())
   }
 }
 
-fn obstacle(version: Version, question: Question, choice: Choice) -> Text {
+fn unmet_need(version: Version, question: Question, choice: Choice) -> Fact {
   rule = rulebook.rule_for(question)
   needs = rule.needs + if choice is :outcome(at) { rule.outcomes[at].needs } else { [] }
-  unmet = needs.first_where(need => not version.history.occasion(question).meets(need))
+  needs.first_where(need => not version.history.occasion(question).meets(need))?.fact
     else panic("a decree lapses only for want of something that it needs")
-  "{version.history.chronicle.state(unmet.fact, question.turn()).clause()}"
+}
+
+// Tells of a fact that was true in only one version, and cites the event that made it so.
+fn write_contrast(edit page: Page, study: Study, fact: Fact, turn: Turn) {
+  sentence = study.contrast(fact, turn)
+  page.entry(
+    study.cite(study.pair().origin(fact, turn)),
+    "{sentence[..1].upper_ascii()}{sentence[1..]}.",
+  )
 }
 
 fn write_final_state(edit page: Page, study: Study) {
@@ -76,8 +88,7 @@ fn write_final_state(edit page: Page, study: Study) {
   for subject in subjects {
     fact = study.b.history.chronicle.state(subject, end_of_century)
     if not study.a.history.chronicle.holds(fact, end_of_century) {
-      origin = study.pair().origin(fact, end_of_century)
-      page.entry(study.cite(origin), "{capitalized(study.contrast(fact, end_of_century))}.")
+      write_contrast(edit page, study, fact, end_of_century)
     } else if fact is :stands(building, true) {
       alike.push(building.some)
     }
@@ -90,8 +101,6 @@ fn write_final_state(edit page: Page, study: Study) {
     "Of the chronicle's people, {in_b} lived there in {study.b.name} and {in_a} in {study.a.name}."
   )
 }
-
-fn capitalized(text: Str) -> Text { text[..1].upper_ascii() + text[1..] }
 
 // Follows the two most telling differences from their decrees.
 fn write_threads(edit page: Page, study: Study, differences: [Question]) {
