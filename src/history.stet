@@ -88,9 +88,6 @@ fn resume(
   claim result.seed == seed and result.decrees == old decrees
 
   for year in start.year..=last_year {
-    invariant chronicle.events_before(start) == (old chronicle).events_before(start)
-    invariant accounts_for_everyone(chronicle.events, seed)
-
     for question in agenda.for_year(chronicle, seed, year) {
       invariant chronicle.events_before(start) == (old chronicle).events_before(start)
       invariant accounts_for_everyone(chronicle.events, seed)
