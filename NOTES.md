@@ -14,3 +14,20 @@
 4. Nobody appears in a history where their parents never met.
 5. What I decree happens, and the version that I branched from stays as it was.
 6. Nothing impossible happens, even by decree: the dead don't marry, and nobody has two spouses.
+
+## Other rules that a reader would notice
+- A person is the same person in two versions if they have the same parents and year of birth, or
+  are the same traveler. A couple's child of another year is someone else.
+- Everyone keeps the name that they were born with, so that they can be found in every version.
+- The chronicle follows some of the town's people, so its head counts aren't the whole population.
+  Those who leave are heard of no more.
+- A decree covers one event in one year. A couple kept from meeting may meet the next year, and
+  someone spared from death may die the next.
+- Only an event in the chronicle can be changed, and only to an outcome that was possible at the
+  time. What a decree prevented stays listed, and decreeing it again replaces the earlier decree.
+- Where several things differed, a chain names one: something the event needed, or else what moved
+  its odds the most.
+- `why` uses the two versions last compared if the event is in one of them. Otherwise it sets the
+  event's version against its parent, or A against the version being read, or else the newest.
+- A line that makes no sense gets advice on standard output, and the sitting goes on. There's no
+  prompt, since only whole lines are printed.
