@@ -5,8 +5,6 @@ import ./luck
 // brothers and sisters never have to share one.
 pub const given_names_per_list = 26
 
-const surnames_per_people = 20
-
 data People { homeland: Text, surnames: List<Text>, women: List<Text>, men: List<Text> }
 
 fn people(homeland: Str, surnames: Str, women: Str, men: Str) -> People {
@@ -138,10 +136,9 @@ pub fn town(seed: u64) -> Text {
 }
 
 test "every list is full, and no name is in it twice" {
-  expect peoples.size * surnames_per_people == family_count
   expect Set.of(peoples.flat_map(folk => folk.surnames)).size == family_count
   for folk in peoples {
-    expect folk.surnames.size == surnames_per_people
+    expect folk.surnames.size * peoples.size == family_count
     for list in [folk.women, folk.men] {
       expect list.size == given_names_per_list and Set.of(list).size == list.size
     }

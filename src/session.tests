@@ -212,11 +212,7 @@ fn expect_tidy(answer: Str) {
   expect answer.lines().all(line => line.size <= 80 and not line.ends_with(" "))
 }
 
-test "whatever is decreed, everything that the report cites can be asked about" (
-  seed: u64,
-  whims: [(u8, Whim); 2],
-) {
-  set_time_limit(240s)
+fn expect_answerable_report(seed: u64, whims: [(u8, Whim); 2]) {
   var session = Session.new(seed), report = ""
   for (pick, whim) in whims {
     version = copy session.shelf.versions[Int(pick) % session.shelf.versions.size]
@@ -239,6 +235,27 @@ test "whatever is decreed, everything that the report cites can be asked about" 
   cast = session.shelf.versions[2].history.chronicle.cast()
   person = cast[luck.pick(seed, cast.size)]
   expect session.answer("person {person} {person.born}").starts_with("{person}, born {person.born}")
+}
+
+test "whatever is decreed, everything that the report cites can be asked about" (
+  seed: u64,
+  whims: [(u8, Whim); 2],
+) {
+  set_time_limit(240s)
+  expect_answerable_report(seed, whims)
+}
+
+test "a mayor elected sooner in one version, and again in the same year as in the other" {
+  expect_answerable_report(10, [
+    (0, Whim { event: 0, choice: 0 }),
+    (0, Whim { event: 7, choice: 0 }),
+  ])
+}
+
+test "why shows a shared event under each version's citation" {
+  var session = Session.new(8)
+  _ = session.answer("decree A1878.1 1")
+  expect citations_in(session.answer("why A1878.3")).first_items(2) == ["A1878.3", "B1878.2"]
 }
 
 table Word | text: Str {

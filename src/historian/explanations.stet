@@ -71,8 +71,10 @@ pub fn Study.write_why(self, edit page: Page, question: Question) {
     return
   }
 
-  teller = if @b.citation(question) is none { @a } else { @b }
-  annals.write_entry(edit page, teller, question)
+  for version in [@a, @b] {
+    if version.citation(question) is not none { annals.write_entry(edit page, version, question) }
+  }
+
   page.gap()
   fact = pair.changed_circumstance(question) else {
     page.paragraph(

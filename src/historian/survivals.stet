@@ -64,7 +64,10 @@ fn write_sooner_or_later(edit page: Page, study: Study) {
     if first_to_reach(fact, study.a.history.chronicle) != event { continue }
 
     other = first_to_reach(fact, study.b.history.chronicle) else continue
-    if other.question.year != event.question.year { detours.push((event, other)) }
+    do_both_differ = [event, other].all(each => study.pair().differs_on(each.question))
+    if do_both_differ and other.question.year != event.question.year {
+      detours.push((event, other))
+    }
   }
 
   if detours.is_empty() { return }
