@@ -113,6 +113,76 @@ test "why sets an event against the last comparison, or else against its version
   expect session.says("why B1878.1").starts_with("A and B differ")
 }
 
+// Returns a sitting that's reading C, where B and C each made one small change to A.
+fn three_versions() -> Session {
+  var session = Session.new(8)
+  _ = session.answer("decree A1876.4 1")
+  _ = session.answer("decree A1968.1 1")
+  session
+}
+
+const missed_meeting =
+  "B1876.4 By decree: Josephine Quinn and John Rodda miss each other by a minute."
+
+const meeting = "Josephine Quinn meets John Rodda sheltering from a hailstorm."
+
+test "a report on two versions can be followed up while reading a third" {
+  var session = Session.new(8)
+  _ = session.answer("decree A1878.1 1")
+  _ = session.answer("decree A1941.1 2")
+  _ = session.answer("compare A B")
+  expect session.answer("differences 1884").trim().lines() == [
+    "B1884.1   John Rodda is elected mayor as a reformer. [B only]",
+    "B1884.2   Ilmari Maki takes up a farm in the valley. [B only]",
+    "B1884.3   Joel Rodda is born to Josephine Quinn and John Rodda. [B only]",
+    "A1884.1   Niilo Maki is born to Jelena Matich and Ilmari Maki. [A only]",
+  ]
+  told = session.says("why John Rodda mayor")
+  expect told.starts_with("A and B differ here because of a decree, 3 steps back.")
+  expect told.starts_with(session.says("why B1884.1"))
+}
+
+test "following up a report leaves the reader in the same version" {
+  var session = three_versions()
+  _ = session.answer("compare A B")
+  expect citations_in(session.answer("differences"))
+    == ["A1876.4", "B1876.4", "A1877.4", "B1877.4", "A1878.5", "B1878.5"]
+  expect session.says("versions").contains("* C From A")
+}
+
+test "a decree's report can be followed up after a switch" {
+  var session = three_versions()
+  _ = session.answer("switch B")
+  expect session.says("differences 1876-1878") == "A and C agree on all of that."
+  expect session.says("why Rodda") == "No difference between A and C mentions that."
+  expect citations_in(session.answer("differences 1968")) == ["A1968.1", "C1968.1"]
+}
+
+test "a follow-up keeps the report's order, and a refused comparison doesn't count" {
+  var session = three_versions()
+  _ = session.answer("switch A")
+  _ = session.answer("compare C B")
+  expect session.says("compare B B") == "It takes two different versions to compare."
+  expect session.says("compare A Q") == "There's no such version. Type versions to see them."
+  expect session.says("differences 1876") == "C1876.4 {meeting} {missed_meeting}"
+}
+
+test "why EVENT and a bare compare go by the version being read, and only compare is followed up" {
+  var session = three_versions()
+  _ = session.answer("compare A B")
+  expect session.says("why 1968.1").starts_with("A and C differ here because you said so.")
+  expect session.says("differences 1876") == "A1876.4 {meeting} {missed_meeting}"
+  expect session.says("compare").starts_with("The historian compares C with A")
+  expect session.says("differences 1876") == "A and C agree on all of that."
+}
+
+test "there's nothing to follow up until there's a second version" {
+  var session = Session.new(8)
+  for line in ["differences", "differences 1884", "why John Rodda"] {
+    expect session.says(line) == "There's only one version so far. Decree something first."
+  }
+}
+
 test "a person's lives are grouped by version, with the reason that each parts from the last" {
   var session = Session.new(8)
   _ = session.answer("decree A1878.1 1")
