@@ -19,6 +19,7 @@ pub type Session {
   compared: (Size, Size)? = none,  // the two versions that were last set side by side
   pub readonly is_over: Bool = false,
 }
+  claim if @compared is some((a, b)) { a != b and max(a, b) < @shelf.versions.size }
 
 pub fn Session.new(seed: u64) -> Session { Session { shelf: Shelf.new(seed) } }
 
@@ -53,7 +54,29 @@ pub fn Session.answer(edit self, line: Str) -> Text {
   page.text()
 }
 
+// Whether a study is of the two versions last compared, in their order.
+spec fn Session.is_last_compared(self, study: Study) -> Bool {
+  @compared is some((a, b))
+    and identical(study.a, @shelf.versions[a])
+    and identical(study.b, @shelf.versions[b])
+}
+
 fn Session.obey(edit self, command: Command, edit page: Page) {
+  // The two versions last compared are those of the latest report, and nothing else changes them.
+  claim every comparison.write_report(_, study) returned _ { @is_last_compared(study) }
+  claim comparison.write_report called or @compared == old @compared
+  claim if fails { @compared == old @compared }
+
+  // Once there's been a report, a follow-up is always answered, and is about those two.
+  spec has_report = old @compared is not none
+  claim if has_report and command is :differences(_) { Study.write_differences called }
+  claim if has_report and command is :why_words(_) { Study.write_why_of_words called }
+  claim before Study.write_differences(study, _, _) { (old self).is_last_compared(study) }
+  claim before Study.write_why_of_words(study, _, _) { (old self).is_last_compared(study) }
+
+  // Only a decree or a switch changes which version is being read.
+  claim command is :decree(_, _) | :switch(_) or @current == old @current
+
   match command {
     :read(none) => annals.write_outline(edit page, @shelf.versions[@current])
     :read(some(years)) => annals.write_entries(edit page, @shelf.versions[@current], years)
