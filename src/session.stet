@@ -16,7 +16,7 @@ const first_assay = Question { year: 1878, matter: :assay }
 pub type Session {
   shelf: Shelf,
   current: Size = 0,               // the version that's being read
-  compared: (Size, Size)? = none,  // the two versions that were last set side by side
+  compared: (Size, Size)? = none,  // the two versions of the latest report, in its order
   pub readonly is_over: Bool = false,
 }
   claim if @compared is some((a, b)) { a != b and max(a, b) < @shelf.versions.size }
@@ -96,7 +96,7 @@ fn Session.obey(edit self, command: Command, edit page: Page) {
 
       @compare(a, b, edit page)
     }
-    :differences(years) => @study_of(@current).write_differences(edit page, years)
+    :differences(years) => @last_study().write_differences(edit page, years)
     :why(citation, against) => {
       (version, question) = @look_up(citation)
       study = if against is some(name) {
@@ -107,7 +107,7 @@ fn Session.obey(edit self, command: Command, edit page: Page) {
 
       study.write_why(edit page, question)
     }
-    :why_words(words) => @study_of(@current).write_why_of_words(edit page, words)
+    :why_words(words) => @last_study().write_why_of_words(edit page, words)
     :person(words) => biographies.write_people(edit page, @shelf, words)
     :versions => annals.write_versions(edit page, @shelf, @current)
     :switch(name) => {
@@ -146,12 +146,21 @@ fn Session.study(self, a: Size, b: Size) -> Study {
   Study { a: @shelf.versions[a], b: @shelf.versions[b] }
 }
 
+fn Session.last_compared(self) -> (Size, Size) {
+  @compared else fail Refusal { advice: "There's only one version so far. Decree something first." }
+}
+
+// Returns the study behind the latest report, whichever version is being read.
+fn Session.last_study(self) -> Study {
+  (a, b) = @last_compared()
+  @study(a, b)
+}
+
 // Returns the versions that a question about this one is most likely to mean: the two that were
 // last compared if it was one of them, or else it and its parent. The original has no parent, so it
 // goes with the version that's being read, or with the newest.
 fn Session.counterparts(self, version: Size) -> (Size, Size) {
-  (a, b) = @compared
-    else fail Refusal { advice: "There's only one version so far. Decree something first." }
+  (a, b) = @last_compared()
   if version == a or version == b { return (a, b) }
   if @shelf.versions[version].origin is some(origin) { return (origin.parent, version) }
   (version, if @current == version { @shelf.versions.size - 1 } else { @current })
