@@ -1,11 +1,7 @@
 # Notes
 
 ## Open questions about the spec
-- SPEC.md doesn't say what becomes of later decrees when a reader branches from an earlier event.
-  They're kept, since dropping one would change events that the new decree has no path to. One that
-  has become impossible lapses, and the historian says so.
-- SPEC.md doesn't ask for saving, so nothing is saved. The same seed and the same commands give the
-  same versions again.
+None.
 
 ## Rules that must always hold
 1. Everything before the event that I changed stays identical.
@@ -14,6 +10,9 @@
 4. Nobody appears in a history where their parents never met.
 5. What I decree happens, and the version that I branched from stays as it was.
 6. Nothing impossible happens, even by decree: the dead don't marry, and nobody has two spouses.
+7. When I follow up a report with `differences`, or with `why` and some words, the answer is about
+   that report's two versions.
+8. Asking for a comparison or its differences never changes which version I'm reading.
 
 ## Other rules that a reader would notice
 - A person is the same person in two versions if they have the same parents and year of birth, or
@@ -25,9 +24,16 @@
   someone spared from death may die the next.
 - Only an event in the chronicle can be changed, and only to an outcome that was possible at the
   time. What a decree prevented stays listed, and decreeing it again replaces the earlier decree.
+- Later decrees are kept when a reader branches from an earlier event. One lapses while it's
+  impossible, and the historian says so.
+- Nothing is saved between sittings. The same seed and the same commands give the same versions again.
 - Where several things differed, a chain names one: something the event needed, or else what moved
   its odds the most.
-- `why` uses the two versions last compared if the event is in one of them. Otherwise it sets the
-  event's version against its parent, or A against the version being read, or else the newest.
+- The two versions last compared are those of the latest report, in its order, whether a `decree` or
+  a `compare` printed it. Nothing else changes them: not `switch`, `why` or a line that's refused.
+  Until there's a second version, `differences` and `why` advise decreeing something first.
+- `why EVENT` uses the two versions last compared if the event is in one of them. Otherwise it sets
+  the event's version against its parent, or A against the version being read, or else the newest.
+  A bare `compare` chooses in the same way, for the version being read.
 - A line that makes no sense gets advice on standard output, and the sitting goes on. There's no
   prompt, since only whole lines are printed.

@@ -19,8 +19,9 @@ that you're reading.
 | `decree A1878.1` | list an event's other outcomes |
 | `decree A1878.1 1` | start a version with the first of them, and get the historian's report |
 | `compare`, `compare A`, `compare A B` | get the report on any two versions |
-| `differences`, `differences 1878-1880` | list every event on which they differ |
-| `why B1884.1`, `why B1884.1 A`, `why school` | follow a difference from the decree that caused it |
+| `differences`, `differences 1878-1880` | list every event on which the latest report's two versions differ |
+| `why B1884.1`, `why B1884.1 A` | follow a difference from the decree that caused it |
+| `why school` | do the same for a difference between the latest report's two versions that mentions the words |
 | `person John Rodda` | see how one person fared in every version |
 | `versions`, `switch A`, `help`, `quit` | find your way around |
 
@@ -62,6 +63,9 @@ Proved:
 - Any chain of causes that's found has no gaps, and ends at a decree that the two versions don't
   share. At each link, an earlier difference set a fact that the later one's rule lists, and that
   fact was true in only one version.
+- After a report, `differences` and `why` with words are put to the historian with that report's two
+  versions, in its order, until there's another report.
+- Only `decree` and `switch` change which version you're reading.
 
 Checked on every call: that a difference has such a chain. If one didn't, the program would stop
 rather than make one up. Tests find a chain for every difference between generated versions.
