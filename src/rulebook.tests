@@ -1,10 +1,10 @@
 // These tests read a history from the start as a skeptical reader would, with no help from the
 // rules' own conditions or from the chronicle's lookups.
-import ./chronicle { Chronicle }
-import ./facts { Post }
+import ./chronicle { Chronicle, Event }
+import ./facts { Building, Calamity, Post }
 import ./history { History }
 import ./people { Person }
-import ./questions { start_of }
+import ./questions { Matter, end_of_century, start_of }
 import ./samples { Whim, altered }
 
 fn expect_plausible(history: History) {
@@ -52,6 +52,111 @@ fn expect_plausible(history: History) {
   }
 
   expect present.all(person => person.age(people.last_year) <= 100)
+}
+
+// What a reader knows of the town from the events so far. It goes by each event's question and
+// words, so it also notices an event whose effects aren't what it says.
+type Townscape {
+  standing: Set<Building> = Set(),
+  is_mine_open: Bool = true,
+  calamities: Set<(Calamity, Int)> = Set(),
+  holders: Map<Post, Person> = Map(),
+  strike_years: Set<Int> = Set(),
+  election_years: Set<Int> = Set(),
+}
+
+fn Townscape.witness(edit self, event: Event) {
+  year = event.question.year
+  match event.question.matter {
+    :founding(building, _) => {
+      expect not @standing.has(building)
+      @standing.add(building)
+    }
+    :closing(building) => @lose(building)
+    :blaze(building) => {
+      expect @calamities.has((:fire, year))
+      @lose(building)
+    }
+    :schooling(_) => expect @standing.has(:school) or event.text.contains("tutor")
+    :assay => {
+      expect @is_mine_open
+      @is_mine_open = not event.text.contains("The mine fails")
+    }
+    :prospect(_) => {
+      expect @is_mine_open != event.text.contains("the mine opens again")
+      @is_mine_open = true
+    }
+    :calamity(kind) => {
+      expect @is_mine_open or kind is not :cave_in | :wage_cut
+      @calamities.add((kind, year))
+    }
+    :strike(_) => {
+      expect @is_mine_open and not @strike_years.has(year)
+      @strike_years.add(year)
+    }
+    :calling(_) | :arrival(_) =>
+      expect @is_mine_open or not event.effects.any(fact => fact is :trade(_, :miner))
+    :death(_) => for kind in Calamity.all {
+      if event.text.contains("the {kind.noun.trim_prefix("great ")},") {
+        expect @calamities.has((kind, year))
+      }
+    }
+    :candidacy(person) => {
+      expect not @election_years.has(year) and @holders.get(:mayor) != person
+      @election_years.add(year)
+      @holders[:mayor] = person
+    }
+    :appointment(post, person) => {
+      expect not @holders.has(post)
+      expect @standing.has(if post == :teacher { :school } else { :hospital })
+      @holders[post] = person
+    }
+    :vacancy(post, holder) => expect @holders.swap_remove(post) == holder
+    else => {}
+  }
+}
+
+fn Townscape.lose(edit self, building: Building) {
+  expect @standing.has(building)
+  @standing.swap_remove(building)
+}
+
+fn expect_plausible_town(history: History) {
+  var town = Townscape {}
+  for event in history.chronicle.events { town.witness(event) }
+  for building in Building.all {
+    expect history.chronicle.holds(:stands(building, true), end_of_century)
+      == town.standing.has(building)
+  }
+
+  expect history.chronicle.holds(:mine(:closed), end_of_century) != town.is_mine_open
+}
+
+test "only what stands is lost, only what's lacking is built, and a closed mine is quiet" (
+  seed: u64,
+  first: Whim,
+  second: Whim,
+) {
+  set_time_limit(120s)
+  original = History.new(seed)
+  expect_plausible_town(original)
+  expect_plausible_town(altered(altered(original, first), second))
+}
+
+test "nor can decrees do otherwise, however they insist" {
+  set_time_limit(120s)
+  var history = History.new(each(1, 2, 3))
+  for year in 1885..=1969 by 12 {
+    founder = history.chronicle.residents(start_of(year)).first() else continue
+    for matter in [Matter.founding(:school, founder), :closing(:hospital), :blaze(:school)] {
+      history = history.branch(Question { year, matter }, :outcome(0))
+    }
+
+    history = history.branch(Question { year, matter: :calamity(:cave_in) }, :outcome(0))
+  }
+
+  expect_plausible_town(history)
+  expect_plausible_town(history.branch(Question { year: 1878, matter: :assay }, :outcome(0)))
 }
 
 test "nobody is born to strangers, acts while dead or gone, or has two spouses" (
