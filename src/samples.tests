@@ -2,6 +2,7 @@
 import ./history { History }
 import ./questions { Question }
 import ./rule { Choice }
+import ./versions { Shelf }
 
 // A generated decree: it picks any event, and any other way that it could have gone.
 pub data Whim { event: u16, choice: u8 }
@@ -21,4 +22,25 @@ pub fn decree_for(history: History, whim: Whim) -> (Question, Choice) {
 pub fn altered(history: History, whim: Whim) -> History {
   (question, choice) = decree_for(history, whim)
   history.branch(question, choice)
+}
+
+// Returns versions A, B and C, where B branches from A, and C from either of them.
+pub fn shelf_of(seed: u64, first: Whim, second: Whim, is_in_a_row: Bool) -> Shelf {
+  var shelf = Shelf.new(seed)
+  for (parent, whim) in [(0, first), (if is_in_a_row { 1 } else { 0 }, second)] {
+    (question, choice) = decree_for(shelf.versions[parent].history, whim)
+    _ = shelf.branch(parent, question, choice)
+  }
+
+  shelf
+}
+
+// Returns versions A to D. B has a decree for 1887, which lapses in C because the mine fails in
+// 1878. In D the mine only runs thin.
+pub fn eventful_shelf(seed: u64) -> Shelf {
+  var shelf = Shelf.new(seed)
+  _ = shelf.branch(0, Question { year: 1887, matter: :assay }, :outcome(1))
+  _ = shelf.branch(1, Question { year: 1878, matter: :assay }, :outcome(0))
+  _ = shelf.branch(0, Question { year: 1878, matter: :assay }, :outcome(2))
+  shelf
 }

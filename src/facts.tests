@@ -1,0 +1,44 @@
+// The fact checker in historian/ takes these words on trust, so they're spelled out here.
+const ann = Person { born: 1850, tag: 0, family: 0, mothers_family: 0, name_turn: 0 }
+const bob = Person { born: 1850, tag: 1, family: 1, mothers_family: 1, name_turn: 0 }
+
+fn told(fact: Fact) -> Text {
+  expect fact.clause().subject == fact.blank().clause().subject
+  "{fact.clause()}".replace("{ann}", "Ann").replace("{bob}", "Bob")
+}
+
+test told {
+  :mine(:closed)               => "the mine was closed"
+  :mine(:thin)                 => "the mine was running thin"
+  :price(:low)                 => "the price of copper was low"
+  :stands(:school, true)       => "the town had a school"
+  :stands(:school, false)      => "the town lacked a school"
+  :struck(:fire, 1900, true)   => "the year had brought a great fire"
+  :struck(:fire, 1900, false)  => "the year had brought no great fire"
+  :aggrieved(true)             => "the miners had a grievance"
+  :aggrieved(false)            => "the miners were content"
+  :timbered(true)              => "the mine was soundly timbered"
+  :timbered(false)             => "the mine was cheaply timbered"
+  :walkout(1900, :avoided)     => "the miners had not come out"
+  :walkout(1900, :won)         => "the miners had just won a strike"
+  :walkout(1900, :broken)      => "the miners had just lost a strike"
+  :elected(1900, true)         => "the election had gone to someone else"
+  :elected(1900, false)        => "the election was still open"
+  :town_hall(:company)         => "the town hall was held by the company's friends"
+  :town_hall(none)             => "the town hall was held by no party"
+  :post(:doctor, ann)          => "the town had Ann as doctor"
+  :post(:doctor, none)         => "the town had no doctor"
+  :presence(ann, :unknown)     => "Ann had never appeared"
+  :presence(ann, :here)        => "Ann was living in town"
+  :presence(ann, :gone)        => "Ann had left town"
+  :presence(ann, :dead)        => "Ann was dead"
+  :met(ann, bob, true)         => "Ann and Bob had met"
+  :met(ann, bob, false)        => "Ann and Bob had never met"
+  :bond(ann, :single)          => "Ann was unattached"
+  :bond(ann, :courting(bob))   => "Ann was courting Bob"
+  :bond(ann, :married(bob))    => "Ann was married to Bob"
+  :trade(bob, :miner)          => "Bob was a miner"
+  :means(bob, :poor)           => "Bob was poor"
+  :mark(bob, :schooled, true)  => "Bob had been to school"
+  :mark(bob, :schooled, false) => "Bob had no schooling"
+}

@@ -1,0 +1,203 @@
+// A fact checker, who reads the historian's printed words from first to last, and checks each
+// statement against the two chronicles. It uses none of the historian's code, nor src/causes.stet,
+// and it doesn't depend on the rules' odds, so it needs no new quotations when those change.
+import ../chronicle { Event }
+import ../facts { Fact }
+import ../history { History }
+import ../page { Page }
+import ../questions { Question, Turn }
+import ../rule { Condition }
+import ../rulebook
+import ../versions { Version }
+
+pub data Entry { citation: Text, text: Text }
+
+// One version, as a reader of its whole chronicle knows it.
+pub data Book {
+  name: Text,
+  history: History,
+  events: Map<Question, Event>,
+  entries: Map<Question, Entry>,
+}
+
+pub fn Book.new(version: Version) -> Book {
+  history = version.history
+  events = Map.of(history.chronicle.events, event => (event.question, event))
+  var texts = Map.of(history.chronicle.events, event => (event.question, event.text))
+  for question, choice in history.decrees {
+    rule = rulebook.rule_for(question)
+    if not rule.needs.all(need => meets(history, need, question)) { continue }
+    if choice is :outcome(at) {
+      if events.get(question)?.outcome == at { texts[question] = "By decree: {texts[question]}" }
+    } else if rule.otherwise is some(words) {
+      texts[question] = "By decree: {words}"
+    }
+  }
+
+  var entries = Map<Question, Entry>(), counts = Map<Int, Int>()
+  for question in texts.keys().sorted_by(question => question.turn()) {
+    counts.increment(question.year)
+    citation = "{version.name}{question.year}.{counts[question.year]}"
+    entries[question] = Entry { citation, text: texts[question] }
+  }
+
+  Book { name: version.name, history, events, entries }
+}
+
+pub fn meets(history: History, condition: Condition, question: Question) -> Bool {
+  history.chronicle.holds(condition.fact, question.turn()) == condition.is_wanted
+}
+
+pub fn Book.is_by_decree(self, question: Question) -> Bool {
+  @entries.get(question) is some(entry) and entry.text.starts_with("By decree:")
+}
+
+pub fn Book.sets(self, question: Question, subject: Fact) -> Bool {
+  @events.get(question) is some(event)
+    and event.effects.any(fact => fact.blank() == subject.blank())
+}
+
+// The two versions that an answer is about.
+pub data Books { a: read Book, b: read Book }
+
+pub fn Books.differ_on(self, question: Question) -> Bool {
+  @a.events.get(question)?.text != @b.events.get(question)?.text
+}
+
+pub fn Books.differences(self) -> List<Question> {
+  questions = @a.events.keys() + @b.events.keys().filter(question => not @a.events.has(question))
+  questions.filter(question => @differ_on(question)).sorted_by(question => question.turn())
+}
+
+pub fn Books.differ_by_decree(self, question: Question) -> Bool {
+  @differ_on(question)
+    and @a.history.decrees.get(question) != @b.history.decrees.get(question)
+    and (@a.is_by_decree(question) or @b.is_by_decree(question))
+}
+
+pub fn Books.disagree(self, fact: Fact, turn: Turn) -> Bool {
+  @a.history.chronicle.holds(fact, turn) != @b.history.chronicle.holds(fact, turn)
+}
+
+// Returns the facts that bore on a question, and were true in only one version.
+pub fn Books.changed_facts(self, question: Question) -> List<Fact> {
+  rule = rulebook.rule_for(question)
+  var listed = rule.needs.map(need => need.fact)
+  for outcome in rule.outcomes {
+    listed += outcome.needs.map(need => need.fact) + outcome.sways.map(sway => sway.condition.fact)
+  }
+
+  listed.filter(fact => @disagree(fact, question.turn()))
+}
+
+pub fn Books.contrast(self, subject: Fact, turn: Turn) -> Text {
+  in_a = @a.history.chronicle.state(subject, turn).clause()
+  in_b = @b.history.chronicle.state(subject, turn).clause()
+  "{in_b.subject} {in_b.predicate} in {@b.name}, but {in_a.predicate} in {@a.name}"
+}
+
+// Whether this question went two ways, and gave one of the versions its state as of the turn.
+pub fn Books.accounts_for(self, question: Question, subject: Fact, turn: Turn) -> Bool {
+  @differ_on(question)
+    and (@a.history.chronicle.setting(subject, turn)?.question == question
+      or @b.history.chronicle.setting(subject, turn)?.question == question)
+}
+
+// An answer, without its line breaks and underlining, and how far it has been checked.
+pub type Reader { words: List<Text>, at: Size = 0 }
+
+pub fn Reader.new(page: Page) -> Reader {
+  Reader {
+    words: page.text().words().map(word => "{word}").filter(word => not word.starts_with("--")),
+  }
+}
+
+fn Reader.upcoming(self, count: Size) -> Text { @words[@at..].first_items(count).join(" ") }
+
+pub fn Reader.sees(self, text: Str) -> Bool { @upcoming(text.words().count()) == text }
+
+pub fn Reader.reads(edit self, text: Str) {
+  expect @upcoming(text.words().count()) == text
+  @at += text.words().count()
+}
+
+pub fn Reader.skips(edit self, text: Str) -> Bool {
+  is_next = @sees(text)
+  if is_next { @reads(text) }
+  is_next
+}
+
+pub fn Reader.finishes(self) { expect @upcoming(20) == "" }
+
+fn is_citation(word: Str) -> Bool {
+  word.size > 6 and word[0] is 'A'..='Z' and word[1] == '1' and word[5] == '.'
+}
+
+pub fn Reader.sees_citation(self) -> Bool { is_citation(@upcoming(1)) }
+
+// Reads on to the next citation, or to the end.
+pub fn Reader.prose(edit self) -> Text {
+  from = @at
+  while @at < @words.size and not @sees_citation() { @at += 1 }
+  @words[from..@at].join(" ")
+}
+
+// Returns the question that the next word cites, without reading past it.
+pub fn Reader.cited(self, books: Books) -> Question {
+  word = @upcoming(1)
+  for question, entry in if word.starts_with(books.a.name) {
+    books.a.entries
+  } else {
+    books.b.entries
+  } {
+    if entry.citation == word { return question }
+  }
+
+  panic("neither version has the entry {word}")
+}
+
+pub fn Reader.citation(edit self, books: Books) -> Question {
+  question = @cited(books)
+  @at += 1
+  question
+}
+
+pub fn Reader.entry(edit self, book: Book, question: Question) {
+  @reads("{book.entries[question].citation} {book.entries[question].text}")
+}
+
+pub fn Reader.difference(edit self, books: Books, question: Question) {
+  expect books.differ_on(question)
+  for (book, other) in [(books.a, books.b), (books.b, books.a)] {
+    if not book.entries.has(question) { continue }
+    @entry(book, question)
+    if not other.entries.has(question) { @reads("[{book.name} only]") }
+  }
+}
+
+// Checks a chain forward from its decree, and returns the questions along it.
+pub fn Reader.chain(edit self, books: Books) -> List<Question> {
+  var cause = @cited(books)
+  var questions: List<Question> = [cause]
+  expect books.differ_by_decree(cause)
+  @difference(books, cause)
+  while @skips("|") {
+    told = @prose()
+    effect = @cited(books)
+    truths = books.changed_facts(effect)
+      .filter(fact => books.accounts_for(cause, fact, effect.turn()))
+      .map(fact => "So in {effect.year}, {books.contrast(fact, effect.turn())}.")
+    expect truths.has(told)
+    expect not books.differ_by_decree(effect)
+    @difference(books, effect)
+    questions.push(effect)
+    cause = effect
+  }
+
+  questions
+}
+
+// Checks a chain, and returns the difference that it explains.
+pub fn Reader.end_of_chain(edit self, books: Books) -> Question {
+  @chain(books).last() else panic("a chain has at least its decree")
+}

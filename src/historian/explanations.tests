@@ -1,0 +1,91 @@
+import ../samples { Whim, eventful_shelf, shelf_of }
+import ./checker { Book, Books, Reader }
+
+fn expect_true_differences(study: Study, books: Books, years: Years) {
+  var page = Page.new()
+  study.write_differences(edit page, years)
+  var reader = Reader.new(page)
+  expected = books.differences().filter(question => years.from <= question.year <= years.to)
+  for question in expected { reader.difference(books, question) }
+  if expected.is_empty() {
+    reader.reads("{books.a.name} and {books.b.name} agree on all of that.")
+  }
+
+  reader.finishes()
+}
+
+fn check_why(edit reader: Reader, books: Books, question: Question) {
+  both = "{books.a.name} and {books.b.name}"
+  if books.differ_on(question) {
+    told = reader.prose()
+    chain = reader.chain(books)
+    expect chain.last() == question
+    expect told == match chain.size {
+      1 => "{both} differ here because you said so."
+      2 => "{both} differ here because of a decree, 1 step back."
+      else => "{both} differ here because of a decree, {chain.size - 1} steps back."
+    }
+
+    return
+  }
+
+  for book in [books.a, books.b] {
+    if book.entries.has(question) { reader.entry(book, question) }
+  }
+
+  changed = books.changed_facts(question)
+  if changed.is_empty() {
+    reader.reads("It goes the same way in {both}. Nothing that bore on it was different.")
+    return
+  }
+
+  reader.reads("It goes the same way in {both}, although")
+  told = reader.prose()
+  cause = reader.end_of_chain(books)
+  truths = changed
+    .filter(fact => books.accounts_for(cause, fact, question.turn()))
+    .map(fact => "{books.contrast(fact, question.turn())}. This is how that came about:")
+  expect truths.has(told)
+}
+
+// Asks why of the decrees, and of entries from all through each chronicle.
+fn expect_true_explanations(study: Study, stride: Size) {
+  a = Book.new(study.a)
+  b = Book.new(study.b)
+  books = Books { a, b }
+  expect_true_differences(study, books, Years { from: 1878, to: 1880 })
+  for book in [a, b] {
+    for at, question in book.entries.keys() {
+      if at % stride != 0 and not book.is_by_decree(question) { continue }
+
+      var page = Page.new()
+      study.write_why(edit page, question)
+      var reader = Reader.new(page)
+      check_why(edit reader, books, question)
+      reader.finishes()
+    }
+  }
+}
+
+test "whatever is decreed, why tells the truth about both chronicles" (
+  seed: u64,
+  whims: [Whim; 2],
+  is_in_a_row: Bool,
+) {
+  set_time_limit(240s)
+  shelf = shelf_of(seed, whims[0], whims[1], is_in_a_row)
+  expect_true_explanations(Study { a: shelf.versions[1], b: shelf.versions[2] }, stride: 60)
+}
+
+test "so it does of versions that are far apart, and every difference is listed" {
+  set_time_limit(120s)
+  shelf = eventful_shelf(each(3, 8))
+  (a, b) = each((0, 2), (2, 1), (3, 1))
+  study = Study { a: shelf.versions[a], b: shelf.versions[b] }
+  expect_true_explanations(study, stride: 5)
+  expect_true_differences(
+    study,
+    Books { a: Book.new(study.a), b: Book.new(study.b) },
+    annals.century,
+  )
+}
