@@ -126,6 +126,13 @@ const missed_meeting =
 
 const meeting = "Josephine Quinn meets John Rodda sheltering from a hailstorm."
 
+test "why finds a difference by the words for what a decree prevented" {
+  var session = Session.new(8)
+  _ = session.answer("decree A1876.4 1")
+  expect session.says("why miss each other")
+    == "A and B differ here because you said so. A1876.4 {meeting} {missed_meeting}"
+}
+
 test "a report on two versions can be followed up while reading a third" {
   var session = Session.new(8)
   _ = session.answer("decree A1878.1 1")

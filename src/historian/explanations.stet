@@ -94,8 +94,7 @@ pub fn Study.write_why(self, edit page: Page, question: Question) {
 pub fn Study.write_why_of_words(self, edit page: Page, words: [Text]) {
   var matches = @pair().differences().filter(question => {
     [@a, @b].any(
-      version => version.history.chronicle.event(question) is some(event)
-        and annals.mentions(event.text, words)
+      version => version.has_entry(question) and annals.mentions(version.telling(question), words)
     )
   })
 

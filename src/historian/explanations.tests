@@ -89,3 +89,51 @@ test "so it does of versions that are far apart, and every difference is listed"
     annals.century,
   )
 }
+
+fn expect_true_search(study: Study, books: Books, words: Str) {
+  var page = Page.new()
+  study.write_why_of_words(edit page, words.words().map(word => "{word}"))
+  var reader = Reader.new(page)
+  matches = books.differences().filter(question => {
+    [books.a, books.b].any(
+      book => book.entries.get(question) is some(entry)
+        and words.words().all(word => entry.text.lower_ascii().contains(word))
+    )
+  })
+
+  if matches.is_empty() {
+    reader.reads("No difference between {books.a.name} and {books.b.name} mentions that.")
+    reader.finishes()
+    return
+  }
+
+  expect reader.prose().starts_with("{books.a.name} and {books.b.name} differ here because")
+  var told: List<Question> = [reader.end_of_chain(books)]
+  if reader.skips("You might also ask about") {
+    while reader.sees_citation() {
+      question = reader.cited(books)
+      reader.difference(books, question)
+      told.push(question)
+    }
+  }
+
+  expect told.all(question => matches.has(question)) and Set.of(told).size == told.size
+  if told.size < matches.size { reader.reads("And {matches.size - told.size} more.") }
+  reader.finishes()
+}
+
+test "why with words accounts for every difference that mentions them" {
+  set_time_limit(120s)
+  var shelf = eventful_shelf(each(3, 8))
+  meeting = shelf.versions[0].history.chronicle.events.first_where(
+    event => event.question.matter is :meeting(_, _)
+  ) else panic("somebody meets")
+  kept_apart = shelf.branch(0, meeting.question, :nothing)
+
+  study = Study { a: shelf.versions[0], b: shelf.versions[each(2, kept_apart)] }
+  a = Book.new(study.a)
+  b = Book.new(study.b)
+  for words in ["school", "mayor reformer", "mine fails", "miss each other", "decree", "dragons"] {
+    expect_true_search(study, Books { a, b }, words)
+  }
+}
