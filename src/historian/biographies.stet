@@ -100,7 +100,8 @@ pub fn write_people(edit page: Page, shelf: Shelf, words: [Text]) {
   }
 }
 
-// Versions in which the person led the same life are told together.
+// Versions are told together if the person led the same life in them, or is absent for the same
+// reason.
 fn write_person(edit page: Page, shelf: Shelf, person: Person) {
   lives = shelf.versions.map(
     version => life_of(person, version.history.chronicle)
@@ -108,36 +109,40 @@ fn write_person(edit page: Page, shelf: Shelf, person: Person) {
   )
   (entrance, _) =
     lives.filter_map(life => life.first()).first() else panic("the person is in some version")
+  fates = List.filled_by(lives.size, at => {
+    chronicle = shelf.versions[at].history.chronicle
+    (lives[at], if lives[at].is_empty() { absence(entrance, chronicle) } else { "" })
+  })
+
   page.heading("{person}, born {person.born}")
   for at, version in shelf.versions {
-    if lives.find(lives[at]) != at { continue }
+    if fates.find(fates[at]) != at { continue }
 
     var names = List<Text>()
-    for other, life in lives {
-      if life == lives[at] { names.push(shelf.versions[other].name) }
+    for other, fate in fates {
+      if fate == fates[at] { names.push(shelf.versions[other].name) }
     }
 
-    chronicle = version.history.chronicle
-    summary = if lives[at].is_empty() {
-      absence(entrance, chronicle)
+    (life, reason_for_absence) = fates[at]
+    summary = if life.is_empty() {
+      reason_for_absence
     } else {
-      epitaph(person, chronicle)
+      epitaph(person, version.history.chronicle)
     }
 
     page.gap()
     page.paragraph("In {in_prose(names)}: {summary}")
-    if version.origin is some(origin) {
+    if version.origin is not some(origin) {
+      for (question, _) in life { annals.write_entry(edit page, version, question) }
+    } else if life != lives[origin.parent] {
       write_departure(edit page, Study { a: shelf.versions[origin.parent], b: version }, person)
-    } else {
-      for (question, _) in lives[at] { annals.write_entry(edit page, version, question) }
     }
   }
 }
 
 // Tells how a life in `b` came to part from the one in `a`, and the rest of it from there.
 fn write_departure(edit page: Page, study: Study, person: Person) {
-  fork = fork_in_life(person, study.pair())
-    else panic("a life is first told in the version that changed it")
+  fork = fork_in_life(person, study.pair()) else panic("the two lives differ")
   page.paragraph("This parts from {study.a.name} in {fork.year}:")
   study.write_chain(edit page, study.pair().trace(fork))
 

@@ -5,6 +5,7 @@ import ../chronicle { Event }
 import ../facts { Fact }
 import ../history { History }
 import ../page { Page }
+import ../people { Person }
 import ../questions { Question, Turn }
 import ../rule { Condition }
 import ../rulebook
@@ -52,9 +53,16 @@ pub fn Book.is_by_decree(self, question: Question) -> Bool {
   @entries.get(question) is some(entry) and entry.text.starts_with("By decree:")
 }
 
-pub fn Book.sets(self, question: Question, subject: Fact) -> Bool {
-  @events.get(question) is some(event)
-    and event.effects.any(fact => fact.blank() == subject.blank())
+pub fn Book.cast(self) -> List<Person> {
+  @events.filter_map((question, _) => match question.matter {
+    :arrival(person) => person
+    :birth(mother, father) => people.child_of(mother, father, question.year)
+    else => none
+  })
+}
+
+pub fn Book.life_of(self, person: Person) -> List<Event> {
+  @history.chronicle.events.filter(event => event.question.subjects().has(person))
 }
 
 // The two versions that an answer is about.
@@ -73,6 +81,17 @@ pub fn Books.differ_by_decree(self, question: Question) -> Bool {
   @differ_on(question)
     and @a.history.decrees.get(question) != @b.history.decrees.get(question)
     and (@a.is_by_decree(question) or @b.is_by_decree(question))
+}
+
+// Returns the question at which a person's two lives stop being the same.
+pub fn Books.fork_in_life(self, person: Person) -> Question? {
+  in_a = @a.life_of(person)
+  in_b = @b.life_of(person)
+  var at = 0
+  while at < in_a.size and in_b.get(at) == in_a[at] { at += 1 }
+  [in_a.get(at)?.question, in_b.get(at)?.question]
+    .filter_map(question => question)
+    .min_by(question => question.turn())
 }
 
 pub fn Books.disagree(self, fact: Fact, turn: Turn) -> Bool {

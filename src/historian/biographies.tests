@@ -1,0 +1,98 @@
+import ../history { History }
+import ../people { Child }
+import ../questions { Matter }
+import ../samples { Whim, eventful_shelf, shelf_of }
+import ./checker { Book, Books, Reader }
+import ./obituaries
+
+// Checks that every version is told of once, and truly.
+fn expect_true_lives(shelf: Shelf, books: [Book], person: Person) {
+  var page = Page.new()
+  write_person(edit page, shelf, person)
+  var reader = Reader.new(page)
+  reader.reads("{person}, born {person.born}")
+
+  entrance = books.filter_map(book => book.life_of(person).first()?.question)[0]
+  var untold = List.filled_by(books.size, at => at)
+  while untold.first() is some(first) {
+    book = books[first]
+    life = book.life_of(person)
+    summary = obituaries.summary(book, person, entrance)
+    alike = untold.filter(
+      at => books[at].life_of(person) == life
+        and obituaries.summary(books[at], person, entrance) == summary
+    )
+    untold.retain(at => not alike.has(at))
+    reader.reads("In {in_prose(alike.map(at => books[at].name))}: {summary}")
+
+    origin = shelf.versions[first].origin else {
+      for event in life { reader.entry(book, event.question) }
+      continue
+    }
+
+    with_parent = Books { a: books[origin.parent], b: book }
+    fork = with_parent.fork_in_life(person) else continue
+    reader.reads("This parts from {with_parent.a.name} in {fork.year}:")
+    expect reader.end_of_chain(with_parent) == fork
+
+    rest = life.filter(event => event.question.turn() > fork.turn())
+    if not rest.is_empty() { reader.reads("And then, in {book.name}:") }
+    for event in rest { reader.entry(book, event.question) }
+  }
+
+  reader.finishes()
+}
+
+fn expect_true_biographies(shelf: Shelf, stride: Size) {
+  books = shelf.versions.map(version => Book.new(version))
+  for at, person in Set.of(books.flat_map(book => book.cast())).keys() {
+    if at % stride == 0 { expect_true_lives(shelf, books, person) }
+  }
+}
+
+test "whatever is decreed, what's said of a person is true of each version" (
+  seed: u64,
+  whims: [Whim; 2],
+  is_in_a_row: Bool,
+) {
+  set_time_limit(240s)
+  expect_true_biographies(shelf_of(seed, whims[0], whims[1], is_in_a_row), stride: 25)
+}
+
+test "so it is of everyone in versions that are far apart" {
+  set_time_limit(120s)
+  expect_true_biographies(eventful_shelf(each(3, 8)), stride: 1)
+}
+
+// Returns a version in which a child's parents first meet just after the child would have been
+// born. There's none if one of them is no longer free by then.
+fn with_late_meeting(original: History, child: Child) -> History? {
+  meeting = Matter.meeting(child.mother, child.father)
+  too_late = Question { year: child.born, matter: meeting }
+  var history = original.branch(too_late, :outcome(0))
+  while history.chronicle.events.first_where(event => event.question.matter == meeting)
+      is some(first) {
+    if first.question == too_late { return history }
+    history = history.branch(first.question, :nothing)
+  }
+
+  none
+}
+
+test "a child who is never born is told what became of the parents" {
+  set_time_limit(120s)
+  original = History.new(8)
+  for child in original.chronicle.children() {
+    late = with_late_meeting(original, child) else continue
+    birth = Question { year: child.born, matter: :birth(child.mother, child.father) }
+    meeting = Question { year: child.born, matter: :meeting(child.mother, child.father) }
+    lead = "Never born: {child.mother} and {child.father}"
+    expect absence(birth, original.branch(birth, :nothing).chronicle)
+      == "{lead} marry, but have no child in {child.born}."
+    expect absence(birth, late.chronicle) == "{lead} meet too late."
+    expect absence(birth, late.chronicle.until(meeting.turn())) == "{lead} never meet."
+    return
+  }
+
+  panic("some couple can be kept waiting")
+}
