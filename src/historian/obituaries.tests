@@ -19,9 +19,7 @@ pub fn summary(book: Book, person: Person, entrance: Question) -> Text {
       :birth(mother, father) if person == mother or person == father => children += 1
       :birth(_, _) => parts.push("Born in {year}")
       :death(_) => ending = "died in {year}, aged {year - person.born}"
-      :departure(_) | :uprooting(_) => ending = "left in {year}"
-      :parting(_, _) if is_following(event) => ending = "left in {year}"
-      else => {}
+      else => if is_an_ending(event) { ending = "left in {year}" }
     }
 
     if achievement(person, event) is some(part) { parts.push_unique(part) }
@@ -34,8 +32,13 @@ pub fn summary(book: Book, person: Person, entrance: Question) -> Text {
   "{parts.join("; ")}; {ending}."
 }
 
-fn is_following(parting: Event) -> Bool {
-  parting.text.contains("leaves town with") or parting.text.contains("runs off after")
+// Whether someone dies or leaves in this event.
+pub fn is_an_ending(event: Event) -> Bool {
+  event.question.matter is :death(_) | :departure(_) | :uprooting(_) or is_following(event)
+}
+
+fn is_following(event: Event) -> Bool {
+  event.text.contains("leaves town with") or event.text.contains("runs off after")
 }
 
 table Livelihood | words: Str                | title: Str {
