@@ -26,10 +26,32 @@ pub type Chronicle {
     every j in 0..i { @events[j].question.turn() < @events[i].question.turn() }
   }
 
-  // Only events make facts true.
-  claim every blank, settings in @settings {
-    every setting in settings { setting.fact.blank() == blank and is_among(setting, @events) }
+  // The index gives the same answers as reading the events.
+  claim every blank: Fact {
+    every turn: Turn { indexed(@settings, blank, turn) == last_word(@events, blank, turn) }
   }
+
+spec fn indexed(settings: Map<Fact, List<Setting>>, blank: Fact, turn: Turn) -> Setting? {
+  (try settings.get(blank)).last_where(setting => setting.question.turn() < turn)
+}
+
+// Reads the events backward, for the latest one before the turn that set a fact with this blank.
+pub spec fn last_word(events: [Event], blank: Fact, turn: Turn) -> Setting? {
+  claim if result is some(setting) {
+    setting.question.turn() < turn and setting.fact.blank() == blank and is_among(setting, events)
+  }
+
+  event = try events.last()
+  if event.question.turn() < turn and effect_on(event.effects, blank) is some(fact) {
+    return Setting { question: event.question, fact }
+  }
+
+  last_word(events[..events.size - 1], blank, turn)
+}
+
+pub spec fn effect_on(effects: [Fact], blank: Fact) -> Fact? {
+  effects.last_where(fact => fact.blank() == blank)
+}
 
 pub spec fn is_among(setting: Setting, events: [Event]) -> Bool {
   any event in events {
@@ -43,7 +65,18 @@ pub fn Chronicle.record(edit self, take event: Event) {
   require @events.last() is not some(last) or last.question.turn() < event.question.turn()
   claim @events == old @events + [old event]
 
-  for fact in event.effects {
+  for at, fact in event.effects {
+    invariant every blank: Fact {
+      every turn: Turn {
+        indexed(@settings, blank, turn)
+          == if event.question.turn() < turn and effect_on(event.effects[..at], blank) is some(effect) {
+            Setting { question: event.question, fact: effect }
+          } else {
+            last_word(@events, blank, turn)
+          }
+      }
+    }
+
     @settings.get_or_insert(fact.blank(), []).push(Setting { question: event.question, fact })
   }
 
@@ -74,11 +107,7 @@ pub fn Chronicle.outcome(self, question: Question) -> Size? { @event(question)?.
 
 // Returns the last word on this fact's subject before the turn, if there was one.
 pub fn Chronicle.setting(self, subject: Fact, turn: Turn) -> Setting? {
-  claim if result is some(setting) {
-    setting.question.turn() < turn
-      and setting.fact.blank() == subject.blank()
-      and is_among(setting, @events)
-  }
+  claim result == last_word(@events, subject.blank(), turn)
 
   (try @settings.get(subject.blank())).last_where(setting => setting.question.turn() < turn)
 }
