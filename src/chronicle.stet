@@ -28,7 +28,9 @@ pub type Chronicle {
 
   // The index gives the same answers as reading the events.
   claim every blank: Fact {
-    every turn: Turn { indexed(@settings, blank, turn) == last_word(@events, blank, turn) }
+    every turn: Turn {
+      indexed(@settings, blank, turn) == last_word(@events, blank, turn)
+    }
   }
 
 spec fn indexed(settings: Map<Fact, List<Setting>>, blank: Fact, turn: Turn) -> Setting? {
@@ -69,11 +71,12 @@ pub fn Chronicle.record(edit self, take event: Event) {
     invariant every blank: Fact {
       every turn: Turn {
         indexed(@settings, blank, turn)
-          == if event.question.turn() < turn and effect_on(event.effects[..at], blank) is some(effect) {
-            Setting { question: event.question, fact: effect }
-          } else {
-            last_word(@events, blank, turn)
-          }
+          == if event.question.turn() < turn
+              and effect_on(event.effects[..at], blank) is some(effect) {
+                Setting { question: event.question, fact: effect }
+              } else {
+                last_word(@events, blank, turn)
+              }
       }
     }
 

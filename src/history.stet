@@ -1,9 +1,10 @@
 // One version of the century: a seed, some decrees, and everything that follows from them.
 import ./agenda
 import ./chronicle { Chronicle, Event }
+import ./meaning
 import ./people { first_year, last_year }
 import ./questions { Question, Turn, start_of }
-import ./rule { Choice, Occasion }
+import ./rule { Choice, Occasion, when }
 import ./rulebook
 
 pub type History {
@@ -112,6 +113,10 @@ fn happening(past: Chronicle, question: Question, seed: u64, decree: Choice?) ->
   rule = rulebook.rule_for(question)
   :outcome(at) = Occasion { past, question }.settle(rule, seed, decree) else return none
   outcome = rule.outcomes[at]
+  prove if question.matter is :birth(mother, father) {
+    meaning.is_met(when(:met(mother, father, true)), past.events, question.turn())
+  }
+
   Event {
     question,
     outcome: at,

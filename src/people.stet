@@ -11,9 +11,12 @@ pub const adult_age = 18
 
 pub type Year = Int where first_year <= it <= last_year
 
+// The oldest of the founders is 31.
+type BirthYear = i16 where first_year - 31 <= it <= last_year
+
 // `born` comes first, so that people are ordered from the eldest.
 pub data Person {
-  born: i16,
+  born: BirthYear,
   tag: u64,  // a hash of the person's ancestry, which also decides their sex and their nature
   family: Family,
   mothers_family: Family,

@@ -42,7 +42,13 @@ pub data Turn {
   second: Person = nobody,
 }
 
-const nobody = Person { born: 0, tag: 0, family: 0, mothers_family: 0, name_turn: 0 }
+const nobody = Person {
+  born: people.first_year,
+  tag: 0,
+  family: 0,
+  mothers_family: 0,
+  name_turn: 0,
+}
 
 Turn is Ordered
 

@@ -4,6 +4,7 @@
 import ./chronicle { Chronicle, Prominence }
 import ./facts { Fact }
 import ./luck
+import ./meaning
 import ./people { Person }
 import ./questions { Question }
 
@@ -61,6 +62,8 @@ pub fn Rule.position(self, choice: Choice) -> Size {
 pub data Occasion { past: read Chronicle, question: Question }
 
 pub fn Occasion.meets(self, condition: Condition) -> Bool {
+  claim result == meaning.is_met(condition, @past.events, @question.turn())
+
   @past.holds(condition.fact, @question.turn()) == condition.is_wanted
 }
 
@@ -73,10 +76,14 @@ pub fn Occasion.pull(self, sway: Sway) -> Int {
 }
 
 pub fn Occasion.odds(self, outcome: Outcome) -> Int {
+  claim result == meaning.odds_of(outcome, @past.events, @question.turn())
+
   outcome.odds + outcome.sways.sum(sway => @pull(sway))
 }
 
 pub fn Occasion.allows(self, rule: Rule, choice: Choice) -> Bool {
+  claim result == meaning.is_possible(rule, choice, @past.events, @question.turn())
+
   @meets_all(rule.needs) and match choice {
     :outcome(at) => at < rule.outcomes.size and @meets_all(rule.outcomes[at].needs)
     :nothing => rule.otherwise is not none
@@ -85,11 +92,15 @@ pub fn Occasion.allows(self, rule: Rule, choice: Choice) -> Bool {
 
 // Whether luck favors this outcome. The roll is the same in every version, and only the odds move.
 pub fn Occasion.comes_up(self, outcome: Outcome, roll: luck.Roll) -> Bool {
+  claim result == meaning.is_lucky(outcome, roll, @past.events, @question.turn())
+
   @meets_all(outcome.needs) and roll < @odds(outcome)
 }
 
 // Decides the question. A decree that isn't possible here lapses, and leaves it to luck.
 pub fn Occasion.settle(self, rule: Rule, seed: u64, decree: Choice?) -> Choice {
+  claim meaning.is_verdict(result, rule, @question, seed, decree, @past.events)
+
   // Nothing impossible happens, even by decree.
   claim result == :nothing or @allows(rule, result)
 
@@ -116,18 +127,6 @@ pub fn Occasion.settle(self, rule: Rule, seed: u64, decree: Choice?) -> Choice {
   :nothing
 }
 
-// Whether every fact that the rule lists is the same on both occasions.
-pub spec fn are_alike(one: Occasion, other: Occasion, rule: Rule) -> Bool {
-  agree_on(one, other, rule.needs) and every outcome in rule.outcomes {
-    agree_on(one, other, outcome.needs)
-      and every sway in outcome.sways { one.meets(sway.condition) == other.meets(sway.condition) }
-  }
-}
-
-spec fn agree_on(one: Occasion, other: Occasion, conditions: [Condition]) -> Bool {
-  every condition in conditions { one.meets(condition) == other.meets(condition) }
-}
-
 // However else two pasts differ, a question goes the same way in both if its circumstances are
 // alike.
 pub proof fn same_circumstances_same_luck(
@@ -137,7 +136,19 @@ pub proof fn same_circumstances_same_luck(
   seed: u64,
   decree: Choice?,
 ) {
-  require one.question == other.question, are_alike(one, other, rule)
+  require one.question == other.question
+  require meaning.are_alike(rule, one.past.events, other.past.events, one.question.turn())
 
   claim one.settle(rule, seed, decree) == other.settle(rule, seed, decree)
+
+  meaning.alike_pasts_agree(
+    one.settle(rule, seed, decree),
+    other.settle(rule, seed, decree),
+    rule,
+    one.question,
+    seed,
+    decree,
+    one.past.events,
+    other.past.events,
+  )
 }

@@ -23,6 +23,8 @@ pub spec fn may_bring_about(question: Question, fact: Fact) -> Bool {
 }
 
 pub fn rule_for(question: Question) -> Rule {
+  claim never panics
+  claim terminates
   claim every outcome in result.outcomes {
     every fact in outcome.effects { may_bring_about(question, fact) }
   }
