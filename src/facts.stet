@@ -1,6 +1,6 @@
 // Everything that can be true of the town or of a person at some moment. Events set facts, and
 // facts are all that a later event can depend on, so they're the only paths of influence.
-import ./people { Person, Year }
+import ./people { Child, Person, Year }
 
 pub table Mine | state: Str {
   booming      | "booming"
@@ -84,6 +84,7 @@ pub type Fact =
   | town_hall(Party?)
   | post(Post, Person?)
   | presence(Person, Presence)
+  | born(Child, Bool)
   | met(woman: Person, man: Person, Bool)
   | bond(Person, Bond)
   | trade(Person, Trade)
@@ -105,6 +106,7 @@ pub fn Fact.blank(self) -> Fact {
     :town_hall(_) => :town_hall(none)
     :post(post, _) => :post(post, none)
     :presence(person, _) => :presence(person, :unknown)
+    :born(child, _) => :born(child, false)
     :met(woman, man, _) => :met(woman, man, false)
     :bond(person, _) => :bond(person, :single)
     :trade(person, _) => :trade(person, :idle)
@@ -143,6 +145,8 @@ pub fn Fact.clause(self) -> Clause {
     :post(post, some(person)) => say("the town", "had {person} as {post.name}")
     :post(post, none) => say("the town", "had no {post.name}")
     :presence(person, presence) => say("{person}", presence.state)
+    :born(child, true) => say("{child.person()}", "had been born")
+    :born(child, false) => say("{child.person()}", "had never been born")
     :met(woman, man, true) => say("{woman} and {man}", "had met")
     :met(woman, man, false) => say("{woman} and {man}", "had never met")
     :bond(person, :single) => say("{person}", "was unattached")

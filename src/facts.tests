@@ -1,10 +1,14 @@
 // The fact checker in historian/ takes these words on trust, so they're spelled out here.
 const ann = Person { born: 1850, tag: 0, family: 0, mothers_family: 0, name_turn: 0 }
 const bob = Person { born: 1850, tag: 1, family: 1, mothers_family: 1, name_turn: 0 }
+const child = Child { mother: ann, father: bob, born: 1880 }
 
 fn told(fact: Fact) -> Text {
   expect fact.clause().subject == fact.blank().clause().subject
-  "{fact.clause()}".replace("{ann}", "Ann").replace("{bob}", "Bob")
+  "{fact.clause()}"
+    .replace("{ann}", "Ann")
+    .replace("{bob}", "Bob")
+    .replace("{child.person()}", "Cy")
 }
 
 test told {
@@ -32,6 +36,8 @@ test told {
   :presence(ann, :here)        => "Ann was living in town"
   :presence(ann, :gone)        => "Ann had left town"
   :presence(ann, :dead)        => "Ann was dead"
+  :born(child, true)           => "Cy had been born"
+  :born(child, false)          => "Cy had never been born"
   :met(ann, bob, true)         => "Ann and Bob had met"
   :met(ann, bob, false)        => "Ann and Bob had never met"
   :bond(ann, :single)          => "Ann was unattached"

@@ -68,7 +68,9 @@ fn every_matter(history: History, year: Year) -> List<Matter> {
       :parting(woman, man),
       :parting(man, woman),
       :wedding(woman, man),
+      :wedding(man, woman),
       :birth(woman, man),
+      :birth(man, woman),
     ])
   }
 

@@ -5,7 +5,7 @@ import ./chronicle { Chronicle, Prominence }
 import ./facts { Fact }
 import ./luck
 import ./meaning
-import ./people { Person }
+import ./people { Child, Person }
 import ./questions { Question }
 
 pub data Condition { fact: Fact, is_wanted: Bool }
@@ -13,6 +13,9 @@ pub data Condition { fact: Fact, is_wanted: Bool }
 pub fn when(fact: Fact) -> Condition { Condition { fact, is_wanted: true } }
 pub fn unless(fact: Fact) -> Condition { Condition { fact, is_wanted: false } }
 pub fn here(person: Person) -> Condition { when(:presence(person, :here)) }
+
+// A person's tag is only a hash of their parents, so a rule about a child needs that very birth.
+pub fn born(child: Child) -> Condition { when(:born(child, true)) }
 
 // Changes an outcome's odds, in thousandths, while the condition is met.
 pub data Sway { condition: Condition, shift: i16 }

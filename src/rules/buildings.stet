@@ -1,7 +1,7 @@
 // The rules by which the town gains its institutions and loses them, and what its school gives.
 import ../facts { Building, Fact }
 import ../people { Child, Person, Year }
-import ../rule { Outcome, Rule, Sway, here, never_arises, sway, sway_unless, unless, when }
+import ../rule { Outcome, Rule, Sway, born, here, never_arises, sway, sway_unless, unless, when }
 
 pub fn founding(building: Building, person: Person, year: Year) -> Rule {
   if year < building.first_year or not 25 <= person.age(year) <= 75 { return never_arises() }
@@ -122,7 +122,7 @@ pub fn schooling(child: Child, year: Year) -> Rule {
 
   effects: List<Fact> = [:mark(pupil, :schooled, true)]
   Rule {
-    needs: [here(pupil)],
+    needs: [here(pupil), born(child)],
     outcomes: [
       Outcome {
         text: "{pupil} finishes at the town school.",

@@ -2,7 +2,7 @@
 import ../luck { certain }
 import ../names
 import ../people { Child, Person, Year, adult_age }
-import ../rule { Outcome, Rule, here, never_arises, sway, unless, when }
+import ../rule { Outcome, Rule, born, here, never_arises, sway, unless, when }
 
 const meeting_places: List<Text> = [
   "at a dance",
@@ -45,6 +45,8 @@ pub fn meeting(woman: Person, man: Person, year: Year) -> Rule {
 }
 
 pub fn wedding(bride: Person, groom: Person) -> Rule {
+  if not bride.is_woman() { return never_arises() }
+
   Rule {
     needs: [here(bride), here(groom), when(:bond(bride, :courting(groom)))],
     outcomes: [
@@ -70,7 +72,7 @@ pub fn wedding(bride: Person, groom: Person) -> Rule {
 }
 
 pub fn birth(mother: Person, father: Person, year: Year) -> Rule {
-  if not adult_age <= mother.age(year) <= 41 { return never_arises() }
+  if not mother.is_woman() or not adult_age <= mother.age(year) <= 41 { return never_arises() }
 
   child = people.child_of(mother, father, year)
   Rule {
@@ -85,7 +87,7 @@ pub fn birth(mother: Person, father: Person, year: Year) -> Rule {
         text: "{child} is born to {mother} and {father}.",
         odds: if mother.age(year) < 34 { 230 } else { 130 },
         sways: [sway(-80, :means(father, :poor)), sway(-50, :trade(father, :idle))],
-        effects: [:presence(child, :here)],
+        effects: [:presence(child, :here), :born(Child { mother, father, born: year }, true)],
       },
     ],
     otherwise: "No child is born to {mother} and {father} this year.",
@@ -153,6 +155,7 @@ pub fn uprooting(child: Child, year: Year) -> Rule {
   Rule {
     needs: [
       here(person),
+      born(child),
       unless(:presence(child.mother, :here)),
       unless(:presence(child.father, :here)),
     ],

@@ -2,7 +2,7 @@
 import ../facts { Trade }
 import ../luck { certain }
 import ../people { Child, Person, Year, adult_age }
-import ../rule { Condition, Outcome, Rule, Sway, here, never_arises, sway, unless, when }
+import ../rule { Condition, Outcome, Rule, Sway, born, here, never_arises, sway, unless, when }
 
 pub fn calling(person: Person, year: Year) -> Rule {
   if not adult_age <= person.age(year) <= 60 { return never_arises() }
@@ -158,7 +158,7 @@ pub fn inheritance(child: Child, year: Year) -> Rule {
   if heir.age(year) < adult_age { return never_arises() }
 
   Rule {
-    needs: [here(heir), unless(:means(heir, :rich))],
+    needs: [here(heir), born(child), unless(:means(heir, :rich))],
     outcomes: [inherits(heir, child.father), inherits(heir, child.mother)],
     otherwise: "{heir} is passed over in the will.",
   }
