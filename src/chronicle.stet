@@ -1,5 +1,6 @@
 // What has happened in one version, and what was true at each moment of it.
 import ./facts { Fact }
+import ./meaning
 import ./people { Child, Person }
 import ./questions { Question, Turn }
 
@@ -49,6 +50,16 @@ pub spec fn last_word(events: [Event], blank: Fact, turn: Turn) -> Setting? {
   }
 
   last_word(events[..events.size - 1], blank, turn)
+}
+
+// The last word at a later turn was already the last at an earlier one, if it had been said by
+// then.
+pub proof fn last_word_was_last_earlier(events: [Event], blank: Fact, earlier: Turn, later: Turn) {
+  require earlier <= later
+  claim if last_word(events, blank, later) is not some(setting)
+      or setting.question.turn() < earlier {
+    last_word(events, blank, earlier) == last_word(events, blank, later)
+  }
 }
 
 pub spec fn effect_on(effects: [Fact], blank: Fact) -> Fact? {
@@ -124,6 +135,10 @@ pub fn Chronicle.holds(self, fact: Fact, turn: Turn) -> Bool { @state(fact, turn
 
 // Returns everyone who is born here or settles here, in the order that they appear.
 pub fn Chronicle.cast(self) -> List<Person> {
+  claim every person: Person {
+    result.has(person) == any event in @events { event.effects.has(:presence(person, :here)) }
+  }
+
   var cast = List<Person>()
   for event in @events {
     for fact in event.effects {
@@ -135,10 +150,20 @@ pub fn Chronicle.cast(self) -> List<Person> {
 }
 
 pub fn Chronicle.residents(self, turn: Turn) -> List<Person> {
+  claim every person: Person {
+    result.has(person) == meaning.is_true(:presence(person, :here), @events, turn)
+  }
+
   @cast().filter(person => @holds(:presence(person, :here), turn))
 }
 
 pub fn Chronicle.children(self) -> List<Child> {
+  claim every event in @events {
+    if event.question.matter is :birth(mother, father) {
+      result.has(Child { mother, father, born: event.question.year })
+    }
+  }
+
   @events.filter_map(event => {
     :birth(mother, father) = event.question.matter else return none
     Child { mother, father, born: event.question.year }

@@ -11,13 +11,19 @@ import ./rules/mine
 import ./rules/politics
 import ./rules/work
 
-// People only meet at their own meeting, and only appear by arriving or by being born.
+// People only meet at their own meeting, and only appear by arriving or by being born. Couples and
+// holders of office have their own occasions too.
 pub spec fn may_bring_about(question: Question, fact: Fact) -> Bool {
   match fact {
     :met(woman, man, true) => question.matter == :meeting(woman, man)
     :presence(person, :here) => question.matter == :arrival(person)
       or (question.matter is :birth(mother, father)
         and person == people.child_of(mother, father, question.year))
+    :born(child, true) =>
+      question.matter == :birth(child.mother, child.father) and question.year == child.born
+    :bond(person, :courting(_)) => question.matter is :meeting(_, _) and person.born < question.year
+    :bond(_, :married(_)) => question.matter is :wedding(_, _)
+    :post(_, some(_)) => question.matter is :candidacy(_) | :appointment(_, _)
     else => true
   }
 }
