@@ -1,8 +1,11 @@
 // One version of the century: a seed, some decrees, and everything that follows from them.
+part proofs/history
+
 import ./agenda
-import ./chronicle { Chronicle, Event }
+import ./chronicle { Chronicle, Event, last_word }
 import ./meaning
-import ./people { first_year, last_year }
+import ./facts { Fact }
+import ./people { Year, first_year, last_year }
 import ./questions { Question, Turn, start_of }
 import ./rule { Choice, Occasion, when }
 import ./rulebook
@@ -14,6 +17,40 @@ pub type History {
 }
   // Nobody appears in a history where their parents never met.
   claim accounts_for_everyone(@chronicle.events, @seed)
+
+  // Every question, whether or not the agenda asked it, went as its rule, its luck and its decree
+  // say, given the events before it.
+  claim every question: Question {
+    goes_by_rule(question, @chronicle.events, @seed, @decrees.get(question))
+  }
+
+  claim every event in @chronicle.events { is_as_written(event) }
+
+// Only the year's travelers can arrive, so no rule has a say about anyone else's arrival.
+pub spec fn goes_by_rule(question: Question, events: [Event], seed: u64, decree: Choice?) -> Bool {
+  opaque
+  if rulebook.rule_for(question) returns rule {
+    not agenda.invites_only_travelers(question, seed)
+      or meaning.is_verdict(choice_in(events, question), rule, question, seed, decree, events)
+  }
+}
+
+pub spec fn choice_in(events: [Event], question: Question) -> Choice {
+  event = events.first_where(event => event.question == question) else return :nothing
+  :outcome(event.outcome)
+}
+
+// An event has the words and the effects of its outcome.
+pub spec fn is_as_written(event: Event) -> Bool {
+  opaque
+  rulebook.rule_for(event.question) returns _
+    and if rulebook.rule_for(event.question) returns rule {
+      rule.outcomes.get(event.outcome) is some(outcome)
+        and event.text == outcome.text
+        and event.effects == outcome.effects
+        and event.prominence == outcome.prominence
+    }
+}
 
 // Whoever appears is one of the year's travelers, or the child of two people who met earlier.
 pub spec fn accounts_for_everyone(events: [Event], seed: u64) -> Bool {
@@ -51,7 +88,23 @@ pub fn History.branch(self, question: Question, choice: Choice) -> History {
 
   var decrees = copy @decrees
   decrees[question] = choice
-  resume(@seed, decrees, @chronicle.until(question.turn()), question.turn())
+  past = @chronicle.until(question.turn())
+  prove every other: Question {
+    if other.turn() < question.turn() {
+      goes_by_rule(other, past.events, @seed, decrees.get(other))
+    }
+  } by {
+    same_past_same_verdict(
+      other,
+      @chronicle.events,
+      past.events,
+      question.turn(),
+      @seed,
+      @decrees.get(other),
+    )
+  }
+
+  resume(@seed, decrees, past, question.turn())
 }
 
 pub fn History.occasion(self, question: Question) -> Occasion {
@@ -74,6 +127,8 @@ pub fn History.alternatives(self, question: Question) -> List<Choice> {
 
 // Returns the way that this question went.
 pub fn History.choice(self, question: Question) -> Choice {
+  claim result == choice_in(@chronicle.events, question)
+
   if @chronicle.outcome(question) is some(at) { :outcome(at) } else { :nothing }
 }
 
@@ -84,30 +139,141 @@ fn resume(
   take chronicle: Chronicle,
   start: Turn,
 ) -> History {
-  proved require accounts_for_everyone(chronicle.events, seed)
+  proved require start_of(first_year) <= start_of(start.year) <= start
+  proved require is_run_until(start, chronicle.events, seed, decrees)
   claim result.chronicle.events_before(start) == (old chronicle).events_before(start)
   claim result.seed == seed and result.decrees == old decrees
 
-  for year in start.year..=last_year {
-    for question in agenda.for_year(chronicle, seed, year) {
-      invariant chronicle.events_before(start) == (old chronicle).events_before(start)
-      invariant accounts_for_everyone(chronicle.events, seed)
+  var from = start
+  while from.year <= last_year {
+    invariant start <= from and start_of(from.year) <= from
+    invariant chronicle.events_before(start) == (old chronicle).events_before(start)
+    invariant is_run_until(from, chronicle.events, seed, decrees)
 
-      if question.turn() < start { continue }
-      if happening(chronicle, question, seed, decrees.get(question)) is some(event) {
-        chronicle.record(event)
-      }
-    }
+    spec before = chronicle.events
+    finish_year(edit chronicle, seed, decrees, from.year, from)
+    proof same_past_earlier(before, chronicle.events, start, from)
+    from = start_of(from.year + 1)
   }
 
   History { seed, decrees, chronicle }
+}
+
+// Asks those of the year's questions that come at `from` or later.
+fn finish_year(
+  edit chronicle: Chronicle,
+  seed: u64,
+  decrees: Map<Question, Choice>,
+  year: Year,
+  from: Turn,
+) {
+  proved require start_of(year) <= from < start_of(year + 1)
+  proved require is_run_until(from, chronicle.events, seed, decrees)
+  claim chronicle.events_before(from) == (old chronicle).events_before(from)
+  claim is_run_until(start_of(year + 1), chronicle.events, seed, decrees)
+
+  asked = agenda.for_year(chronicle, seed, year)
+  for at, question in asked {
+    invariant chronicle.events_before(from) == (old chronicle).events_before(from)
+    invariant is_well_formed(chronicle.events, seed)
+    invariant every event in chronicle.events {
+      event.question.turn() < from or asked[..at].has(event.question)
+    }
+
+    invariant every other: Question {
+      if other.turn() < from or asked[..at].has(other) {
+        goes_by_rule(other, chronicle.events, seed, decrees.get(other))
+      }
+    }
+
+    if question.turn() < from { continue }
+
+    spec before = chronicle.events
+    prove every other in asked[..at] { other == question or other.turn() < question.turn() } by {
+      questions.turns_are_distinct(other, question)
+    }
+
+    ask(edit chronicle, question, seed, decrees.get(question))
+    proof same_past_earlier(before, chronicle.events, from, question.turn())
+    prove every other: Question {
+      if other.turn() < question.turn() and goes_by_rule(other, before, seed, decrees.get(other)) {
+        goes_by_rule(other, chronicle.events, seed, decrees.get(other))
+      }
+    } by {
+      same_past_same_verdict(
+        other,
+        before,
+        chronicle.events,
+        question.turn(),
+        seed,
+        decrees.get(other),
+      )
+    }
+  }
+
+  prove every other: Question {
+    if other.year == year and other.turn() >= from and not asked.has(other) {
+      goes_by_rule(other, chronicle.events, seed, decrees.get(other))
+    }
+  } by {
+    unasked_comes_to_nothing(
+      other,
+      (old chronicle).events,
+      chronicle.events,
+      from,
+      seed,
+      decrees.get(other),
+    )
+  }
+}
+
+fn ask(edit chronicle: Chronicle, question: Question, seed: u64, decree: Choice?) {
+  proved require is_well_formed(chronicle.events, seed)
+  proved require agenda.invites_only_travelers(question, seed)
+  proved require choice_in(chronicle.events, question) == :nothing
+    or goes_by_rule(question, chronicle.events, seed, decree)
+  claim chronicle.events_before(question.turn()) == (old chronicle).events_before(question.turn())
+  claim every event in chronicle.events {
+    event.question == question or (old chronicle).events.has(event)
+  }
+
+  claim is_well_formed(chronicle.events, seed)
+  claim goes_by_rule(question, chronicle.events, seed, decree) by {
+    unfold goes_by_rule(question, chronicle.events, seed, decree)
+  }
+
+  if happening(chronicle, question, seed, decree) is some(event) {
+    spec before = chronicle.events
+    spec choice = Choice.outcome(event.outcome)
+    chronicle.record(event)
+    prove choice_in(chronicle.events, question) == choice
+    proof same_past_same_facts(before, chronicle.events, question.turn(), question.turn())
+    proof {
+      if rulebook.rule_for(question) returns rule {
+        meaning.verdict_carries_over(choice, rule, question, seed, decree, before, chronicle.events)
+      }
+    }
+  }
 }
 
 fn happening(past: Chronicle, question: Question, seed: u64, decree: Choice?) -> Event? {
   proved require accounts_for_everyone(past.events, seed)
   proved require agenda.invites_only_travelers(question, seed)
   claim if result is some(event) {
-    event.question == question and is_accounted_for(event, past.events, seed)
+    event.question == question
+      and is_accounted_for(event, past.events, seed)
+      and is_as_written(event)
+  }
+
+  claim if rulebook.rule_for(question) returns rule {
+    meaning.is_verdict(
+      if result is some(event) { :outcome(event.outcome) } else { :nothing },
+      rule,
+      question,
+      seed,
+      decree,
+      past.events,
+    )
   }
 
   rule = rulebook.rule_for(question)

@@ -123,3 +123,18 @@ pub proof fn alike_pasts_agree(
     prove is_first == (in_other == :outcome(at))
   }
 }
+
+pub proof fn nothing_is_left(
+  rule: Rule,
+  question: Question,
+  seed: u64,
+  decree: Choice?,
+  events: [Event],
+) {
+  require every at: Size { not is_possible(rule, :outcome(at), events, question.turn()) }
+  claim is_verdict(:nothing, rule, question, seed, decree, events)
+
+  prove every at in 0..rule.outcomes.size {
+    not is_possible(rule, :outcome(at), events, question.turn())
+  }
+}

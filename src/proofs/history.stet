@@ -1,0 +1,126 @@
+// Why running a century a question at a time leaves every question settled by its rule.
+part of history
+
+spec fn is_well_formed(events: [Event], seed: u64) -> Bool {
+  accounts_for_everyone(events, seed) and every event in events { is_as_written(event) }
+}
+
+// Whether these are the events of a century that has been run as far as this turn, and no further.
+spec fn is_run_until(
+  turn: Turn,
+  events: [Event],
+  seed: u64,
+  decrees: Map<Question, Choice>,
+) -> Bool {
+  is_well_formed(events, seed)
+    and (every event in events { event.question.turn() < turn })
+    and every question: Question {
+      if question.turn() < turn { goes_by_rule(question, events, seed, decrees.get(question)) }
+    }
+}
+
+spec fn past_of(events: [Event], turn: Turn) -> [Event] {
+  events.filter(event => event.question.turn() < turn)
+}
+
+proof fn same_past_earlier(one: [Event], other: [Event], earlier: Turn, later: Turn) {
+  require earlier <= later, past_of(one, later) == past_of(other, later)
+  claim past_of(one, earlier) == past_of(other, earlier)
+
+  past_of_past(one, earlier, later)
+  past_of_past(other, earlier, later)
+}
+
+proof fn past_of_past(events: [Event], earlier: Turn, later: Turn) {
+  require earlier <= later
+  claim past_of(past_of(events, later), earlier) == past_of(events, earlier)
+}
+
+proof fn only_the_past_has_a_word(events: [Event], blank: Fact, turn: Turn) {
+  claim last_word(past_of(events, turn), blank, turn) == last_word(events, blank, turn)
+}
+
+proof fn only_the_past_has_a_choice(events: [Event], question: Question, turn: Turn) {
+  require question.turn() < turn
+  claim choice_in(past_of(events, turn), question) == choice_in(events, question)
+}
+
+proof fn same_past_same_facts(one: [Event], other: [Event], earlier: Turn, later: Turn) {
+  require earlier <= later, past_of(one, later) == past_of(other, later)
+  claim every blank: Fact {
+    last_word(one, blank, earlier) == last_word(other, blank, earlier)
+  } by {
+    same_past_earlier(one, other, earlier, later)
+    only_the_past_has_a_word(one, blank, earlier)
+    only_the_past_has_a_word(other, blank, earlier)
+  }
+}
+
+proof fn same_past_same_verdict(
+  question: Question,
+  one: [Event],
+  other: [Event],
+  turn: Turn,
+  seed: u64,
+  decree: Choice?,
+) {
+  require question.turn() < turn, past_of(one, turn) == past_of(other, turn)
+  require goes_by_rule(question, one, seed, decree)
+  claim goes_by_rule(question, other, seed, decree)
+
+  unfold goes_by_rule(question, one, seed, decree)
+  unfold goes_by_rule(question, other, seed, decree)
+  only_the_past_has_a_choice(one, question, turn)
+  only_the_past_has_a_choice(other, question, turn)
+  same_past_same_facts(one, other, question.turn(), turn)
+  if rulebook.rule_for(question) returns rule {
+    if agenda.invites_only_travelers(question, seed) {
+      meaning.verdict_carries_over(
+        choice_in(one, question),
+        rule,
+        question,
+        seed,
+        decree,
+        one,
+        other,
+      )
+    }
+  }
+}
+
+// `early` had been recorded when the agenda was made, and `events` is the whole year's.
+proof fn unasked_comes_to_nothing(
+  question: Question,
+  early: [Event],
+  events: [Event],
+  from: Turn,
+  seed: u64,
+  decree: Choice?,
+) {
+  require start_of(question.year) <= from, past_of(early, from) == past_of(events, from)
+  require agenda.keeps_to_occasions(events), choice_in(events, question) == :nothing
+  require not agenda.invites_only_travelers(question, seed)
+    or not agenda.has_its_people(question, early, start_of(question.year))
+  claim goes_by_rule(question, events, seed, decree)
+
+  unfold goes_by_rule(question, events, seed, decree)
+  if not agenda.invites_only_travelers(question, seed) { return }
+  if rulebook.rule_for(question) returns rule {
+    same_past_same_facts(early, events, start_of(question.year), from)
+    prove not agenda.has_its_people(question, events, start_of(question.year)) by {
+      cases question.matter
+    }
+
+    if agenda.has_its_people(question, events, question.turn()) {
+      agenda.people_were_there_all_year(question, events)
+    }
+
+    prove every at: Size {
+      not meaning.is_possible(rule, :outcome(at), events, question.turn())
+    } by {
+      agenda.rules_need_their_people(question, at, events)
+    }
+
+    meaning.nothing_is_left(rule, question, seed, decree, events)
+  }
+}
