@@ -25,6 +25,7 @@ pub type History {
   }
 
   claim every event in @chronicle.events { is_as_written(event) }
+  claim every question, _ in @decrees { agenda.invites_only_travelers(question, @seed) }
 
 // Only the year's travelers can arrive, so no rule has a say about anyone else's arrival.
 pub spec fn goes_by_rule(question: Question, events: [Event], seed: u64, decree: Choice?) -> Bool {
@@ -77,8 +78,13 @@ pub fn History.new(seed: u64) -> History {
 
 // Returns the version in which this question goes another way. The other decrees still stand.
 pub fn History.branch(self, question: Question, choice: Choice) -> History {
+  proved require agenda.invites_only_travelers(question, @seed)
+
   // Everything before the changed event stays identical, and nothing is slipped in among it.
   claim result.chronicle.events_before(question.turn()) == @chronicle.events_before(question.turn())
+
+  // What's decreed happens, if it was possible as things stood.
+  claim if @could_go(question, choice) { choice_in(result.chronicle.events, question) == choice }
 
   // The luck is the same, and so is every other decree.
   claim result.seed == @seed and result.decrees.get(question) == choice
@@ -104,7 +110,55 @@ pub fn History.branch(self, question: Question, choice: Choice) -> History {
     )
   }
 
-  resume(@seed, decrees, past, question.turn())
+  branched = resume(@seed, decrees, past, question.turn())
+  proof if @could_go(question, choice) { possible_decree_happens(self, branched, question, choice) }
+  branched
+}
+
+// Whether the question arose in this version, and could have gone this way.
+pub spec fn History.could_go(self, question: Question, choice: Choice) -> Bool {
+  agenda.invites_only_travelers(question, @seed)
+    and rulebook.rule_for(question) returns _
+    and if rulebook.rule_for(question) returns rule {
+      meaning.is_possible(rule, choice, @chronicle.events, question.turn())
+    }
+}
+
+// However else two versions of a town differ, a question has the same event in both, or none in
+// either, if it has the same decree and every fact that its rule lists is the same.
+pub proof fn like_circumstances_like_event(a: History, b: History, question: Question) {
+  require a.seed == b.seed, a.decrees.get(question) == b.decrees.get(question)
+  claim if rulebook.rule_for(question) returns rule {
+    if meaning.are_alike(rule, a.chronicle.events, b.chronicle.events, question.turn()) {
+      every event in a.chronicle.events + b.chronicle.events {
+        if event.question == question {
+          a.chronicle.events.has(event) and b.chronicle.events.has(event)
+        }
+      }
+    }
+  }
+
+  went_by_rule(a, question)
+  went_by_rule(b, question)
+  if rulebook.rule_for(question) returns rule {
+    if meaning.are_alike(rule, a.chronicle.events, b.chronicle.events, question.turn()) {
+      if agenda.invites_only_travelers(question, a.seed) {
+        meaning.alike_pasts_agree(
+          choice_in(a.chronicle.events, question),
+          choice_in(b.chronicle.events, question),
+          rule,
+          question,
+          a.seed,
+          a.decrees.get(question),
+          a.chronicle.events,
+          b.chronicle.events,
+        )
+      }
+
+      same_choice_same_event(a, b, question)
+      same_choice_same_event(b, a, question)
+    }
+  }
 }
 
 pub fn History.occasion(self, question: Question) -> Occasion {
@@ -113,15 +167,36 @@ pub fn History.occasion(self, question: Question) -> Occasion {
 
 // Whether there's a decree about this question, and it was possible when its time came.
 pub fn History.is_decreed(self, question: Question) -> Bool {
+  // What's marked as decreed is what the decree said.
+  claim if result {
+    @decrees.get(question) == choice_in(@chronicle.events, question)
+  } by {
+    went_by_rule(self, question)
+  }
+
   @decrees.get(question) is some(choice)
     and @occasion(question).allows(rulebook.rule_for(question), choice)
 }
 
 // Returns the other ways that this question could have gone, as things stood.
 pub fn History.alternatives(self, question: Question) -> List<Choice> {
+  claim if agenda.invites_only_travelers(question, @seed) {
+    every choice: Choice {
+      result.has(choice)
+        == (@could_go(question, choice) and choice != choice_in(@chronicle.events, question))
+    }
+  }
+
   rule = rulebook.rule_for(question)
   var choices = List.filled_by(rule.outcomes.size, at => Choice.outcome(at))
+  prove every at in 0..rule.outcomes.size { choices[at] == :outcome(at) }
   choices.push(:nothing)
+  prove every choice: Choice {
+    if meaning.is_possible(rule, choice, @chronicle.events, question.turn()) { choices.has(choice) }
+  } by {
+    prove choices[rule.position(choice)] == choice
+  }
+
   choices.filter(choice => choice != @choice(question) and @occasion(question).allows(rule, choice))
 }
 
@@ -140,6 +215,7 @@ fn resume(
   start: Turn,
 ) -> History {
   proved require start_of(first_year) <= start_of(start.year) <= start
+  proved require every question, _ in decrees { agenda.invites_only_travelers(question, seed) }
   proved require is_run_until(start, chronicle.events, seed, decrees)
   claim result.chronicle.events_before(start) == (old chronicle).events_before(start)
   claim result.seed == seed and result.decrees == old decrees

@@ -4,6 +4,7 @@ import ./historian/annals
 import ./historian/biographies
 import ./historian/comparison
 import ./historian/explanations { Study }
+import ./history { choice_in }
 import ./names
 import ./page { Page }
 import ./people { first_year, last_year }
@@ -74,6 +75,10 @@ fn Session.obey(edit self, command: Command, edit page: Page) {
   claim before Study.write_differences(study, _, _) { (old self).is_last_compared(study) }
   claim before Study.write_why_of_words(study, _, _) { (old self).is_last_compared(study) }
 
+  // No command changes a version that has been made.
+  claim old @shelf.versions.size <= @shelf.versions.size
+    and every at, version in old @shelf.versions { identical(@shelf.versions[at], version) }
+
   // Only a decree or a switch changes which version is being read.
   claim command is :decree(_, _) | :switch(_) or @current == old @current
 
@@ -120,6 +125,15 @@ fn Session.obey(edit self, command: Command, edit page: Page) {
 }
 
 fn Session.decree(edit self, citation: Citation, number: Int, edit page: Page) {
+  // The reader goes on to a new version, in which the cited event has the outcome of that number.
+  claim if succeeds {
+    @current == old @shelf.versions.size
+      and if (old self).look_up(citation) returns (parent, question) {
+        (old @shelf).versions[parent].history.alternatives(question).get(number - 1)
+          == choice_in(@shelf.versions[@current].history.chronicle.events, question)
+      }
+  }
+
   (parent, question) = @look_up(citation)
   choice = @shelf.versions[parent].history.alternatives(question).get(number - 1)
     else fail Refusal {

@@ -1,4 +1,5 @@
 // The versions that a reader has made, and the citations by which their events are named.
+import ./agenda
 import ./history { History }
 import ./people { Year }
 import ./questions { Question }
@@ -12,6 +13,7 @@ pub data Origin { parent: Size, question: Question }
 
 // Versions are only ever added, so a name or a citation keeps its meaning.
 pub type Shelf { pub readonly versions: List<Version> }
+  claim every version in @versions { version.history.seed == @versions[0].history.seed }
 
 pub fn Shelf.new(seed: u64) -> Shelf {
   Shelf { versions: [Version { name: name_at(0), history: History.new(seed), origin: none }] }
@@ -23,14 +25,25 @@ pub fn Shelf.find(self, name: Str) -> Size? {
 
 // Adds the version in which this question goes another way, and returns its position.
 pub fn Shelf.branch(edit self, parent: Size, question: Question, choice: Choice) -> Size {
+  proved require parent < @versions.size
+    and agenda.invites_only_travelers(question, @versions[parent].history.seed)
+
   // The versions that were there stay as they were.
   claim result == old @versions.size and @versions.size == result + 1
   claim every at in 0..result { identical(@versions[at], (old @versions)[at]) }
 
-  history = @versions[parent].history.branch(question, choice)
+  // What's decreed happens in the new one, and what came before it is the parent's.
+  claim if (old @versions)[parent].history.could_go(question, choice) {
+    history.choice_in(@versions[result].history.chronicle.events, question) == choice
+  }
+
+  claim @versions[result].history.chronicle.events_before(question.turn())
+    == (old @versions)[parent].history.chronicle.events_before(question.turn())
+
+  branched = @versions[parent].history.branch(question, choice)
   @versions.push(Version {
     name: name_at(@versions.size),
-    history,
+    history: branched,
     origin: Origin { parent, question },
   })
 
@@ -46,6 +59,8 @@ fn name_at(at: Size) -> Text {
 // Returns the questions that the chronicle lists for a year, in order. Those are its events, and
 // whatever was prevented by decree.
 pub fn Version.entries(self, year: Year) -> List<Question> {
+  claim every question in result { agenda.invites_only_travelers(question, @history.seed) }
+
   var entries = @history.chronicle.events.filter_map(event => if event.question.year == year {
     event.question
   } else {

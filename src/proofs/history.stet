@@ -124,3 +124,75 @@ proof fn unasked_comes_to_nothing(
     meaning.nothing_is_left(rule, question, seed, decree, events)
   }
 }
+
+// Spells out what History's claims say of one question.
+pub proof fn went_by_rule(history: History, question: Question) {
+  spec events = history.chronicle.events
+  spec choice = choice_in(events, question)
+  claim if choice != :nothing {
+    agenda.invites_only_travelers(question, history.seed) and rulebook.rule_for(question) returns _
+  }
+
+  claim if rulebook.rule_for(question) returns rule {
+    if agenda.invites_only_travelers(question, history.seed) {
+      meaning.is_verdict(
+        choice,
+        rule,
+        question,
+        history.seed,
+        history.decrees.get(question),
+        events,
+      )
+    }
+  }
+
+  unfold goes_by_rule(question, events, history.seed, history.decrees.get(question))
+  if events.first_where(event => event.question == question) is some(event) {
+    prove is_accounted_for(event, events, history.seed)
+    unfold is_as_written(event)
+  }
+}
+
+proof fn possible_decree_happens(
+  parent: History,
+  child: History,
+  question: Question,
+  choice: Choice,
+) {
+  require parent.could_go(question, choice), child.seed == parent.seed
+  require child.decrees.get(question) == choice
+  require past_of(child.chronicle.events, question.turn())
+    == past_of(parent.chronicle.events, question.turn())
+  claim choice_in(child.chronicle.events, question) == choice
+
+  went_by_rule(child, question)
+  same_past_same_facts(
+    parent.chronicle.events,
+    child.chronicle.events,
+    question.turn(),
+    question.turn(),
+  )
+  if rulebook.rule_for(question) returns rule {
+    prove meaning.is_possible(rule, choice, child.chronicle.events, question.turn())
+  }
+}
+
+// A question has at most one event, so its choice is that event's.
+pub proof fn choice_is_the_events(chronicle: Chronicle, event: Event) {
+  require chronicle.events.has(event)
+  claim chronicle.events.first_where(other => other.question == event.question) == event
+}
+
+pub proof fn same_choice_same_event(a: History, b: History, question: Question) {
+  require choice_in(a.chronicle.events, question) == choice_in(b.chronicle.events, question)
+  claim every event in a.chronicle.events {
+    event.question != question or b.chronicle.events.has(event)
+  } by {
+    choice_is_the_events(a.chronicle, event)
+    if b.chronicle.events.first_where(other => other.question == question) is some(other) {
+      unfold is_as_written(event)
+      unfold is_as_written(other)
+      prove other == event
+    }
+  }
+}
