@@ -3,16 +3,19 @@
 // Luck is shared, so a question can only go two ways if a decree says so, or if a fact in its rule
 // differs. A fact can only differ if an earlier question went two ways. Following those two steps
 // back has to end at a decree.
-import ./chronicle { Setting }
+part proofs/causes
+
+import ./chronicle { Setting, last_word }
 import ./facts { Fact }
-import ./history { History }
+import ./history { History, choice_in }
 import ./luck
+import ./meaning
 import ./questions { Question, Turn }
 import ./rule { Choice, Condition, Occasion, Outcome, Rule }
 import ./rulebook
 
 // Two versions of the same town.
-pub data Pair { a: read History, b: read History }
+pub data Pair { a: read History, b: read History } where a.seed == b.seed
 
 // `cause` went two ways, so the circumstance differed when `effect` came up, and it went two ways.
 pub data Link { effect: Question, circumstance: Fact, cause: Question }
@@ -36,8 +39,15 @@ pub fn Pair.differences(self) -> List<Question> {
 
 // Whether a decree that only one version has decided this question there.
 pub fn Pair.is_parted_by_decree(self, question: Question) -> Bool {
+  claim result == @obeys_different_decrees(question)
+
   @a.decrees.get(question) != @b.decrees.get(question)
     and (@a.is_decreed(question) or @b.is_decreed(question))
+}
+
+pub spec fn Pair.obeys_different_decrees(self, question: Question) -> Bool {
+  @a.decrees.get(question) != @b.decrees.get(question)
+    and (@a.obeys(question) or @b.obeys(question))
 }
 
 // The earlier question went two ways and set a fact that the later one's rule lists, and that fact
@@ -69,22 +79,28 @@ pub spec fn leads(links: [Link], from: Question, to: Question) -> Bool {
 }
 
 pub fn Pair.trace(self, question: Question) -> Chain {
-  require @differs_on(question)
+  proved require @differs_on(question)
+
+  // Every difference has a chain.
+  claim never panics
+  claim terminates
 
   // The chain has no gaps, every link in it is real, and it ends at a decree that made a
   // difference.
   claim leads(result.links, question, result.decree)
   claim every link in result.links { @is_sound(link) }
-  claim @differs_on(result.decree) and @is_parted_by_decree(result.decree)
+  claim @differs_on(result.decree) and @obeys_different_decrees(result.decree)
 
   var links = List<Link>(), effect = question
   while not @is_parted_by_decree(effect) {
     invariant leads(links, question, effect) and @differs_on(effect)
     invariant every link in links { @is_sound(link) }
+    decreases @events_before(effect.turn())
 
     condition = @turning_point(effect) else panic("the same circumstances meet the same luck")
     cause = @origin(condition.fact, effect.turn())
     links.push(Link { effect, circumstance: condition.fact, cause })
+    proof @fewer_events_before(cause, effect.turn())
     effect = cause
   }
 
@@ -94,9 +110,11 @@ pub fn Pair.trace(self, question: Question) -> Chain {
 // Returns the question that made this fact true in one version and not in the other, as of a turn.
 // The event that made it true is the better answer, unless both versions have that event.
 pub fn Pair.origin(self, fact: Fact, turn: Turn) -> Question {
-  require @a.chronicle.holds(fact, turn) != @b.chronicle.holds(fact, turn)
+  proved require @a.chronicle.holds(fact, turn) != @b.chronicle.holds(fact, turn)
   claim result.turn() < turn and @differs_on(result) and @sets(result, fact)
+  claim never panics
 
+  proof @shared_last_words_agree(fact.blank(), turn)
   in_a = @a.chronicle.setting(fact, turn)
   in_b = @b.chronicle.setting(fact, turn)
   for candidate in if @a.chronicle.holds(fact, turn) { [in_a, in_b] } else { [in_b, in_a] } {
@@ -108,12 +126,27 @@ pub fn Pair.origin(self, fact: Fact, turn: Turn) -> Question {
 
 // Returns a fact that bore on the question and was true in only one version, if there is one.
 pub fn Pair.changed_circumstance(self, question: Question) -> Fact? {
+  claim if result is some(fact) {
+    rulebook.rule_for(question).lists(fact)
+      and @a.chronicle.holds(fact, question.turn()) != @b.chronicle.holds(fact, question.turn())
+  } else {
+    meaning.are_alike(
+      rulebook.rule_for(question),
+      @a.chronicle.events,
+      @b.chronicle.events,
+      question.turn(),
+    )
+  }
+
   conditions = rulebook.rule_for(question).conditions()
   first_differing(conditions, @a.occasion(question), @b.occasion(question))?.fact
 }
 
 // Returns the condition that did most to send this question two ways.
 fn Pair.turning_point(self, question: Question) -> Condition? {
+  proved require @differs_on(question), not @obeys_different_decrees(question)
+  claim result is not none
+  claim never panics
   claim if result is some(condition) {
     rulebook.rule_for(question).lists(condition.fact)
       and @a.occasion(question).meets(condition) != @b.occasion(question).meets(condition)
@@ -123,6 +156,15 @@ fn Pair.turning_point(self, question: Question) -> Condition? {
   in_a = @a.occasion(question)
   in_b = @b.occasion(question)
   if first_differing(rule.needs, in_a, in_b) is some(need) { return need }
+
+  prove meaning.are_met(rule.needs, @a.chronicle.events, question.turn())
+    == meaning.are_met(rule.needs, @b.chronicle.events, question.turn())
+  prove @a.obeys(question) == is_obeyed(@a, question, rule)
+  prove @b.obeys(question) == is_obeyed(@b, question, rule)
+
+  proof history.went_by_rule(@a, question)
+  proof history.went_by_rule(@b, question)
+  proof @parting_has_a_reason(question, rule)
 
   // A decree that both versions have may have lapsed in one.
   if @a.decrees.get(question) is some(:outcome(at))
@@ -148,7 +190,8 @@ pub fn advantage(outcome: Outcome, came_up: Occasion, did_not: Occasion) -> Cond
 
   // There's always a reason to give.
   claim every roll: luck.Roll {
-    if came_up.comes_up(outcome, roll) and not did_not.comes_up(outcome, roll) {
+    if meaning.is_lucky(outcome, roll, came_up.past.events, came_up.question.turn())
+        and not meaning.is_lucky(outcome, roll, did_not.past.events, did_not.question.turn()) {
       result is not none
     }
   }

@@ -62,6 +62,29 @@ pub proof fn last_word_was_last_earlier(events: [Event], blank: Fact, earlier: T
   }
 }
 
+// No later event before the turn has a word on the same subject.
+pub proof fn last_word_is_latest(events: [Event], blank: Fact, turn: Turn) {
+  require every i in 0..events.size {
+    every j in 0..i { events[j].question.turn() < events[i].question.turn() }
+  }
+
+  claim if last_word(events, blank, turn) is some(setting) {
+    any event in events {
+      event.question == setting.question and effect_on(event.effects, blank) == setting.fact
+    }
+  }
+
+  claim every event in events {
+    if event.question.turn() < turn and effect_on(event.effects, blank) is some(fact) {
+      last_word(events, blank, turn) is some(setting)
+        and (event.question.turn() < setting.question.turn()
+          or setting == Setting { question: event.question, fact })
+    }
+  }
+
+  if not events.is_empty() { last_word_is_latest(events[..events.size - 1], blank, turn) }
+}
+
 pub spec fn effect_on(effects: [Fact], blank: Fact) -> Fact? {
   effects.last_where(fact => fact.blank() == blank)
 }

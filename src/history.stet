@@ -124,6 +124,10 @@ pub spec fn History.could_go(self, question: Question, choice: Choice) -> Bool {
     }
 }
 
+pub spec fn History.obeys(self, question: Question) -> Bool {
+  @decrees.get(question) is some(choice) and @could_go(question, choice)
+}
+
 // However else two versions of a town differ, a question has the same event in both, or none in
 // either, if it has the same decree and every fact that its rule lists is the same.
 pub proof fn like_circumstances_like_event(a: History, b: History, question: Question) {
@@ -167,6 +171,8 @@ pub fn History.occasion(self, question: Question) -> Occasion {
 
 // Whether there's a decree about this question, and it was possible when its time came.
 pub fn History.is_decreed(self, question: Question) -> Bool {
+  claim result == @obeys(question)
+
   // What's marked as decreed is what the decree said.
   claim if result {
     @decrees.get(question) == choice_in(@chronicle.events, question)

@@ -43,6 +43,10 @@ pub fn never_arises() -> Rule { Rule {} }
 
 // Returns everything that can bear on the question.
 pub fn Rule.conditions(self) -> List<Condition> {
+  claim every fact: Fact {
+    @lists(fact) == any condition in result { condition.fact == fact }
+  }
+
   @needs + @outcomes.flat_map(outcome => outcome.needs + outcome.sways.map(sway => sway.condition))
 }
 

@@ -2,6 +2,7 @@
 // reader can ask why.
 import ../chronicle { Event }
 import ../facts { Building, Fact }
+import ../history { History }
 import ../page { Page, in_prose }
 import ../people { Person, last_year }
 import ../questions { Question, Turn, end_of_century }
@@ -64,6 +65,13 @@ fn write_lapsed_decrees(edit page: Page, study: Study) {
 }
 
 fn unmet_need(version: Version, question: Question, choice: Choice) -> Fact {
+  claim every other: History {
+    if other.could_go(question, choice) {
+      other.chronicle.holds(result, question.turn())
+        != version.history.chronicle.holds(result, question.turn())
+    }
+  }
+
   rule = rulebook.rule_for(question)
   needs = rule.needs + if choice is :outcome(at) { rule.outcomes[at].needs } else { [] }
   needs.first_where(need => not version.history.occasion(question).meets(need))?.fact
@@ -72,6 +80,9 @@ fn unmet_need(version: Version, question: Question, choice: Choice) -> Fact {
 
 // Tells of a fact that was true in only one version, and cites the event that made it so.
 fn write_contrast(edit page: Page, study: Study, fact: Fact, turn: Turn) {
+  proved require study.a.history.chronicle.holds(fact, turn)
+    != study.b.history.chronicle.holds(fact, turn)
+
   sentence = study.contrast(fact, turn)
   page.entry(
     study.cite(study.pair().origin(fact, turn)),
@@ -104,6 +115,8 @@ fn write_final_state(edit page: Page, study: Study) {
 
 // Follows the two most telling differences from their decrees.
 fn write_threads(edit page: Page, study: Study, differences: [Question]) {
+  proved require every question in differences { study.pair().differs_on(question) }
+
   threads = [lost_building(study), new_mayor(study, differences)].filter_map(thread => thread)
   for (title, question) in threads {
     page.heading(title)
@@ -119,6 +132,8 @@ fn write_threads(edit page: Page, study: Study, differences: [Question]) {
 }
 
 fn lost_building(study: Study) -> (Text, Question)? {
+  claim if result is some((_, question)) { study.pair().differs_on(question) }
+
   for (version, other) in [(study.b, study.a), (study.a, study.b)] {
     for building in Building.all {
       lack = Fact.stands(building, false)
@@ -137,6 +152,8 @@ fn lost_building(study: Study) -> (Text, Question)? {
 
 // Prefers a stranger: a mayor of `b` who never so much as appears in `a`.
 fn new_mayor(study: Study, differences: [Question]) -> (Text, Question)? {
+  claim if result is some((_, question)) { differences.has(question) }
+
   elections = differences.filter_map(question => {
     :candidacy(mayor) = question.matter else return none
     is_new = study.b.history.chronicle.event(question) is not none

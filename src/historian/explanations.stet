@@ -9,7 +9,7 @@ import ./annals { Years }
 pub const examples_per_list = 3
 
 // Two versions under study. The historian speaks of how `b` departs from `a`.
-pub data Study { a: read Version, b: read Version }
+pub data Study { a: read Version, b: read Version } where a.history.seed == b.history.seed
 
 pub fn Study.pair(self) -> Pair { Pair { a: @a.history, b: @b.history } }
 
@@ -55,6 +55,12 @@ fn Study.write_link(self, edit page: Page, link: Link) {
 
 // Explains why an entry of either version is missing from the other, or why it isn't.
 pub fn Study.write_why(self, edit page: Page, question: Question) {
+  // A difference is always answered with a chain, which is that very difference's.
+  claim if @pair().differs_on(question) { Study.write_chain called }
+  claim before Study.write_chain(_, _, chain) {
+    not @pair().differs_on(question) or causes.leads(chain.links, question, chain.decree)
+  }
+
   pair = @pair()
   if pair.differs_on(question) {
     chain = pair.trace(question)

@@ -1,0 +1,95 @@
+// Why a walk back from a difference can always take another step, and can't go on forever.
+part of causes
+
+spec fn Pair.events_before(self, turn: Turn) -> Int {
+  (@a.chronicle.events + @b.chronicle.events).count(event => event.question.turn() < turn)
+}
+
+proof fn Pair.fewer_events_before(self, cause: Question, turn: Turn) {
+  require @differs_on(cause), cause.turn() < turn
+  claim @events_before(cause.turn()) < @events_before(turn)
+
+  fewer_before(@a.chronicle.events + @b.chronicle.events, cause, turn)
+}
+
+proof fn fewer_before(events: [chronicle.Event], cause: Question, turn: Turn) {
+  require cause.turn() < turn
+
+  spec before_cause = events.count(event => event.question.turn() < cause.turn())
+  spec before_turn = events.count(event => event.question.turn() < turn)
+  claim before_cause <= before_turn
+  claim if any event in events { event.question == cause } { before_cause < before_turn }
+
+  if not events.is_empty() { fewer_before(events[..events.size - 1], cause, turn) }
+}
+
+// If each version's last word on a subject is at an event that both have, it's the same word.
+proof fn Pair.shared_last_words_agree(self, blank: Fact, turn: Turn) {
+  spec in_a = last_word(@a.chronicle.events, blank, turn)
+  spec in_b = last_word(@b.chronicle.events, blank, turn)
+  claim in_a == in_b
+    or (in_a is some(one) and @differs_on(one.question))
+    or (in_b is some(other) and @differs_on(other.question))
+
+  chronicle.last_word_is_latest(@a.chronicle.events, blank, turn)
+  chronicle.last_word_is_latest(@b.chronicle.events, blank, turn)
+  if in_a is some(one) and not @differs_on(one.question) {
+    history.same_choice_same_event(@a, @b, one.question)
+    prove in_b is some(other) and (one.question.turn() < other.question.turn() or one == other)
+  }
+
+  if in_b is some(other) and not @differs_on(other.question) {
+    history.same_choice_same_event(@b, @a, other.question)
+    prove in_a is some(one) and (other.question.turn() < one.question.turn() or one == other)
+  }
+}
+
+spec fn is_obeyed(version: History, question: Question, rule: Rule) -> Bool {
+  version.decrees.get(question) is some(choice)
+    and meaning.is_possible(rule, choice, version.chronicle.events, question.turn())
+}
+
+// A question that arose in both versions, and wasn't parted by decree, went two ways because a
+// decree lapsed in one of them, or else because luck favored an outcome in only one.
+proof fn Pair.parting_has_a_reason(self, question: Question, rule: Rule) {
+  spec turn = question.turn()
+  spec a = @a.chronicle.events
+  spec b = @b.chronicle.events
+  spec at_a = rule.position(choice_in(a, question))
+  spec at_b = rule.position(choice_in(b, question))
+  spec first = min(at_a, at_b)
+  spec roll = luck.roll(question.dice(@a.seed), first)
+
+  require choice_in(a, question) != choice_in(b, question)
+  require meaning.is_verdict(
+    choice_in(a, question),
+    rule,
+    question,
+    @a.seed,
+    @a.decrees.get(question),
+    a,
+  )
+  require meaning.is_verdict(
+    choice_in(b, question),
+    rule,
+    question,
+    @a.seed,
+    @b.decrees.get(question),
+    b,
+  )
+  require meaning.are_met(rule.needs, a, turn) == meaning.are_met(rule.needs, b, turn)
+  require @a.decrees.get(question) == @b.decrees.get(question)
+    or not (is_obeyed(@a, question, rule) or is_obeyed(@b, question, rule))
+
+  claim if is_obeyed(@a, question, rule) != is_obeyed(@b, question, rule) {
+    @a.decrees.get(question) is some(:outcome(at))
+      and at < rule.outcomes.size
+      and meaning.are_met(rule.outcomes[at].needs, a, turn)
+        != meaning.are_met(rule.outcomes[at].needs, b, turn)
+  } else {
+    at_a != at_b
+      and first < rule.outcomes.size
+      and meaning.is_lucky(rule.outcomes[first], roll, a, turn) == (at_a < at_b)
+      and meaning.is_lucky(rule.outcomes[first], roll, b, turn) == (at_b < at_a)
+  }
+}
