@@ -9,6 +9,7 @@ import ./people { Year, first_year, last_year }
 import ./questions { Question, Turn, start_of }
 import ./rule { Choice, Occasion, when }
 import ./rulebook
+import ./sense
 
 pub type History {
   pub readonly seed: u64,
@@ -126,6 +127,20 @@ pub spec fn History.could_go(self, question: Question, choice: Choice) -> Bool {
 
 pub spec fn History.obeys(self, question: Question) -> Bool {
   @decrees.get(question) is some(choice) and @could_go(question, choice)
+}
+
+// Nothing impossible happens in any version, whatever has been decreed.
+pub proof fn every_event_makes_sense(history: History) {
+  spec events = history.chronicle.events
+  claim every event in events { sense.makes_sense(event.question, event.effects, events) } by {
+    went_by_rule(history, event.question)
+    choice_is_the_events(history.chronicle, event)
+    unfold is_as_written(event)
+    if rulebook.rule_for(event.question) returns rule {
+      prove meaning.is_possible(rule, :outcome(event.outcome), events, event.question.turn())
+      sense.rules_make_sense(event.question, event.outcome, events)
+    }
+  }
 }
 
 // However else two versions of a town differ, a question has the same event in both, or none in

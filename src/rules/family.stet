@@ -81,6 +81,7 @@ pub fn birth(mother: Person, father: Person, year: Year) -> Rule {
       here(father),
       when(:met(mother, father, true)),
       when(:bond(mother, :married(father))),
+      when(:presence(child, :unknown)),
     ],
     outcomes: [
       Outcome {

@@ -8,8 +8,9 @@ import ../rule { Outcome, Rule, Sway, here, never_arises, sway, sway_unless, unl
 pub fn arrival(person: Person, year: Year) -> Rule {
   trade = travelers_trade(person, year)
   calling = if trade == :idle { "" } else { " {trade.title}," }
+  is_new = when(:presence(person, :unknown))
   Rule {
-    needs: if trade == :miner { [unless(:mine(:closed))] } else { [] },
+    needs: if trade == :miner { [is_new, unless(:mine(:closed))] } else { [is_new] },
     outcomes: [
       Outcome {
         text: "{person} comes from {names.homeland(person.family)},{calling} aged {person.age(year)}.",

@@ -1,0 +1,72 @@
+// What can't happen in a town, as a reader would say it, without a look at the rules. Only claims
+// use this module. A new rule that lacks one of its needs will fail the proof here.
+import ./chronicle { Event }
+import ./facts { Bond, Building, Fact }
+import ./meaning { is_true, state_at }
+import ./people { Person }
+import ./questions { Question, Turn }
+import ./rulebook
+
+// The town just before a turn.
+pub spec data Scene { events: [Event], turn: Turn }
+
+pub spec fn Scene.has(self, fact: Fact) -> Bool { is_true(fact, @events, @turn) }
+
+pub spec fn Scene.is_here(self, person: Person) -> Bool { @has(:presence(person, :here)) }
+
+// Whether an event with these effects could happen on this occasion, after the earlier events.
+pub spec fn makes_sense(question: Question, effects: [Fact], events: [Event]) -> Bool {
+  scene = Scene { events, turn: question.turn() }
+  scene.has_actors_for(question) and every fact in effects { scene.could_lead_to(fact) }
+}
+
+// The dead, the departed and the unborn do nothing.
+pub spec fn Scene.has_actors_for(self, question: Question) -> Bool {
+  match question.matter {
+    :market | :assay | :calamity(_) | :closing(_) | :vacancy(_, _) | :arrival(_) => true
+    :blaze(_) => @has(:struck(:fire, question.year, true))
+    :prospect(person) | :strike(person) | :death(person) | :departure(person) => @is_here(person)
+    :candidacy(person) | :layoff(person) | :calling(person) | :fortune(person) => @is_here(person)
+    :founding(_, person) | :appointment(_, person) | :parting(person, _) => @is_here(person)
+    :uprooting(child) | :inheritance(child) | :schooling(child) => @is_here(child.person())
+    :birth(woman, man) | :wedding(woman, man) | :meeting(woman, man) =>
+      @is_here(woman) and @is_here(man)
+  }
+}
+
+pub spec fn Scene.could_lead_to(self, fact: Fact) -> Bool {
+  match fact {
+    // Nobody comes twice, comes back or dies twice.
+    :presence(_, :unknown) => false
+    :presence(person, :here) => @has(:presence(person, :unknown))
+    :presence(person, :gone | :dead) => @is_here(person)
+
+    // The dead don't court or marry.
+    :bond(person, :courting(other) | :married(other)) => @is_here(person) and @is_here(other)
+
+    // Only what's lacking is built, and only what stands is lost.
+    :stands(building, is_standing) => @has(:stands(building, not is_standing))
+
+    // An office goes to someone in town. A teacher or a doctor needs a workplace and a vacancy.
+    :post(:mayor, some(person)) => @is_here(person)
+    :post(:teacher, some(person)) =>
+      @is_here(person) and @has(:stands(:school, true)) and @has(:post(:teacher, none))
+    :post(:doctor, some(person)) =>
+      @is_here(person) and @has(:stands(:hospital, true)) and @has(:post(:doctor, none))
+
+    // A closed mine doesn't fail, cave in, cut wages, hire or see a strike.
+    :mine(:closed) | :struck(:cave_in | :wage_cut, _, true) | :trade(_, :miner) | :walkout(_, _) =>
+      not @has(:mine(:closed))
+    else => true
+  }
+}
+
+pub proof fn rules_make_sense(question: Question, at: Size, events: [Event]) {
+  claim if rulebook.rule_for(question) returns rule {
+    if meaning.is_possible(rule, :outcome(at), events, question.turn()) {
+      makes_sense(question, rule.outcomes[at].effects, events)
+    }
+  } by {
+    cases question.matter
+  }
+}
