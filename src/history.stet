@@ -5,7 +5,7 @@ import ./agenda
 import ./chronicle { Chronicle, Event, last_word }
 import ./meaning
 import ./facts { Fact }
-import ./people { Year, first_year, last_year }
+import ./people { Person, Year, first_year, last_year }
 import ./questions { Question, Turn, start_of }
 import ./rule { Choice, Occasion, when }
 import ./rulebook
@@ -133,14 +133,46 @@ pub spec fn History.obeys(self, question: Question) -> Bool {
 pub proof fn every_event_makes_sense(history: History) {
   spec events = history.chronicle.events
   claim every event in events { sense.makes_sense(event.question, event.effects, events) } by {
-    went_by_rule(history, event.question)
-    choice_is_the_events(history.chronicle, event)
-    unfold is_as_written(event)
-    if rulebook.rule_for(event.question) returns rule {
-      prove meaning.is_possible(rule, :outcome(event.outcome), events, event.question.turn())
-      sense.rules_make_sense(event.question, event.outcome, events)
-    }
+    event_was_possible(history, event)
+    sense.rules_make_sense(event.question, event.outcome, events)
   }
+}
+
+// At no moment are two living people married to the same person.
+pub proof fn nobody_has_two_spouses(
+  history: History,
+  turn: Turn,
+  spouse: Person,
+  one: Person,
+  other: Person,
+) {
+  spec scene = sense.Scene { events: history.chronicle.events, turn }
+
+  require scene.is_living_spouse(one, spouse), scene.is_living_spouse(other, spouse)
+
+  claim one == other
+
+  bonds_are_mutual(history, history.chronicle.events.size, turn)
+}
+
+// Whoever marries was courting that person until then, and so wasn't married already.
+pub proof fn only_sweethearts_marry(
+  history: History,
+  event: Event,
+  person: Person,
+  spouse: Person,
+) {
+  spec events = history.chronicle.events
+
+  require events.has(event), event.effects.has(:bond(person, :married(spouse)))
+
+  claim meaning.is_true(:bond(person, :courting(spouse)), events, event.question.turn())
+
+  every_event_makes_sense(history)
+  bonds_are_mutual(history, events.size, event.question.turn())
+  prove sense.Scene { events, turn: event.question.turn() }.could_lead_to(
+    :bond(person, :married(spouse))
+  )
 }
 
 // However else two versions of a town differ, a question has the same event in both, or none in

@@ -1,7 +1,9 @@
 // What can't happen in a town, as a reader would say it, without a look at the rules. Only claims
 // use this module. A new rule that lacks one of its needs will fail the proof here.
-import ./chronicle { Event }
-import ./facts { Bond, Building, Fact }
+part proofs/couples
+
+import ./chronicle { Event, effect_on, last_word }
+import ./facts { Fact }
 import ./meaning { is_true, state_at }
 import ./people { Person }
 import ./questions { Question, Turn }
@@ -13,6 +15,10 @@ pub spec data Scene { events: [Event], turn: Turn }
 pub spec fn Scene.has(self, fact: Fact) -> Bool { is_true(fact, @events, @turn) }
 
 pub spec fn Scene.is_here(self, person: Person) -> Bool { @has(:presence(person, :here)) }
+
+pub spec fn Scene.is_living_spouse(self, person: Person, of: Person) -> Bool {
+  @has(:bond(person, :married(of))) and not @has(:presence(person, :dead))
+}
 
 // Whether an event with these effects could happen on this occasion, after the earlier events.
 pub spec fn makes_sense(question: Question, effects: [Fact], events: [Event]) -> Bool {
@@ -41,8 +47,12 @@ pub spec fn Scene.could_lead_to(self, fact: Fact) -> Bool {
     :presence(person, :here) => @has(:presence(person, :unknown))
     :presence(person, :gone | :dead) => @is_here(person)
 
-    // The dead don't court or marry.
-    :bond(person, :courting(other) | :married(other)) => @is_here(person) and @is_here(other)
+    // The dead don't court or marry. Only the single begin to court, and only sweethearts marry.
+    :bond(person, :courting(other)) =>
+      @is_here(person) and @is_here(other) and @has(:bond(person, :single))
+    :bond(person, :married(other)) => @is_here(person)
+      and @is_here(other)
+      and (@has(:bond(person, :courting(other))) or @has(:bond(other, :courting(person))))
 
     // Only what's lacking is built, and only what stands is lost.
     :stands(building, is_standing) => @has(:stands(building, not is_standing))
@@ -58,6 +68,25 @@ pub spec fn Scene.could_lead_to(self, fact: Fact) -> Bool {
     :mine(:closed) | :struck(:cave_in | :wage_cut, _, true) | :trade(_, :miner) | :walkout(_, _) =>
       not @has(:mine(:closed))
     else => true
+  }
+}
+
+// Whoever is living, in town or away, is courting or married to someone who says the same of them.
+pub spec fn Scene.has_mutual_bonds(self) -> Bool {
+  every person: Person {
+    if not @has(:presence(person, :dead))
+        and mirror(state_at(@events, :bond(person, :single), @turn)) is some(other_side) {
+      @has(other_side)
+    }
+  }
+}
+
+// Returns the same bond from the partner's side.
+pub spec fn mirror(fact: Fact) -> Fact? {
+  match fact {
+    :bond(person, :courting(partner)) => :bond(partner, :courting(person))
+    :bond(person, :married(partner)) => :bond(partner, :married(person))
+    else => none
   }
 }
 

@@ -196,3 +196,77 @@ pub proof fn same_choice_same_event(a: History, b: History, question: Question) 
     }
   }
 }
+
+// Bonds are mutual at any turn that has at most `count` events before it.
+proof fn bonds_are_mutual(history: History, count: Int, turn: Turn) {
+  spec events = history.chronicle.events
+
+  require 0 <= count <= events.size, count == events.size or turn <= events[count].question.turn()
+  decreases count
+
+  claim sense.Scene { events, turn }.has_mutual_bonds()
+
+  if count == 0 {
+    prove every blank: Fact { last_word(events, blank, turn) is none }
+    return
+  }
+
+  event = events[count - 1]
+  if turn <= event.question.turn() {
+    bonds_are_mutual(history, count - 1, turn)
+    return
+  }
+
+  bonds_are_mutual(history, count - 1, event.question.turn())
+  before = sense.Scene { events, turn: event.question.turn() }
+  every_event_makes_sense(history)
+  event_was_possible(history, event)
+  sense.rules_keep_couples(event.question, event.outcome, events)
+
+  prove before.keeps_couples(event.effects)
+  prove every fact: Fact {
+    meaning.state_at(events, fact, turn)
+      == (chronicle.effect_on(event.effects, fact.blank())
+        else meaning.state_at(events, fact, event.question.turn()))
+  } by {
+    last_word_after(events, count - 1, fact.blank(), turn)
+  }
+
+  sense.bonds_stay_mutual(before, sense.Scene { events, turn }, event.effects)
+}
+
+proof fn event_was_possible(history: History, event: Event) {
+  require history.chronicle.events.has(event)
+  claim rulebook.rule_for(event.question) returns _
+  claim if rulebook.rule_for(event.question) returns rule {
+    meaning.is_possible(
+      rule,
+      :outcome(event.outcome),
+      history.chronicle.events,
+      event.question.turn(),
+    ) and event.effects == rule.outcomes[event.outcome].effects
+  }
+
+  went_by_rule(history, event.question)
+  choice_is_the_events(history.chronicle, event)
+  unfold is_as_written(event)
+}
+
+// Between one event and the next, only the first one's effects have changed.
+proof fn last_word_after(events: [Event], at: Int, blank: Fact, turn: Turn) {
+  require every i in 0..events.size {
+    every j in 0..i { events[j].question.turn() < events[i].question.turn() }
+  }
+
+  require 0 <= at < events.size, events[at].question.turn() < turn
+  require at + 1 == events.size or turn <= events[at + 1].question.turn()
+  claim last_word(events, blank, turn)?.fact
+    == (chronicle.effect_on(events[at].effects, blank)
+      else last_word(events, blank, events[at].question.turn())?.fact)
+
+  if at + 1 < events.size {
+    last_word_after(events[..events.size - 1], at, blank, turn)
+  } else {
+    chronicle.last_word_was_last_earlier(events[..at], blank, events[at].question.turn(), turn)
+  }
+}
