@@ -19,6 +19,7 @@ pub data Book {
   history: History,
   events: Map<Question, Event>,
   entries: Map<Question, Entry>,
+  lives: Map<Person, List<Event>>,
 }
 
 pub fn Book.new(version: Version) -> Book {
@@ -42,7 +43,24 @@ pub fn Book.new(version: Version) -> Book {
     entries[question] = Entry { citation, text: texts[question] }
   }
 
-  Book { name: version.name, history, events, entries }
+  var lives = Map<Person, List<Event>>()
+  for event in history.chronicle.events {
+    for person in whose_event(event.question) { lives.get_or_insert(person, []).push(event) }
+  }
+
+  Book { name: version.name, history, events, entries, lives }
+}
+
+// Returns the people whose lives an event belongs to. A newborn comes before its parents.
+pub fn whose_event(question: Question) -> List<Person> {
+  turn = question.turn()
+  match question.matter {
+    :market | :assay | :calamity(_) | :blaze(_) | :closing(_) | :vacancy(_, _) => []
+    :birth(mother, father) => [people.child_of(mother, father, question.year), mother, father]
+    :meeting(_, _) | :wedding(_, _) => [turn.first, turn.second]
+    :uprooting(child) | :inheritance(child) | :schooling(child) => [child.person()]
+    else => [turn.first]
+  }
 }
 
 pub fn meets(history: History, condition: Condition, question: Question) -> Bool {
@@ -53,17 +71,9 @@ pub fn Book.is_by_decree(self, question: Question) -> Bool {
   @entries.get(question) is some(entry) and entry.text.starts_with("By decree:")
 }
 
-pub fn Book.cast(self) -> List<Person> {
-  @events.filter_map((question, _) => match question.matter {
-    :arrival(person) => person
-    :birth(mother, father) => people.child_of(mother, father, question.year)
-    else => none
-  })
-}
+pub fn Book.cast(self) -> List<Person> { @lives.keys() }
 
-pub fn Book.life_of(self, person: Person) -> List<Event> {
-  @history.chronicle.events.filter(event => event.question.subjects().has(person))
-}
+pub fn Book.life_of(self, person: Person) -> List<Event> { @lives.get(person) else [] }
 
 // The two versions that an answer is about.
 pub data Books { a: read Book, b: read Book }

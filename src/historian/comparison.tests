@@ -3,7 +3,7 @@
 import ../rule { Outcome }
 import ../samples { Whim, eventful_shelf, shelf_of }
 import ../versions { Shelf }
-import ./checker { Book, Books, Reader, meets }
+import ./checker { Book, Books, Reader, meets, whose_event }
 import ./obituaries
 
 fn expect_true_report(study: Study) {
@@ -131,7 +131,7 @@ fn check_threads(edit reader: Reader, books: Books, differences: [Question]) {
     election = reader.end_of_chain(books)
     expect new_mayors.has(election)
 
-    mayor = election.subjects()[0]
+    mayor = whose_event(election)[0]
     expect title
       == if books.a.cast().has(mayor) {
         "Why {mayor} became mayor in {election.year}"
@@ -182,7 +182,7 @@ fn check_missing(edit reader: Reader, books: Books, take missing: Set<Person>) {
 
   for _ in 0..min(missing.size, 3) {
     entrance = reader.cited(books)
-    person = entrance.subjects()[0]
+    person = whose_event(entrance)[0]
     expect missing.has(person) and books.a.life_of(person)[0].question == entrance
     missing.swap_remove(person)
     reader.reads(books.a.entries[entrance].citation)
