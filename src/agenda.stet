@@ -32,7 +32,6 @@ pub fn for_year(past: Chronicle, seed: u64, year: Year) -> List<Question> {
 
   matters = matters_for(past, seed, year)
   questions = matters.map(matter => Question { year, matter })
-  prove every matter in matters { questions.has(Question { year, matter }) }
   questions.sorted_by(question => question.turn())
 }
 
@@ -44,8 +43,6 @@ fn matters_for(past: Chronicle, seed: u64, year: Year) -> List<Matter> {
         and is_due(matter, past.events, year) {
       result.has(matter)
     }
-  } by {
-    cases concern_of(matter)
   }
 
   residents = past.residents(start_of(year))
@@ -54,7 +51,6 @@ fn matters_for(past: Chronicle, seed: u64, year: Year) -> List<Matter> {
   children = children_matters(residents, past)
   arrivals = people.travelers(seed, year).map(person => Matter.arrival(person))
   prove every matter in personal { matter is not :arrival(_) }
-  prove every matter in arrivals { invites_only_travelers(Question { year, matter }, seed) }
   prove every person in residents {
     every matter in personal_matters(person, residents, past, year) { personal.has(matter) }
   }
@@ -85,8 +81,6 @@ fn town_matters(past: Chronicle, year: Year) -> List<Matter> {
   claim every matter in result { matter is not :arrival(_) }
   claim every matter: Matter {
     if concern_of(matter) == :town and is_due(matter, past.events, year) { result.has(matter) }
-  } by {
-    cases matter
   }
 
   var matters: List<Matter> = [:market, :assay]
@@ -116,8 +110,6 @@ fn personal_matters(
     if concern_of(matter) == :person(person) and is_due(matter, past.events, year) {
       result.has(matter)
     }
-  } by {
-    cases matter
   }
 
   var matters: List<Matter> = [
@@ -151,8 +143,6 @@ fn personal_matters(
     :calling(person),
     :fortune(person),
   ].all(matter => matters.has(matter))
-  prove every building: Building { matters.has(:founding(building, person)) }
-  prove every post: Post { matters.has(:appointment(post, person)) }
   prove every other in residents {
     if people.could_court(person, other, year) { matters.has(:meeting(person, other)) }
   }

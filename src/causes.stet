@@ -93,6 +93,7 @@ pub fn Pair.trace(self, question: Question) -> Chain {
 
   var links = List<Link>(), effect = question
   while not @is_parted_by_decree(effect) {
+    // The walk is always at a difference, with fewer events before it than the last.
     invariant leads(links, question, effect) and @differs_on(effect)
     invariant every link in links { @is_sound(link) }
     decreases @events_before(effect.turn())

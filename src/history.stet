@@ -206,6 +206,7 @@ pub proof fn like_circumstances_like_event(a: History, b: History, question: Que
         )
       }
 
+      // Each version has the other's event.
       same_choice_same_event(a, b, question)
       same_choice_same_event(b, a, question)
     }
@@ -223,8 +224,6 @@ pub fn History.is_decreed(self, question: Question) -> Bool {
   // What's marked as decreed is what the decree said.
   claim if result {
     @decrees.get(question) == choice_in(@chronicle.events, question)
-  } by {
-    went_by_rule(self, question)
   }
 
   @decrees.get(question) is some(choice)
@@ -275,6 +274,7 @@ fn resume(
 
   var from = start
   while from.year <= last_year {
+    // Each year leaves the past alone, and settles every question up to the next.
     invariant start <= from and start_of(from.year) <= from
     invariant chronicle.events_before(start) == (old chronicle).events_before(start)
     invariant is_run_until(from, chronicle.events, seed, decrees)
@@ -304,7 +304,6 @@ fn finish_year(
   asked = agenda.for_year(chronicle, seed, year)
   for at, question in asked {
     invariant chronicle.events_before(from) == (old chronicle).events_before(from)
-    invariant is_well_formed(chronicle.events, seed)
     invariant every event in chronicle.events {
       event.question.turn() < from or asked[..at].has(event.question)
     }
@@ -340,6 +339,7 @@ fn finish_year(
     }
   }
 
+  // Whatever the agenda left out would have come to nothing.
   prove every other: Question {
     if other.year == year and other.turn() >= from and not asked.has(other) {
       goes_by_rule(other, chronicle.events, seed, decrees.get(other))
@@ -367,15 +367,12 @@ fn ask(edit chronicle: Chronicle, question: Question, seed: u64, decree: Choice?
   }
 
   claim is_well_formed(chronicle.events, seed)
-  claim goes_by_rule(question, chronicle.events, seed, decree) by {
-    unfold goes_by_rule(question, chronicle.events, seed, decree)
-  }
+  claim goes_by_rule(question, chronicle.events, seed, decree)
 
   if happening(chronicle, question, seed, decree) is some(event) {
     spec before = chronicle.events
     spec choice = Choice.outcome(event.outcome)
     chronicle.record(event)
-    prove choice_in(chronicle.events, question) == choice
     proof same_past_same_facts(before, chronicle.events, question.turn(), question.turn())
     proof {
       if rulebook.rule_for(question) returns rule {

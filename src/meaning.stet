@@ -87,7 +87,6 @@ pub proof fn verdict_carries_over(
   claim is_verdict(choice, rule, question, seed, decree, other)
 
   turn = question.turn()
-  prove are_met(rule.needs, one, turn) == are_met(rule.needs, other, turn)
   prove every outcome in rule.outcomes {
     are_met(outcome.needs, one, turn) == are_met(outcome.needs, other, turn)
   }
@@ -121,20 +120,5 @@ pub proof fn alike_pasts_agree(
     is_first = is_lucky(rule.outcomes[at], luck.roll(question.dice(seed), at), other, turn)
     prove is_first == (in_one == :outcome(at))
     prove is_first == (in_other == :outcome(at))
-  }
-}
-
-pub proof fn nothing_is_left(
-  rule: Rule,
-  question: Question,
-  seed: u64,
-  decree: Choice?,
-  events: [Event],
-) {
-  require every at: Size { not is_possible(rule, :outcome(at), events, question.turn()) }
-  claim is_verdict(:nothing, rule, question, seed, decree, events)
-
-  prove every at in 0..rule.outcomes.size {
-    not is_possible(rule, :outcome(at), events, question.turn())
   }
 }

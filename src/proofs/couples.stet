@@ -62,8 +62,6 @@ proof fn couples_events_keep_couples(scene: Scene, effects: [Fact], one: Person,
     or mirror(state_at(scene.events, :bond(one, :single), scene.turn)) is not some(other_side)
     or scene.has(other_side)
   prove effect_on(effects, :bond(one, :single)) is not none
-
-  cases effects.size
 }
 
 pub proof fn bonds_stay_mutual(before: Scene, after: Scene, effects: [Fact]) {

@@ -50,6 +50,7 @@ proof fn same_past_same_facts(one: [Event], other: [Event], earlier: Turn, later
   claim every blank: Fact {
     last_word(one, blank, earlier) == last_word(other, blank, earlier)
   } by {
+    // Both lookups see only the past, which the two lists share.
     same_past_earlier(one, other, earlier, later)
     only_the_past_has_a_word(one, blank, earlier)
     only_the_past_has_a_word(other, blank, earlier)
@@ -68,8 +69,6 @@ proof fn same_past_same_verdict(
   require goes_by_rule(question, one, seed, decree)
   claim goes_by_rule(question, other, seed, decree)
 
-  unfold goes_by_rule(question, one, seed, decree)
-  unfold goes_by_rule(question, other, seed, decree)
   only_the_past_has_a_choice(one, question, turn)
   only_the_past_has_a_choice(other, question, turn)
   same_past_same_facts(one, other, question.turn(), turn)
@@ -103,13 +102,10 @@ proof fn unasked_comes_to_nothing(
     or not agenda.has_its_people(question, early, start_of(question.year))
   claim goes_by_rule(question, events, seed, decree)
 
-  unfold goes_by_rule(question, events, seed, decree)
   if not agenda.invites_only_travelers(question, seed) { return }
   if rulebook.rule_for(question) returns rule {
     same_past_same_facts(early, events, start_of(question.year), from)
-    prove not agenda.has_its_people(question, events, start_of(question.year)) by {
-      cases question.matter
-    }
+    prove not agenda.has_its_people(question, events, start_of(question.year))
 
     if agenda.has_its_people(question, events, question.turn()) {
       agenda.people_were_there_all_year(question, events)
@@ -120,8 +116,6 @@ proof fn unasked_comes_to_nothing(
     } by {
       agenda.rules_need_their_people(question, at, events)
     }
-
-    meaning.nothing_is_left(rule, question, seed, decree, events)
   }
 }
 
@@ -145,12 +139,6 @@ pub proof fn went_by_rule(history: History, question: Question) {
       )
     }
   }
-
-  unfold goes_by_rule(question, events, history.seed, history.decrees.get(question))
-  if events.first_where(event => event.question == question) is some(event) {
-    prove is_accounted_for(event, events, history.seed)
-    unfold is_as_written(event)
-  }
 }
 
 proof fn possible_decree_happens(
@@ -165,7 +153,6 @@ proof fn possible_decree_happens(
     == past_of(parent.chronicle.events, question.turn())
   claim choice_in(child.chronicle.events, question) == choice
 
-  went_by_rule(child, question)
   same_past_same_facts(
     parent.chronicle.events,
     child.chronicle.events,
@@ -177,23 +164,10 @@ proof fn possible_decree_happens(
   }
 }
 
-// A question has at most one event, so its choice is that event's.
-pub proof fn choice_is_the_events(chronicle: Chronicle, event: Event) {
-  require chronicle.events.has(event)
-  claim chronicle.events.first_where(other => other.question == event.question) == event
-}
-
 pub proof fn same_choice_same_event(a: History, b: History, question: Question) {
   require choice_in(a.chronicle.events, question) == choice_in(b.chronicle.events, question)
   claim every event in a.chronicle.events {
     event.question != question or b.chronicle.events.has(event)
-  } by {
-    choice_is_the_events(a.chronicle, event)
-    if b.chronicle.events.first_where(other => other.question == question) is some(other) {
-      unfold is_as_written(event)
-      unfold is_as_written(other)
-      prove other == event
-    }
   }
 }
 
@@ -206,10 +180,7 @@ proof fn bonds_are_mutual(history: History, count: Int, turn: Turn) {
 
   claim sense.Scene { events, turn }.has_mutual_bonds()
 
-  if count == 0 {
-    prove every blank: Fact { last_word(events, blank, turn) is none }
-    return
-  }
+  if count == 0 { return }
 
   event = events[count - 1]
   if turn <= event.question.turn() {
@@ -223,7 +194,6 @@ proof fn bonds_are_mutual(history: History, count: Int, turn: Turn) {
   event_was_possible(history, event)
   sense.rules_keep_couples(event.question, event.outcome, events)
 
-  prove before.keeps_couples(event.effects)
   prove every fact: Fact {
     meaning.state_at(events, fact, turn)
       == (chronicle.effect_on(event.effects, fact.blank())
@@ -248,7 +218,6 @@ proof fn event_was_possible(history: History, event: Event) {
   }
 
   went_by_rule(history, event.question)
-  choice_is_the_events(history.chronicle, event)
   unfold is_as_written(event)
 }
 
