@@ -9,10 +9,12 @@ None.
 3. Every difference that I'm told of has a chain of causes that leads back to a decree.
 4. Nobody appears in a history where their parents never met.
 5. What I decree happens, and the version that I branched from stays as it was.
-6. Nothing impossible happens, even by decree: the dead don't marry, and nobody has two spouses.
+6. Nothing impossible happens, even by decree: the dead don't marry, nobody has two spouses, and a
+   building isn't built while it stands or lost while it doesn't.
 7. When I follow up a report with `differences`, or with `why` and some words, the answer is about
    that report's two versions.
 8. Asking for a comparison or its differences never changes which version I'm reading.
+9. What the historian says is true of every version that it names.
 
 ## Other rules that a reader would notice
 - A person is the same person in two versions if they have the same parents and year of birth, or
@@ -29,6 +31,10 @@ None.
 - Nothing is saved between sittings. The same seed and the same commands give the same versions again.
 - Where several things differed, a chain names one: something the event needed, or else what moved
   its odds the most.
+- A child who is never born is said to have parents who "are not together" if they had met but
+  weren't married when the child was due. They may be courting, and marry later that year.
+- `person` tells versions together if the life is the same in them, or is missing for the same reason.
+- `why` with words looks through entries as they're printed, including what a decree prevented.
 - The two versions last compared are those of the latest report, in its order, whether a `decree` or
   a `compare` printed it. Nothing else changes them: not `switch`, `why` or a line that's refused.
   Until there's a second version, `differences` and `why` advise decreeing something first.

@@ -49,30 +49,48 @@ lists the outcomes and the facts that bear on them (src/rule.stet, and the town'
 So a question can only go two ways by decree, or because a listed fact differed, which an earlier
 event must have set. src/causes.stet walks back along those, and src/historian/ puts it into words.
 
+Only claims use src/meaning.stet, which says what a rule means of a plain list of events, and
+src/sense.stet, which says what can't happen. src/guarantees.stet has what follows for every
+version, and src/proofs/ has the lemmas.
+
 ## What's proved, and what isn't
-Proved:
+Proved, for every seed and any decrees:
 - A branch has exactly its parent's events up to the changed one. It keeps the seed and the other
-  decrees, and making it changes no earlier version.
-- Given the same decree, and the same answers about the facts that its rule lists, a question is
-  settled the same way, however else two versions differ.
-- Settling a question obeys a decree if it's possible, and never picks an outcome whose rule's needs
-  aren't met.
+  decrees. No command changes a version that has been made.
+- In a finished version, every question went as its rule, its luck and its decree say, given the
+  latest facts before it. That includes those that the program saves time by not asking. So a
+  question has the same event in two versions if it has the same decree, and the facts that its rule
+  lists are the same, however else they differ.
+- The outcomes that are offered for an event are exactly the others that were possible. If a
+  `decree` is accepted, you go on to a new version in which the event has the outcome of that number.
+- The differences found between two versions are exactly the questions that went two ways.
+- Every difference has a chain of causes, and the search for it always ends and never panics. The
+  chain has no gaps, and ends at a decree that the two versions don't share. At each link, an earlier
+  difference set a fact that the later one's rule lists, and that fact was true in only one version.
 - Everyone who appears in a version is one of that year's travelers, or the child of two people who
   met earlier in that version.
-- The differences found between two versions are exactly the questions that went two ways.
-- Any chain of causes that's found has no gaps, and ends at a decree that the two versions don't
-  share. At each link, an earlier difference set a fact that the later one's rule lists, and that
-  fact was true in only one version.
+- These things never happen, even by decree:
+  - Someone acts, courts or marries while dead or gone, or comes to the town a second time.
+  - Two living people are married to the same person, or someone marries who's married already.
+  - A building is built while it stands, is lost while it doesn't, or burns in a year with no fire.
+  - A teacher or a doctor is appointed with no school or hospital, or no vacancy.
+  - A closed mine fails, caves in, cuts wages, hires or sees a strike.
 - After a report, `differences` and `why` with words are put to the historian with that report's two
   versions, in its order, until there's another report.
 - Only `decree` and `switch` change which version you're reading.
 
-Checked on every call: that a difference has such a chain. If one didn't, the program would stop
-rather than make one up. Tests find a chain for every difference between generated versions.
+The proofs are about the facts that events set, and stop before anything is put into words. Apart
+from the search for a chain, they don't rule out a panic in answering a line.
+
+Checked on every call: that the two versions being compared are of the same town.
 
 Only tested:
-- That every question which could arise is asked, and that looking up a fact gives its latest value.
-  Both are compared with a slow, plain run. That a decree takes effect, and that whatever it has no
-  path to stays identical, rest on these as well as on the proofs.
-- That the rules' needs are the right ones: the dead don't act, and nobody has two spouses.
-- Reading commands, and the historian's wording, counts and choice of examples.
+- That what the historian says is true. A fact checker (src/historian/checker.tests) reads the
+  printed report, `why` and `person` for generated decrees, and `differences`, `why` with words and
+  `read` for fixed ones. It checks each count, citation, life and link against the chronicles. Which
+  examples are the most telling is only checked by quotations from a seed or two.
+- That an event's words match the facts that it sets, and that facts about the same thing replace
+  each other. Generated histories are read as a skeptic would, for their people, buildings, mine and
+  offices.
+- That the luck is even, and that the rules give a plausible town.
+- Reading commands, finding the event that a citation names, and that a valid `decree` is accepted.
