@@ -92,6 +92,18 @@ test "why follows a difference forward from the decree" {
   expect told.contains("is thrown out of work with the mine shut. [B only]")
 }
 
+test "a chain names what made the versions differ, and not what only said it again" {
+  var session = Session.new(8)
+  _ = session.answer("decree A1893.4 1")
+
+  // The miners have had a grievance in both since 1922, so A1932.2, a wage cut, changes nothing.
+  told = session.says("why A1935.1")
+  expect told.contains(
+    "B1932.2 Otto Salo leads the miners out on strike, and wins better pay and sound timbering. [B only] | So in 1935, the miners were content in B, but had a grievance in A."
+  )
+  expect not told.contains("A1932.2")
+}
+
 test "why says so when nothing differs" {
   var session = Session.new(8)
   expect session.says("why 1870.1") == "There's only one version so far. Decree something first."
