@@ -50,8 +50,8 @@ pub spec fn Pair.obeys_different_decrees(self, question: Question) -> Bool {
     and (@a.obeys(question) or @b.obeys(question))
 }
 
-// The earlier question went two ways and set a fact that the later one's rule lists, and that fact
-// was true in only one version when the later one came up.
+// The earlier question went two ways, and parted the versions on a fact that the later one's rule
+// lists. That fact was true in only one version when the later one came up.
 pub spec fn Pair.is_sound(self, link: Link) -> Bool {
   turn = link.effect.turn()
   link.cause.turn() < turn
@@ -59,6 +59,21 @@ pub spec fn Pair.is_sound(self, link: Link) -> Bool {
     and @sets(link.cause, link.circumstance)
     and rulebook.rule_for(link.effect).lists(link.circumstance)
     and @a.chronicle.holds(link.circumstance, turn) != @b.chronicle.holds(link.circumstance, turn)
+    and @dates_from(link.cause, link.circumstance, turn)
+}
+
+// Whether this question changed where a fact is true, and nothing has changed that since.
+pub spec fn Pair.dates_from(self, question: Question, fact: Fact, turn: Turn) -> Bool {
+  @truths(fact, question.turn()) != @truths(fact, turn) and every since: Turn {
+    if question.turn() < since <= turn { @truths(fact, since) == @truths(fact, turn) }
+  }
+}
+
+pub spec fn Pair.truths(self, fact: Fact, turn: Turn) -> (Bool, Bool) {
+  (
+    meaning.is_true(fact, @a.chronicle.events, turn),
+    meaning.is_true(fact, @b.chronicle.events, turn),
+  )
 }
 
 // Whether this question's event, in either version, had something to say of the fact's subject.
@@ -113,6 +128,7 @@ pub fn Pair.trace(self, question: Question) -> Chain {
 pub fn Pair.origin(self, fact: Fact, turn: Turn) -> Question {
   proved require @a.chronicle.holds(fact, turn) != @b.chronicle.holds(fact, turn)
   claim result.turn() < turn and @differs_on(result) and @sets(result, fact)
+  claim @dates_from(result, fact, turn)
   claim never panics
 
   proof @shared_last_words_agree(fact.blank(), turn)

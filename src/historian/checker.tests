@@ -132,6 +132,28 @@ pub fn Books.accounts_for(self, question: Question, subject: Fact, turn: Turn) -
       or @b.history.chronicle.setting(subject, turn)?.question == question)
 }
 
+// Whether this question went two ways, and is why a fact is true in only one version as of the
+// turn: it changed where the fact is true, and no event has changed that since.
+pub fn Books.is_cause(self, question: Question, fact: Fact, turn: Turn) -> Bool {
+  if not @differ_on(question) or question.turn() >= turn or not @disagree(fact, turn) {
+    return false
+  }
+
+  var changes = List<Turn>()
+  for chronicle in [@a.history.chronicle, @b.history.chronicle] {
+    var is_true = fact == fact.blank()
+    for event in chronicle.events {
+      effect = event.effects.last_where(effect => effect.blank() == fact.blank()) else continue
+      if event.question.turn() < turn and (effect == fact) != is_true {
+        is_true = not is_true
+        changes.push(event.question.turn())
+      }
+    }
+  }
+
+  changes.max() == question.turn()
+}
+
 // An answer, without its line breaks and underlining, and how far it has been checked.
 pub type Reader { words: List<Text>, at: Size = 0 }
 
@@ -214,7 +236,7 @@ pub fn Reader.chain(edit self, books: Books) -> List<Question> {
     told = @prose()
     effect = @cited(books)
     truths = books.changed_facts(effect)
-      .filter(fact => books.accounts_for(cause, fact, effect.turn()))
+      .filter(fact => books.is_cause(cause, fact, effect.turn()))
       .map(fact => "So in {effect.year}, {books.contrast(fact, effect.turn())}.")
     expect truths.has(told)
     expect not books.differ_by_decree(effect)

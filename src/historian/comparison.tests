@@ -49,13 +49,11 @@ fn expect_true_report(study: Study) {
   reader.finishes()
 }
 
-// Checks a sentence that contrasts one of these subjects, and the citation in front of it.
+// Checks a sentence that contrasts one of these subjects.
 fn check_contrast(edit reader: Reader, books: Books, subjects: [Fact], turn: Turn) {
-  cause = reader.citation(books)
   expect subjects.any(subject => {
     truth = books.contrast(subject, turn)
-    books.accounts_for(cause, subject, turn)
-      and reader.skips("{truth[..1].upper_ascii()}{truth[1..]}.")
+    reader.skips("{truth[..1].upper_ascii()}{truth[1..]}.")
   })
 }
 
@@ -78,7 +76,10 @@ fn check_lapses(edit reader: Reader, books: Books) {
     rule = rulebook.rule_for(question)
     needs = rule.needs + if choice is :outcome(at) { rule.outcomes[at].needs } else { [] }
     unmet = needs.filter(need => not meets(lapsed.history, need, question))
-    check_contrast(edit reader, books, unmet.map(need => need.fact), question.turn())
+    cause = reader.citation(books)
+    obstacles =
+      unmet.map(need => need.fact).filter(fact => books.is_cause(cause, fact, question.turn()))
+    check_contrast(edit reader, books, obstacles, question.turn())
   }
 }
 
@@ -97,6 +98,7 @@ fn check_final_state(edit reader: Reader, books: Books) {
   for subject in subjects {
     if books.a.history.chronicle.state(subject, end_of_century)
         != books.b.history.chronicle.state(subject, end_of_century) {
+      expect books.accounts_for(reader.citation(books), subject, end_of_century)
       check_contrast(edit reader, books, [subject], end_of_century)
     }
   }

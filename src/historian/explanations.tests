@@ -43,7 +43,7 @@ fn check_why(edit reader: Reader, books: Books, question: Question) {
   told = reader.prose()
   cause = reader.end_of_chain(books)
   truths = changed
-    .filter(fact => books.accounts_for(cause, fact, question.turn()))
+    .filter(fact => books.is_cause(cause, fact, question.turn()))
     .map(fact => "{books.contrast(fact, question.turn())}. This is how that came about:")
   expect truths.has(told)
 }
