@@ -60,7 +60,8 @@ fn write_lapsed_decrees(edit page: Page, study: Study) {
     page.paragraph(
       "A decree for {question.year} lapses in {version.name}: \"{versions.wording(question, choice)}\""
     )
-    write_contrast(edit page, study, obstacle, question.turn())
+    cause = study.pair().origin(obstacle, question.turn())
+    write_contrast(edit page, study, obstacle, question.turn(), cause)
   }
 }
 
@@ -78,16 +79,13 @@ fn unmet_need(version: Version, question: Question, choice: Choice) -> Fact {
     else panic("a decree lapses only for want of something that it needs")
 }
 
-// Tells of a fact that was true in only one version, and cites the event that made it so.
-fn write_contrast(edit page: Page, study: Study, fact: Fact, turn: Turn) {
+// Tells of a fact that was true in only one version, under the citation of an entry about it.
+fn write_contrast(edit page: Page, study: Study, fact: Fact, turn: Turn, cited: Question) {
   proved require study.a.history.chronicle.holds(fact, turn)
     != study.b.history.chronicle.holds(fact, turn)
 
   sentence = study.contrast(fact, turn)
-  page.entry(
-    study.cite(study.pair().origin(fact, turn)),
-    "{sentence[..1].upper_ascii()}{sentence[1..]}.",
-  )
+  page.entry(study.cite(cited), "{sentence[..1].upper_ascii()}{sentence[1..]}.")
 }
 
 fn write_final_state(edit page: Page, study: Study) {
@@ -99,7 +97,8 @@ fn write_final_state(edit page: Page, study: Study) {
   for subject in subjects {
     fact = study.b.history.chronicle.state(subject, end_of_century)
     if not study.a.history.chronicle.holds(fact, end_of_century) {
-      write_contrast(edit page, study, fact, end_of_century)
+      source = study.pair().source(fact, end_of_century)
+      write_contrast(edit page, study, fact, end_of_century, source)
     } else if fact is :stands(building, true) {
       alike.push(building.some)
     }
@@ -141,7 +140,7 @@ fn lost_building(study: Study) -> (Text, Question)? {
           and not other.history.chronicle.holds(lack, end_of_century) {
         return (
           "Why {version.name} ends without {building.the}",
-          study.pair().origin(lack, end_of_century),
+          study.pair().source(lack, end_of_century),
         )
       }
     }

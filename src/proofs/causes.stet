@@ -23,24 +23,27 @@ proof fn fewer_before(events: [chronicle.Event], cause: Question, turn: Turn) {
   if not events.is_empty() { fewer_before(events[..events.size - 1], cause, turn) }
 }
 
-// If each version's last word on a subject is at an event that both have, it's the same word.
+// If one version's last word on a subject is at an event that both have, then the other's is the
+// same word or a later one.
 proof fn Pair.shared_last_words_agree(self, blank: Fact, turn: Turn) {
   spec in_a = last_word(@a.chronicle.events, blank, turn)
   spec in_b = last_word(@b.chronicle.events, blank, turn)
-  claim in_a == in_b
-    or (in_a is some(one) and @differs_on(one.question))
-    or (in_b is some(other) and @differs_on(other.question))
+  claim if in_a is some(one) and not @differs_on(one.question) {
+    in_b is some(other) and (one.question.turn() < other.question.turn() or one == other)
+  }
+
+  claim if in_b is some(other) and not @differs_on(other.question) {
+    in_a is some(one) and (other.question.turn() < one.question.turn() or one == other)
+  }
 
   chronicle.last_word_is_latest(@a.chronicle.events, blank, turn)
   chronicle.last_word_is_latest(@b.chronicle.events, blank, turn)
   if in_a is some(one) and not @differs_on(one.question) {
     history.same_choice_same_event(@a, @b, one.question)
-    prove in_b is some(other) and (one.question.turn() < other.question.turn() or one == other)
   }
 
   if in_b is some(other) and not @differs_on(other.question) {
     history.same_choice_same_event(@b, @a, other.question)
-    prove in_a is some(one) and (other.question.turn() < one.question.turn() or one == other)
   }
 }
 
