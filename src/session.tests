@@ -104,6 +104,18 @@ test "a chain names what made the versions differ, and not what only said it aga
   expect not told.contains("A1932.2")
 }
 
+test "a decree that was taken back isn't blamed for what another one did" {
+  var session = Session.new(8)
+  _ = session.answer("decree A1877.4 1")
+  _ = session.answer("decree B1877.4 1")
+  expect session.says("compare A C").contains("They are the same in every event.")
+
+  _ = session.answer("decree A1874.9 1")
+  told = session.says("why C1877.4 D")
+  expect told.starts_with("D and C differ here because of a decree, 1 step back.")
+  expect told.contains("D1874.9 By decree: John Rodda never comes to the town.")
+}
+
 test "why says so when nothing differs" {
   var session = Session.new(8)
   expect session.says("why 1870.1") == "There's only one version so far. Decree something first."
