@@ -105,6 +105,7 @@ pub fn Pair.trace(self, question: Question) -> Chain {
   claim leads(result.links, question, result.decree)
   claim every link in result.links { @is_sound(link) }
   claim @differs_on(result.decree) and @obeys_different_decrees(result.decree)
+  claim @a.defies_luck(result.decree) or @b.defies_luck(result.decree)
 
   var links = List<Link>(), effect = question
   while not @is_parted_by_decree(effect) {

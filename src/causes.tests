@@ -77,6 +77,19 @@ test "so does every difference between distant cousins, whose shared decrees may
   expect_all_explained(Pair { a: trunk, b: left })
 }
 
+test "decreeing what happened anyway changes no chain" (seed: u64, whim: Whim) {
+  set_time_limit(240s)
+  original = History.new(seed)
+  other = altered(original, whim)
+  plain = Pair { a: original, b: other }
+  differences = plain.differences()
+  question = differences[differences.size / 2]
+  insisted = original.branch(question, original.choice(question))
+  pair = Pair { a: insisted, b: other }
+  expect pair.differences() == differences
+  for each in differences { expect pair.trace(each) == plain.trace(each) }
+}
+
 test "undoing the century's last birth changes nothing else" {
   original = History.new(1)
   last = original.chronicle.events.last_where(event => event.question.matter is :birth(_, _))

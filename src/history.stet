@@ -129,6 +129,15 @@ pub spec fn History.obeys(self, question: Question) -> Bool {
   @decrees.get(question) is some(choice) and @could_go(question, choice)
 }
 
+// Whether this question went some other way than it would have with no decree about it.
+pub spec fn History.defies_luck(self, question: Question) -> Bool {
+  events = @chronicle.events
+  rulebook.rule_for(question) returns _
+    and if rulebook.rule_for(question) returns rule {
+      not meaning.is_verdict(choice_in(events, question), rule, question, @seed, none, events)
+    }
+}
+
 pub fn History.occasion(self, question: Question) -> Occasion {
   Occasion { past: @chronicle, question }
 }
