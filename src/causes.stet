@@ -37,17 +37,18 @@ pub fn Pair.differences(self) -> List<Question> {
   Set.of(differing).keys().sorted_by(question => question.turn())
 }
 
-// Whether a decree that only one version has decided this question there.
+// Whether a decree that only one version has went against this question's luck there.
 pub fn Pair.is_parted_by_decree(self, question: Question) -> Bool {
-  claim result == @obeys_different_decrees(question)
+  claim result == @has_telling_decree(question)
 
   @a.decrees.get(question) != @b.decrees.get(question)
-    and (@a.is_decreed(question) or @b.is_decreed(question))
+    and (@a.is_overruled(question) or @b.is_overruled(question))
 }
 
-pub spec fn Pair.obeys_different_decrees(self, question: Question) -> Bool {
+pub spec fn Pair.has_telling_decree(self, question: Question) -> Bool {
   @a.decrees.get(question) != @b.decrees.get(question)
-    and (@a.obeys(question) or @b.obeys(question))
+    and ((@a.obeys(question) and @a.defies_luck(question))
+      or (@b.obeys(question) and @b.defies_luck(question)))
 }
 
 // The earlier question went two ways, and parted the versions on a fact that the later one's rule
@@ -104,8 +105,7 @@ pub fn Pair.trace(self, question: Question) -> Chain {
   // difference.
   claim leads(result.links, question, result.decree)
   claim every link in result.links { @is_sound(link) }
-  claim @differs_on(result.decree) and @obeys_different_decrees(result.decree)
-  claim @a.defies_luck(result.decree) or @b.defies_luck(result.decree)
+  claim @differs_on(result.decree) and @has_telling_decree(result.decree)
 
   var links = List<Link>(), effect = question
   while not @is_parted_by_decree(effect) {
@@ -216,7 +216,7 @@ pub fn Pair.changed_circumstance(self, question: Question) -> Fact? {
 
 // Returns the condition that did most to send this question two ways.
 fn Pair.turning_point(self, question: Question) -> Condition? {
-  proved require @differs_on(question), not @obeys_different_decrees(question)
+  proved require @differs_on(question), not @has_telling_decree(question)
   claim result is not none
   claim never panics
   claim if result is some(condition) {
@@ -231,15 +231,24 @@ fn Pair.turning_point(self, question: Question) -> Condition? {
 
   prove meaning.are_met(rule.needs, @a.chronicle.events, question.turn())
     == meaning.are_met(rule.needs, @b.chronicle.events, question.turn())
-  prove @a.obeys(question) == is_obeyed(@a, question, rule)
-  prove @b.obeys(question) == is_obeyed(@b, question, rule)
+  prove @a.obeys(question) == is_obeyed(@a.decrees.get(question), @a, question, rule)
+  prove @b.obeys(question) == is_obeyed(@b.decrees.get(question), @b, question, rule)
 
   proof history.went_by_rule(@a, question)
   proof history.went_by_rule(@b, question)
-  proof @parting_has_a_reason(question, rule)
+
+  // Decrees that aren't shared have left the question to its luck.
+  spec shared = if @a.decrees.get(question) == @b.decrees.get(question) {
+    @a.decrees.get(question)
+  } else {
+    none
+  }
+
+  proof @parting_has_a_reason(question, rule, shared)
 
   // A decree that both versions have may have lapsed in one.
   if @a.decrees.get(question) is some(:outcome(at))
+      and @a.decrees.get(question) == @b.decrees.get(question)
       and @a.is_decreed(question) != @b.is_decreed(question) {
     return first_differing(rule.outcomes[at].needs, in_a, in_b)
   }

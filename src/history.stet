@@ -155,6 +155,30 @@ pub fn History.is_decreed(self, question: Question) -> Bool {
     and @occasion(question).allows(rulebook.rule_for(question), choice)
 }
 
+// Whether a decree sent this question some other way than luck would have. One that was taken back,
+// or that an earlier change has made needless, is obeyed but does nothing.
+pub fn History.is_overruled(self, question: Question) -> Bool {
+  claim result == (@obeys(question) and @defies_luck(question))
+
+  rule = rulebook.rule_for(question)
+  by_luck = @occasion(question).settle(rule, @seed, none)
+  proof if @obeys(question) and not @defies_luck(question) {
+    spec events = @chronicle.events
+    meaning.alike_pasts_agree(
+      by_luck,
+      choice_in(events, question),
+      rule,
+      question,
+      @seed,
+      none,
+      events,
+      events,
+    )
+  }
+
+  @is_decreed(question) and @choice(question) != by_luck
+}
+
 // Returns the other ways that this question could have gone, as things stood.
 pub fn History.alternatives(self, question: Question) -> List<Choice> {
   claim if agenda.invites_only_travelers(question, @seed) {

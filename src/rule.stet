@@ -82,10 +82,11 @@ pub fn Occasion.pull(self, sway: Sway) -> Int {
   if @meets(sway.condition) { sway.shift } else { 0 }
 }
 
-pub fn Occasion.odds(self, outcome: Outcome) -> Int {
+// The total is wide enough for any number of sways, so the search for a chain can't panic on it.
+pub fn Occasion.odds(self, outcome: Outcome) -> i128 {
   claim result == meaning.odds_of(outcome, @past.events, @question.turn())
 
-  outcome.odds + outcome.sways.sum(sway => @pull(sway))
+  outcome.odds + outcome.sways.sum(sway => i128(@pull(sway)))
 }
 
 pub fn Occasion.allows(self, rule: Rule, choice: Choice) -> Bool {

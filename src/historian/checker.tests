@@ -4,6 +4,7 @@
 import ../chronicle { Event }
 import ../facts { Fact }
 import ../history { History }
+import ../luck
 import ../page { Page }
 import ../people { Person }
 import ../questions { Question, Turn }
@@ -71,6 +72,22 @@ pub fn Book.is_by_decree(self, question: Question) -> Bool {
   @entries.get(question) is some(entry) and entry.text.starts_with("By decree:")
 }
 
+// Whether this entry is by decree, and the dice would have given something else.
+fn Book.is_against_luck(self, question: Question) -> Bool {
+  if not @is_by_decree(question) { return false }
+
+  for at, outcome in rulebook.rule_for(question).outcomes {
+    sways = outcome.sways.filter(sway => meets(@history, sway.condition, question))
+    odds = outcome.odds + sways.sum(sway => Int(sway.shift))
+    if outcome.needs.all(need => meets(@history, need, question))
+        and luck.roll(question.dice(@history.seed), at) < odds {
+      return @events.get(question)?.outcome != at
+    }
+  }
+
+  @events.has(question)
+}
+
 pub fn Book.cast(self) -> List<Person> { @lives.keys() }
 
 pub fn Book.life_of(self, person: Person) -> List<Event> { @lives.get(person) else [] }
@@ -90,7 +107,7 @@ pub fn Books.differences(self) -> List<Question> {
 pub fn Books.differ_by_decree(self, question: Question) -> Bool {
   @differ_on(question)
     and @a.history.decrees.get(question) != @b.history.decrees.get(question)
-    and (@a.is_by_decree(question) or @b.is_by_decree(question))
+    and (@a.is_against_luck(question) or @b.is_against_luck(question))
 }
 
 // Returns the question at which a person's two lives stop being the same.

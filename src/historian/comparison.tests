@@ -309,5 +309,7 @@ test "so it is when a decree changes little, or has been taken back" {
   )?.question else panic("somebody meets")
   _ = shelf.branch(0, question, :nothing)
   _ = shelf.branch(1, question, original.choice(question))
-  expect_true_report(Study { a: shelf.versions[0], b: shelf.versions[each(1, 2)] })
+  mine_fails = shelf.branch(0, Question { year: 1878, matter: :assay }, :outcome(0))
+  (a, b) = each((0, 1), (0, 2), (2, mine_fails))
+  expect_true_report(Study { a: shelf.versions[a], b: shelf.versions[b] })
 }

@@ -47,14 +47,14 @@ proof fn Pair.shared_last_words_agree(self, blank: Fact, turn: Turn) {
   }
 }
 
-spec fn is_obeyed(version: History, question: Question, rule: Rule) -> Bool {
-  version.decrees.get(question) is some(choice)
+spec fn is_obeyed(decree: Choice?, version: History, question: Question, rule: Rule) -> Bool {
+  decree is some(choice)
     and meaning.is_possible(rule, choice, version.chronicle.events, question.turn())
 }
 
-// A question that arose in both versions, and wasn't parted by decree, went two ways because a
+// A question that arose in both versions, under the same decree or none, went two ways because the
 // decree lapsed in one of them, or else because luck favored an outcome in only one.
-proof fn Pair.parting_has_a_reason(self, question: Question, rule: Rule) {
+proof fn Pair.parting_has_a_reason(self, question: Question, rule: Rule, decree: Choice?) {
   spec turn = question.turn()
   spec a = @a.chronicle.events
   spec b = @b.chronicle.events
@@ -64,28 +64,12 @@ proof fn Pair.parting_has_a_reason(self, question: Question, rule: Rule) {
   spec roll = luck.roll(question.dice(@a.seed), first)
 
   require choice_in(a, question) != choice_in(b, question)
-  require meaning.is_verdict(
-    choice_in(a, question),
-    rule,
-    question,
-    @a.seed,
-    @a.decrees.get(question),
-    a,
-  )
-  require meaning.is_verdict(
-    choice_in(b, question),
-    rule,
-    question,
-    @a.seed,
-    @b.decrees.get(question),
-    b,
-  )
+  require meaning.is_verdict(choice_in(a, question), rule, question, @a.seed, decree, a)
+  require meaning.is_verdict(choice_in(b, question), rule, question, @a.seed, decree, b)
   require meaning.are_met(rule.needs, a, turn) == meaning.are_met(rule.needs, b, turn)
-  require @a.decrees.get(question) == @b.decrees.get(question)
-    or not (is_obeyed(@a, question, rule) or is_obeyed(@b, question, rule))
 
-  claim if is_obeyed(@a, question, rule) != is_obeyed(@b, question, rule) {
-    @a.decrees.get(question) is some(:outcome(at))
+  claim if is_obeyed(decree, @a, question, rule) != is_obeyed(decree, @b, question, rule) {
+    decree is some(:outcome(at))
       and at < rule.outcomes.size
       and meaning.are_met(rule.outcomes[at].needs, a, turn)
         != meaning.are_met(rule.outcomes[at].needs, b, turn)
