@@ -231,6 +231,17 @@ test "a person's lives are grouped by version, with the reason that each parts f
     .contains("In B: Never born: Jelena Matich and Ilmari Maki never meet.")
 }
 
+test "someone who loses a post in one version didn't lead the same life in both" {
+  var session = Session.new(8)
+  _ = session.answer("decree A1923.1 1")
+  told = session.says("person Maeve Harrington")
+  expect told.contains("In A: Came in 1878;") and told.contains("In B: Came in 1878;")
+  expect told.contains("This parts from A in 1928:")
+  expect told.contains(
+    "B1928.5 Without the hospital, there is no more work for Maeve Harrington as doctor. [B only]"
+  )
+}
+
 test "someone who is only in a branch can be asked about from anywhere" {
   var session = Session.new(8)
   expect session.says("person Joel Rodda") == "Nobody of that name appears in any version."
