@@ -1,7 +1,7 @@
 import ../history { History }
 import ../people { Child }
 import ../questions { Matter }
-import ../samples { Whim, eventful_shelf, shelf_of }
+import ../samples { Whim, altered, eventful_shelf, shelf_of }
 import ./checker { Book, Books, Reader }
 import ./obituaries
 
@@ -62,6 +62,27 @@ test "whatever is decreed, what's said of a person is true of each version" (
 test "so it is of everyone in versions that are far apart" {
   set_time_limit(120s)
   expect_true_biographies(eventful_shelf(each(3, 8)), stride: 1)
+}
+
+fn who_is_changed_by(fact: Fact) -> Person? {
+  match fact {
+    :presence(person, _) | :bond(person, _) | :trade(person, _) | :means(person, _) => person
+    :mark(person, _, _) | :post(_, some(person)) => person
+    else => none
+  }
+}
+
+test "whatever changes someone who's in town is an event in their life" (seed: u64, whim: Whim) {
+  set_time_limit(120s)
+  chronicle = altered(History.new(seed), whim).chronicle
+  lives = Map.of(chronicle.cast(), person => (person, life_of(person, chronicle)))
+  for event in chronicle.events {
+    for person in event.effects.filter_map(fact => who_is_changed_by(fact)) {
+      if chronicle.holds(:presence(person, :here), event.question.turn()) {
+        expect lives[person].has(event)
+      }
+    }
+  }
 }
 
 // Returns a version in which a child's parents first meet just after the child would have been
