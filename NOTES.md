@@ -1,7 +1,10 @@
 # Notes
 
 ## Open questions about the spec
-None.
+- Should a report count someone as having "lived differently" if all that differs is that they lost
+  their post as teacher or doctor? `person` tells of it, and I think that the report should count it.
+  It doesn't yet, because two of your cases say "58 lived differently" for seed 8 after
+  `decree A1878.1 1`, and Ellen Crowley would make it 59.
 
 ## Rules that must always hold
 1. Everything before the event that I changed stays identical.

@@ -90,7 +90,7 @@ fn turn_of_child(year: Year, stage: Int, child: Child) -> Turn {
   Turn { year, stage, detail: child.born, first: child.mother, second: child.father }
 }
 
-// Returns the people in whose lives this question's outcome is an event.
+// Returns the people in whose lives this question's outcome is an event, whichever way it goes.
 pub fn Question.subjects(self) -> List<Person> {
   match @matter {
     :market | :assay | :calamity(_) | :blaze(_) | :closing(_) | :vacancy(_, _) => []

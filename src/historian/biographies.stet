@@ -11,7 +11,10 @@ import ./explanations { Study }
 
 // The events of a person's life. It's empty if they never appear.
 pub fn life_of(person: Person, chronicle: Chronicle) -> List<Event> {
-  chronicle.events.filter(event => event.question.subjects().has(person))
+  // A vacancy is only part of the holder's life if they're still there to be put out of work.
+  chronicle.events.filter(
+    event => event.question.subjects().has(person) or event.effects.has(:trade(person, :idle))
+  )
 }
 
 // Returns the first question that went two ways for this person, if any did.

@@ -47,6 +47,9 @@ pub fn Book.new(version: Version) -> Book {
   var lives = Map<Person, List<Event>>()
   for event in history.chronicle.events {
     for person in whose_event(event.question) { lives.get_or_insert(person, []).push(event) }
+    if event.question.matter is :vacancy(_, holder) and event.text.contains("no more work") {
+      lives[holder].push(event)
+    }
   }
 
   Book { name: version.name, history, events, entries, lives }

@@ -173,12 +173,12 @@ fn write_lives(edit page: Page, study: Study) {
   cast_a = study.a.history.chronicle.cast()
   cast_b = study.b.history.chronicle.cast()
   in_both = cast_a.filter(person => cast_b.has(person))
-  changed = in_both.filter(person => biographies.fork_in_life(person, study.pair()) is not none)
+  changed = in_both.filter(person => counts_as_changed(study, person))
 
   page.heading("Lives")
   page.paragraph("Of the {in_both.size} people who are in both, {changed.size} lived differently.")
   for person in changed
-      .sorted_by(person => -upheaval(study, person))
+      .sorted_by(person => -weight(unshared_events(study, person)))
       .first_items(examples_per_list) {
     fork = biographies.fork_in_life(person, study.pair()) else panic("this life changed")
     page.gap()
@@ -192,11 +192,16 @@ fn write_lives(edit page: Page, study: Study) {
   write_missing(edit page, study.b, study.a, cast_b.filter(person => not cast_a.has(person)))
 }
 
-// How much a life changed, by the events that are in only one of its versions.
-fn upheaval(study: Study, person: Person) -> Int {
+// A lost post alone isn't counted. That's an open question in NOTES.md.
+fn counts_as_changed(study: Study, person: Person) -> Bool {
+  unshared_events(study, person).any(event => event.question.matter is not :vacancy(_, _))
+}
+
+// Returns the events that are in only one version of a life.
+fn unshared_events(study: Study, person: Person) -> List<Event> {
   events = biographies.life_of(person, study.a.history.chronicle)
     + biographies.life_of(person, study.b.history.chronicle)
-  weight(events.filter(event => study.pair().differs_on(event.question)))
+  events.filter(event => study.pair().differs_on(event.question))
 }
 
 fn weight(events: [Event]) -> Int {
