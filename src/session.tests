@@ -254,6 +254,15 @@ test "someone who is only in a branch can be asked about from anywhere" {
   expect told.contains("In B: Born in 1884;")
 }
 
+test "parents who are still courting aren't said to be apart" {
+  var session = Session.new(3)
+  _ = session.answer("decree A1941.1 1")
+  expect session.says("read 1943").contains("Livia Actis marries Otto Lehto.")
+  expect session.says("person Antti Lehto 1943").contains(
+    "In B: Never born: Livia Actis and Otto Lehto meet, but have not married by the start of 1943."
+  )
+}
+
 test "namesakes are told apart by their years of birth" {
   var session = Session.new(8)
   _ = session.answer("decree A1878.1 1")
