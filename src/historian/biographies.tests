@@ -2,6 +2,7 @@ import ../history { History }
 import ../people { Child }
 import ../questions { Matter }
 import ../samples { Whim, altered, eventful_shelf, shelf_of }
+import ../versions { Version }
 import ./checker { Book, Books, Reader }
 import ./obituaries
 
@@ -62,6 +63,20 @@ test "whatever is decreed, what's said of a person is true of each version" (
 test "so it is of everyone in versions that are far apart" {
   set_time_limit(120s)
   expect_true_biographies(eventful_shelf(each(3, 8)), stride: 1)
+}
+
+test "the reason that a couple have no child is true in any year" (seed: u64, whim: Whim) {
+  set_time_limit(120s)
+  book = Book.new(Version { name: "B", history: altered(History.new(seed), whim), origin: none })
+  for meeting, _ in book.events {
+    :meeting(mother, father) = meeting.matter else continue
+    for year in meeting.year..=min(meeting.year + 10, people.last_year) {
+      birth = Question { year, matter: :birth(mother, father) }
+      if book.events.has(birth) { continue }
+
+      expect absence(birth, book.history.chronicle) == obituaries.reason_for_absence(book, birth)
+    }
+  }
 }
 
 fn who_is_changed_by(fact: Fact) -> Person? {

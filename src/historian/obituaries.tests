@@ -67,7 +67,7 @@ fn achievement(person: Person, event: Event) -> Text? {
   }
 }
 
-fn reason_for_absence(book: Book, entrance: Question) -> Text {
+pub fn reason_for_absence(book: Book, entrance: Question) -> Text {
   :birth(mother, father) = entrance.matter else return "Never comes to the town."
   var words: Text = "never meet"
   for question, event in book.events {
@@ -75,11 +75,16 @@ fn reason_for_absence(book: Book, entrance: Question) -> Text {
     if question.matter == :meeting(mother, father) and not is_in_time { words = "meet too late" }
     if not is_in_time { continue }
 
-    if question.matter == :wedding(mother, father) and event.text.contains("marries") {
+    if question.matter == :meeting(mother, father) {
+      words = "meet, but have not married by the start of {entrance.year}"
+    } else if question.matter == :wedding(mother, father) and event.text.contains("marries") {
       words = "marry, but have no child in {entrance.year}"
-    } else if question.matter == :meeting(mother, father)
+    } else if question.matter == :wedding(mother, father)
         or (question.matter == :parting(mother, father) and not is_following(event))
-        or (question.matter == :parting(father, mother) and event.text.contains("marriage ends")) {
+        or (question.matter == :parting(father, mother)
+          and not is_following(event)
+          and not event.text.contains("buries")) {
+      // It takes an event that parts them.
       words = "meet, but are not together in {entrance.year}"
     }
   }
