@@ -34,8 +34,9 @@
 - Nothing is saved between sittings. The same seed and the same commands give the same versions again.
 - Where several things differed, a chain names one: something the event needed, or else what moved
   its odds the most.
-- A child who is never born is said to have parents who "are not together" if they had met but
-  weren't married when the child was due. They may be courting, and marry later that year.
+- A child who is never born is said to have parents who "have not married by the start of" that year
+  if they were still courting, and who "are not together" if something had parted them. Of a couple
+  who left town together, it goes by how they stood when they left.
 - `person` tells versions together if the life is the same in them, or is missing for the same reason.
 - `why` with words looks through entries as they're printed, including what a decree prevented.
 - The two versions last compared are those of the latest report, in its order, whether a `decree` or

@@ -69,6 +69,9 @@ pub fn absence(entrance: Question, chronicle: Chronicle) -> Text {
   :birth(mother, father) = entrance.matter else return "Never comes to the town."
   if chronicle.holds(:bond(mother, :married(father)), entrance.turn()) {
     "Never born: {mother} and {father} marry, but have no child in {entrance.year}."
+  } else if chronicle.holds(:bond(mother, :courting(father)), entrance.turn())
+      and chronicle.holds(:bond(father, :courting(mother)), entrance.turn()) {
+    "Never born: {mother} and {father} meet, but have not married by the start of {entrance.year}."
   } else if chronicle.holds(:met(mother, father, true), entrance.turn()) {
     "Never born: {mother} and {father} meet, but are not together in {entrance.year}."
   } else if chronicle.holds(:met(mother, father, true), end_of_century) {
