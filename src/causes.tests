@@ -26,9 +26,23 @@ fn expect_sound(pair: Pair, link: Link) {
   expect sets(pair.a, link.cause, link.circumstance) or sets(pair.b, link.cause, link.circumstance)
   expect (state_before(pair.a, link.circumstance, link.effect) == link.circumstance)
     != (state_before(pair.b, link.circumstance, link.effect) == link.circumstance)
-  expect rulebook.rule_for(link.effect)
-    .conditions()
-    .any(condition => condition.fact == link.circumstance)
+  expect favors(link, pair.a) or favors(link, pair.b)
+}
+
+// Whether the circumstance, as it was in this version, was needed for its outcome or raised the
+// odds.
+fn favors(link: Link, history: History) -> Bool {
+  at = history.chronicle.outcome(link.effect) else return false
+  rule = rulebook.rule_for(link.effect)
+  outcome = rule.outcomes[at]
+  is_true = state_before(history, link.circumstance, link.effect) == link.circumstance
+  as_it_was = Condition { fact: link.circumstance, is_wanted: is_true }
+  (rule.needs + outcome.needs).has(as_it_was)
+    or outcome.sways.any(
+      sway => sway.condition.fact == link.circumstance
+        and sway.shift != 0
+        and (sway.shift > 0) == (sway.condition == as_it_was)
+    )
 }
 
 fn expect_all_explained(pair: Pair) {
