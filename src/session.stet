@@ -9,7 +9,7 @@ import ./names
 import ./page { Page }
 import ./people { first_year, last_year }
 import ./questions { Question }
-import ./versions { Shelf }
+import ./versions { Origin, Shelf }
 
 // Nothing can close the mine before this, so every original version has it.
 const first_assay = Question { year: 1878, matter: :assay }
@@ -132,6 +132,15 @@ fn Session.decree(edit self, citation: Citation, number: Int, edit page: Page) {
         (old @shelf).versions[parent].history.alternatives(question).get(number - 1)
           == choice_in(@shelf.versions[@current].history.chronicle.events, question)
       }
+  }
+
+  // It's a branch of the cited version, and has that one's events up to the cited one.
+  claim if succeeds {
+    if (old self).look_up(citation) returns (parent, question) {
+      @shelf.versions[@current].origin == Origin { parent, question }
+        and @shelf.versions[@current].history.chronicle.events_before(question.turn())
+          == (old @shelf).versions[parent].history.chronicle.events_before(question.turn())
+    }
   }
 
   (parent, question) = @look_up(citation)

@@ -40,6 +40,15 @@ pub fn Shelf.branch(edit self, parent: Size, question: Question, choice: Choice)
   claim @versions[result].history.chronicle.events_before(question.turn())
     == (old @versions)[parent].history.chronicle.events_before(question.turn())
 
+  // It keeps the parent's other decrees, and records where it came from.
+  claim every other: Question {
+    other == question
+      or @versions[result].history.decrees.get(other)
+        == (old @versions)[parent].history.decrees.get(other)
+  }
+
+  claim @versions[result].origin == Origin { parent, question }
+
   branched = @versions[parent].history.branch(question, choice)
   @versions.push(Version {
     name: name_at(@versions.size),
