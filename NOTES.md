@@ -5,6 +5,15 @@
   their post as teacher or doctor? `person` tells of it, and I think that the report should count it.
   It doesn't yet, because two of your cases say "58 lived differently" for seed 8 after
   `decree A1878.1 1`, and Ellen Crowley would make it 59.
+- Who takes a child once neither parent is in town? Today it's the mother if she's living, however
+  long ago she left: with seed 1, A1909.4 has her take a child three years after leaving, as the
+  father goes. The child could go with the last parent to leave instead, which would change the
+  chronicles of some seeds.
+- Is being voted out part of a mayor's life? Today an election is only in the winner's, so `person`
+  can tell two versions together though a mayor served longer in one. The alternative is to list the
+  successor's election in both lives.
+- May a decree keep a miner in work when the mine is shut? Today he can "hang on to his living" for
+  that year, as with seed 8 at B1878.9 after `decree A1878.1 1`. Rule 6 could forbid it instead.
 
 ## Rules that must always hold
 1. Everything before the event that I changed stays identical.
@@ -24,7 +33,8 @@
   are the same traveler. A couple's child of another year is someone else.
 - Everyone keeps the name that they were born with, so that they can be found in every version.
 - The chronicle follows some of the town's people, so its head counts aren't the whole population.
-  Those who leave are heard of no more.
+  Those who leave are heard of no more, except as their spouse, sweetheart or children follow or
+  stay. A decade's head count in the outline is for the end of its first year.
 - A decree covers one event in one year. A couple kept from meeting may meet the next year, and
   someone spared from death may die the next.
 - Only an event in the chronicle can be changed, and only to an outcome that was possible at the
@@ -33,12 +43,17 @@
   impossible, and the historian says so.
 - Nothing is saved between sittings. The same seed and the same commands give the same versions again.
 - Where several things differed, a chain names one: something the event needed, or else what moved
-  its odds the most.
+  its odds the most. It goes back to the event since which that has differed, so someone who's
+  married in one version and unattached in the other is traced to the meeting. It never ends at a
+  decree for what luck would have brought anyway.
+- The report's account of the town at the end of 1969 cites the latest entry about each thing, which
+  isn't always the one that made it differ.
 - A child who is never born is said to have parents who "have not married by the start of" that year
   if they were still courting, and who "are not together" if something had parted them. Of a couple
   who left town together, it goes by how they stood when they left.
 - `person` tells versions together if the life is the same in them, or is missing for the same reason.
-- `why` with words looks through entries as they're printed, including what a decree prevented.
+- `why` with words looks through entries as they're printed, including what a decree prevented. It
+  and `find` also match parts of words, so `fire` finds the firehouse. `person` takes whole names.
 - The two versions last compared are those of the latest report, in its order, whether a `decree` or
   a `compare` printed it. Nothing else changes them: not `switch`, `why` or a line that's refused.
   Until there's a second version, `differences` and `why` advise decreeing something first.

@@ -65,12 +65,14 @@ Proved, for every seed and any decrees:
   `decree` is accepted, you go on to a new version in which the event has the outcome of that number.
 - The differences found between two versions are exactly the questions that went two ways.
 - Every difference has a chain of causes, and the search for it always ends and never panics. The
-  chain has no gaps, and ends at a decree that the two versions don't share. At each link, an earlier
-  difference set a fact that the later one's rule lists, and that fact was true in only one version.
+  chain has no gaps, and ends at a decree that the two versions don't share, and that went against
+  its question's luck. At each link, a fact that the later difference's rule lists was true in only
+  one version. The earlier difference is the last event to have made it true or false in either.
 - Everyone who appears in a version is one of that year's travelers, or the child of two people who
   met earlier in that version.
 - These things never happen, even by decree:
-  - Someone acts, courts or marries while dead or gone, or comes to the town a second time.
+  - Someone acts, courts or marries while dead or gone, or comes to the town a second time. The one
+    exception is that a child can be taken away by a parent who has already left.
   - Two living people are married to the same person, or someone marries who's married already.
   - A building is built while it stands, is lost while it doesn't, or burns in a year with no fire.
   - A teacher or a doctor is appointed with no school or hospital, or no vacancy.
@@ -89,6 +91,9 @@ Only tested:
   printed report, `why` and `person` for generated decrees, and `differences`, `why` with words and
   `read` for fixed ones. It checks each count, citation, life and link against the chronicles. Which
   examples are the most telling is only checked by quotations from a seed or two.
+- That the fact at each link is one that the event needed or that moved its odds the right way, and
+  not just one that its rule lists.
+- That a person's life has every event that changed them while they were in town.
 - That an event's words match the facts that it sets, and that facts about the same thing replace
   each other. Generated histories are read as a skeptic would, for their people, buildings, mine and
   offices.

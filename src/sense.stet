@@ -26,7 +26,8 @@ pub spec fn makes_sense(question: Question, effects: [Fact], events: [Event]) ->
   scene.has_actors_for(question) and every fact in effects { scene.could_lead_to(fact) }
 }
 
-// The dead, the departed and the unborn do nothing.
+// The dead, the departed and the unborn do nothing. Of an uprooting it only asks that the child is
+// here, since the parent who takes it away has already left.
 pub spec fn Scene.has_actors_for(self, question: Question) -> Bool {
   match question.matter {
     :market | :assay | :calamity(_) | :closing(_) | :vacancy(_, _) | :arrival(_) => true

@@ -148,7 +148,8 @@ fn spouse_word(spouse: Person) -> Str {
   if spouse.is_woman() { "wife" } else { "husband" }
 }
 
-// A child goes with the last parent to leave. An orphan is raised in the town.
+// A child with no parent left in town goes to one who's living elsewhere, and to the mother if both
+// are, however long ago she left. An orphan is raised in the town.
 pub fn uprooting(child: Child, year: Year) -> Rule {
   person = child.person()
   if person.age(year) >= adult_age { return never_arises() }
