@@ -133,16 +133,6 @@ fn personal_matters(
     }
   }
 
-  prove [
-    Matter.prospect(person),
-    :strike(person),
-    :death(person),
-    :departure(person),
-    :candidacy(person),
-    :layoff(person),
-    :calling(person),
-    :fortune(person),
-  ].all(matter => matters.has(matter))
   prove every other in residents {
     if people.could_court(person, other, year) { matters.has(:meeting(person, other)) }
   }

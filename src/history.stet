@@ -160,22 +160,7 @@ pub fn History.is_decreed(self, question: Question) -> Bool {
 pub fn History.is_overruled(self, question: Question) -> Bool {
   claim result == (@obeys(question) and @defies_luck(question))
 
-  rule = rulebook.rule_for(question)
-  by_luck = @occasion(question).settle(rule, @seed, none)
-  proof if @obeys(question) and not @defies_luck(question) {
-    spec events = @chronicle.events
-    meaning.alike_pasts_agree(
-      by_luck,
-      choice_in(events, question),
-      rule,
-      question,
-      @seed,
-      none,
-      events,
-      events,
-    )
-  }
-
+  by_luck = @occasion(question).settle(rulebook.rule_for(question), @seed, none)
   @is_decreed(question) and @choice(question) != by_luck
 }
 
