@@ -67,7 +67,7 @@ Proved, for every seed and any decrees:
 - Every difference has a chain of causes, and the search for it always ends and never panics. The
   chain has no gaps, and ends at a decree that the two versions don't share, and that went against
   its question's luck. At each link, a fact that the later difference's rule lists was true in only
-  one version. The earlier difference is the last event to have made it true or false in either.
+  one version. The earlier difference is the last event to have changed its truth in either.
 - Everyone who appears in a version is one of that year's travelers, or the child of two people who
   met earlier in that version.
 - These things never happen, even by decree:
