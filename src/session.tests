@@ -242,6 +242,13 @@ test "someone who loses a post in one version didn't lead the same life in both"
   )
 }
 
+test "someone who only loses a post is counted among those who lived differently" {
+  var session = Session.new(8)
+  report = session.says("decree A1878.1 1")
+  expect session.says("person Ellen Crowley").contains("no more work for Ellen Crowley")
+  expect report.contains("Of the 69 people who are in both, 59 lived differently.")
+}
+
 test "someone who is only in a branch can be asked about from anywhere" {
   var session = Session.new(8)
   expect session.says("person Joel Rodda") == "Nobody of that name appears in any version."
