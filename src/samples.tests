@@ -1,4 +1,5 @@
 // Histories for tests to look at.
+import ./chronicle { Event }
 import ./history { History }
 import ./questions { Question }
 import ./rule { Choice }
@@ -8,7 +9,10 @@ import ./versions { Shelf }
 pub data Whim { event: u16, choice: u8 }
 
 pub fn decree_for(history: History, whim: Whim) -> (Question, Choice) {
-  events = history.chronicle.events
+  decree_among(history.chronicle.events, history, whim)
+}
+
+fn decree_among(events: [Event], history: History, whim: Whim) -> (Question, Choice) {
   for step in 0..events.size {
     // Generated numbers are mostly small, so they're spread over the century.
     question = events[(Int(whim.event) * 37 + step) % events.size].question
@@ -32,6 +36,19 @@ pub fn shelf_of(seed: u64, first: Whim, second: Whim, is_in_a_row: Bool) -> Shel
     _ = shelf.branch(parent, question, choice)
   }
 
+  shelf
+}
+
+// Returns versions A and B, where B changes an election, an appointment or the fate of a school or
+// a hospital. Few of a century's events are of those kinds, so `shelf_of` seldom picks one.
+pub fn shelf_of_offices(seed: u64, whim: Whim) -> Shelf {
+  var shelf = Shelf.new(seed)
+  original = shelf.versions[0].history
+  events = original.chronicle.events.filter(
+    event => event.effects.any(fact => fact is :post(_, _) | :stands(:school | :hospital, _))
+  )
+  (question, choice) = decree_among(events, original, whim)
+  _ = shelf.branch(0, question, choice)
   shelf
 }
 

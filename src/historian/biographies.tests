@@ -1,9 +1,10 @@
 import ../history { History }
 import ../people { Child }
 import ../questions { Matter }
-import ../samples { Whim, altered, eventful_shelf, shelf_of }
+import ../samples { Whim, altered, eventful_shelf, shelf_of, shelf_of_offices }
 import ../versions { Version }
 import ./checker { Book, Books, Reader }
+import ./comparison
 import ./obituaries
 
 // Checks that every version is told of once, and truly.
@@ -63,6 +64,29 @@ test "whatever is decreed, what's said of a person is true of each version" (
 test "so it is of everyone in versions that are far apart" {
   set_time_limit(120s)
   expect_true_biographies(eventful_shelf(each(3, 8)), stride: 1)
+}
+
+// Whether `person` prints one life for versions A and B.
+fn is_told_as_one(shelf: Shelf, person: Person) -> Bool {
+  var page = Page.new()
+  write_person(edit page, shelf, person)
+  page.text().contains("In A and B:")
+}
+
+test "the report counts exactly the people in both versions whose lives are told apart" (
+  seed: u64,
+  whim: Whim,
+) {
+  set_time_limit(240s)
+  shelf = shelf_of_offices(seed, whim)
+  study = Study { a: shelf.versions[0], b: shelf.versions[1] }
+  in_both = Set.of(Book.new(study.a).cast()).intersection(Set.of(Book.new(study.b).cast()))
+  told_apart = in_both.count(person => not is_told_as_one(shelf, person))
+
+  var page = Page.new()
+  comparison.write_report(edit page, study)
+  expect page.text().lines().first_where(line => line.ends_with("lived differently."))
+    == "Of the {in_both.size} people who are in both, {told_apart} lived differently."
 }
 
 test "the reason that a couple have no child is true in any year" (seed: u64, whim: Whim) {

@@ -149,18 +149,11 @@ fn check_threads(edit reader: Reader, books: Books, differences: [Question]) {
   }
 }
 
-// The report doesn't count a life that differs only in a lost post.
-fn Book.life_but_for_lost_posts(self, person: Person) -> List<Event> {
-  @life_of(person).filter(event => not event.text.contains("no more work"))
-}
-
 fn check_lives(edit reader: Reader, books: Books) {
   cast_a = Set.of(books.a.cast())
   cast_b = Set.of(books.b.cast())
   in_both = cast_a.intersection(cast_b)
-  var changed = in_both.keys().filter(
-    person => books.a.life_but_for_lost_posts(person) != books.b.life_but_for_lost_posts(person)
-  )
+  var changed = in_both.keys().filter(person => books.a.life_of(person) != books.b.life_of(person))
   reader.reads("Lives Of the {in_both.size} people who are in both,")
   reader.reads("{changed.size} lived differently.")
   for _ in 0..min(changed.size, 3) {
