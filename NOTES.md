@@ -1,10 +1,6 @@
 # Notes
 
 ## Open questions about the spec
-- Should a report count someone as having "lived differently" if all that differs is that they lost
-  their post as teacher or doctor? `person` tells of it, and I think that the report should count it.
-  It doesn't yet, because two of your cases say "58 lived differently" for seed 8 after
-  `decree A1878.1 1`, and Ellen Crowley would make it 59.
 - Who takes a child once neither parent is in town? Today it's the mother if she's living, however
   long ago she left: with seed 1, A1909.4 has her take a child three years after leaving, as the
   father goes. The child could go with the last parent to leave instead, which would change the
@@ -27,6 +23,8 @@
    that report's two versions.
 8. Asking for a comparison or its differences never changes which version I'm reading.
 9. What the historian says is true of every version that it names.
+10. The report's count of those who lived differently is exactly the people in both versions whose
+    lives `person` tells apart.
 
 ## Other rules that a reader would notice
 - A person is the same person in two versions if they have the same parents and year of birth, or

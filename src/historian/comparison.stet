@@ -173,7 +173,10 @@ fn write_lives(edit page: Page, study: Study) {
   cast_a = study.a.history.chronicle.cast()
   cast_b = study.b.history.chronicle.cast()
   in_both = cast_a.filter(person => cast_b.has(person))
-  changed = in_both.filter(person => counts_as_changed(study, person))
+  changed = in_both.filter(
+    person => biographies.life_of(person, study.a.history.chronicle)
+      != biographies.life_of(person, study.b.history.chronicle)
+  )
 
   page.heading("Lives")
   page.paragraph("Of the {in_both.size} people who are in both, {changed.size} lived differently.")
@@ -190,11 +193,6 @@ fn write_lives(edit page: Page, study: Study) {
 
   write_missing(edit page, study.a, study.b, cast_a.filter(person => not cast_b.has(person)))
   write_missing(edit page, study.b, study.a, cast_b.filter(person => not cast_a.has(person)))
-}
-
-// A lost post alone isn't counted. That's an open question in NOTES.md.
-fn counts_as_changed(study: Study, person: Person) -> Bool {
-  unshared_events(study, person).any(event => event.question.matter is not :vacancy(_, _))
 }
 
 // Returns the events that are in only one version of a life.
