@@ -249,6 +249,53 @@ test "someone who only loses a post is counted among those who lived differently
   expect report.contains("Of the 69 people who are in both, 59 lived differently.")
 }
 
+test "saving a mayor makes a difference to her" {
+  var session = Session.new(8)
+  report = session.says("decree A1964.1 1")
+  told = session.says("person Juana Pacheco")
+  rise = "Born in 1887; a shopkeeper; grew rich; founded the school; knew poverty; mayor in 1948"
+  defeat = "A1964.1 Matthew Polglase is elected mayor as a reformer."
+  expect told.contains("In A: {rise}; voted out in 1964; died in 1969, aged 82.")
+  expect told.contains("boards up her shop. {defeat} A1969.1 Juana Pacheco dies")
+  expect told.contains("In B: {rise}; died in 1969, aged 82. This parts from A in 1964: {defeat}")
+  expect report.contains("Of the 156 people who are in both, 2 lived differently.")
+  expect report.contains("B1964.1 Juana Pacheco, whose two lives part in 1964.")
+}
+
+test "a mayor is voted out each time that it happens, but not after dying in office" {
+  var session = Session.new(8)
+  expect session.says("person Miguel Ybarra")
+    .contains("mayor in 1932; voted out in 1936; mayor in 1940; died in 1942, aged 63.")
+  for name in ["Miguel Ybarra", "Abigail Shea", "Marcos Ochoa"] {
+    expect session.answer("person {name}").trim().lines().last() is some(last)
+      and last.contains("{name} dies")
+  }
+
+  expect session.says("decree A1932.5 2")
+    .contains("mayor in 1932; voted out in 1936; knew poverty; mayor in 1948; voted out in 1964;")
+}
+
+test "losing to another ticket, or to someone else, is a different life" {
+  var session = Session.new(8)
+  (number, count, defeat) = each(
+    (1, 4, "B1932.5 By decree: Miguel Ybarra is elected mayor as a reformer."),
+    (2, 5, "And then, in B: B1932.6 Juana Pacheco is elected mayor as a reformer."),
+  )
+  expect session.says("decree A1932.5 {number}").contains("in both, {count} lived differently.")
+  told = session.says("person Dolores Ochoa")
+  expect told.count("knew poverty; voted out in 1932; 4 children;") == 2
+  expect told.contains("This parts from A in 1932: A1932.5") and told.contains(defeat)
+}
+
+test "a teacher who keeps his school has another life" {
+  var session = Session.new(8)
+  expect session.says("decree A1946.3 1")
+    .contains("156 people who are in both, 9 lived differently.")
+  expect session.says("person Heikki Kangas").contains(
+    "In B: Born in 1922; a teacher; married Domenica Massoglia; 2 children; still there in 1969. This parts from A in 1946:"
+  )
+}
+
 test "someone who is only in a branch can be asked about from anywhere" {
   var session = Session.new(8)
   expect session.says("person Joel Rodda") == "Nobody of that name appears in any version."
