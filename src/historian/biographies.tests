@@ -1,6 +1,7 @@
+import ../facts { Post }
 import ../history { History }
 import ../people { Child }
-import ../questions { Matter }
+import ../questions { Matter, start_of }
 import ../samples { Whim, altered, eventful_shelf, shelf_of, shelf_of_offices }
 import ../versions { Version }
 import ./checker { Book, Books, Reader }
@@ -87,6 +88,35 @@ test "the report counts exactly the people in both versions whose lives are told
   comparison.write_report(edit page, study)
   expect page.text().lines().first_where(line => line.ends_with("lived differently."))
     == "Of the {in_both.size} people who are in both, {told_apart} lived differently."
+}
+
+// Returns the offices that each person held, and the years that they ended in them.
+fn tenures(chronicle: Chronicle) -> Map<Person, List<(Post, Int)>> {
+  var held = Map<Person, List<(Post, Int)>>()
+  for year in people.first_year..=last_year {
+    for post in Post.all {
+      if chronicle.state(:post(post, none), start_of(year + 1)) is :post(_, some(holder)) {
+        held.get_or_insert(holder, []).push((post, year))
+      }
+    }
+  }
+
+  held
+}
+
+test "whoever holds an office for longer in one version is told of twice, and truly" (
+  seed: u64,
+  whim: Whim,
+) {
+  set_time_limit(240s)
+  shelf = shelf_of_offices(seed, whim)
+  books = shelf.versions.map(version => Book.new(version))
+  in_a = tenures(books[0].history.chronicle)
+  in_b = tenures(books[1].history.chronicle)
+  for person in Set.of(in_a.keys() + in_b.keys()) {
+    expect in_a.get(person) == in_b.get(person) or not is_told_as_one(shelf, person)
+    expect_true_lives(shelf, books, person)
+  }
 }
 
 test "the reason that a couple have no child is true in any year" (seed: u64, whim: Whim) {

@@ -44,11 +44,17 @@ pub fn Book.new(version: Version) -> Book {
     entries[question] = Entry { citation, text: texts[question] }
   }
 
-  var lives = Map<Person, List<Event>>()
+  var lives = Map<Person, List<Event>>(), mayor: Person? = none
   for event in history.chronicle.events {
     for person in whose_event(event.question) { lives.get_or_insert(person, []).push(event) }
-    if event.question.matter is :vacancy(_, holder) and event.text.contains("no more work") {
-      lives[holder].push(event)
+    match event.question.matter {
+      :vacancy(_, holder) if event.text.contains("no more work") => lives[holder].push(event)
+      :vacancy(:mayor, _) => mayor = none
+      :candidacy(winner) => {
+        if mayor is some(loser) { lives[loser].push(event) }
+        mayor = winner
+      }
+      else => {}
     }
   }
 

@@ -60,7 +60,8 @@ fn achievement(person: Person, event: Event) -> Text? {
     :prospect(_) | :inheritance(_) => "grew rich"
     :fortune(_) if text.contains("makes a fortune") => "grew rich"
     :fortune(_) if not text.contains("pays off") => "knew poverty"
-    :candidacy(_) => "mayor in {year}"
+    :candidacy(winner) if winner == person => "mayor in {year}"
+    :candidacy(_) => "voted out in {year}"
     :founding(building, _) => "founded {building.the}"
     :strike(_) => "led the strike of {year}"
     else => none
