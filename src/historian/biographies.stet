@@ -2,6 +2,7 @@
 import ../causes { Pair }
 import ../chronicle { Chronicle, Event }
 import ../facts { Fact }
+import ../offices
 import ../page { Page, in_prose }
 import ../people { Person, Year, last_year }
 import ../questions { Question, end_of_century }
@@ -11,6 +12,12 @@ import ./explanations { Study }
 
 // The events of a person's life. It's empty if they never appear.
 pub fn life_of(person: Person, chronicle: Chronicle) -> List<Event> {
+  // It's an extract from the chronicle, and leaves out nothing that concerns the person.
+  claim result == chronicle.events.filter(event => result.has(event))
+  claim every event in chronicle.events {
+    if offices.concerns(event, person, chronicle.events) { result.has(event) }
+  }
+
   // A vacancy is only part of the holder's life if they're still there to be put out of work.
   chronicle.events.filter(
     event => event.question.subjects().has(person) or event.effects.has(:trade(person, :idle))

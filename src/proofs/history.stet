@@ -205,7 +205,7 @@ proof fn bonds_are_mutual(history: History, count: Int, turn: Turn) {
   sense.bonds_stay_mutual(before, sense.Scene { events, turn }, event.effects)
 }
 
-proof fn event_was_possible(history: History, event: Event) {
+pub proof fn event_was_possible(history: History, event: Event) {
   require history.chronicle.events.has(event)
   claim rulebook.rule_for(event.question) returns _
   claim if rulebook.rule_for(event.question) returns rule {
