@@ -5,9 +5,6 @@
   long ago she left: with seed 1, A1909.4 has her take a child three years after leaving, as the
   father goes. The child could go with the last parent to leave instead, which would change the
   chronicles of some seeds.
-- Is being voted out part of a mayor's life? Today an election is only in the winner's, so `person`
-  can tell two versions together though a mayor served longer in one. The alternative is to list the
-  successor's election in both lives.
 - May a decree keep a miner in work when the mine is shut? Today he can "hang on to his living" for
   that year, as with seed 8 at B1878.9 after `decree A1878.1 1`. Rule 6 could forbid it instead.
 
@@ -25,6 +22,8 @@
 9. What the historian says is true of every version that it names.
 10. The report's count of those who lived differently is exactly the people in both versions whose
     lives `person` tells apart.
+11. If someone holds an office for longer in one version than in another, `person` never tells the
+    two as one life.
 
 ## Other rules that a reader would notice
 - A person is the same person in two versions if they have the same parents and year of birth, or
@@ -50,6 +49,10 @@
   if they were still courting, and who "are not together" if something had parted them. Of a couple
   who left town together, it goes by how they stood when they left.
 - `person` tells versions together if the life is the same in them, or is missing for the same reason.
+- Losing an office while in town is an event in the holder's life. For a mayor, that's the election
+  of the next one, which a summary gives as "voted out in 1964" each time. Losing to someone else,
+  or to another ticket, makes a different life. A mayor who dies or leaves in office isn't voted out.
+- Being voted out adds no weight when the report picks whose lives to show.
 - `why` with words looks through entries as they're printed, including what a decree prevented. It
   and `find` also match parts of words, so `fire` finds the firehouse. `person` takes whole names.
 - The two versions last compared are those of the latest report, in its order, whether a `decree` or

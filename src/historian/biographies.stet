@@ -18,10 +18,16 @@ pub fn life_of(person: Person, chronicle: Chronicle) -> List<Event> {
     if offices.concerns(event, person, chronicle.events) { result.has(event) }
   }
 
-  // A vacancy is only part of the holder's life if they're still there to be put out of work.
   chronicle.events.filter(
-    event => event.question.subjects().has(person) or event.effects.has(:trade(person, :idle))
+    event => event.question.subjects().has(person) or puts_out_of_office(event, person, chronicle)
   )
+}
+
+// An office that falls vacant because its holder has died or left is no event in their life.
+fn puts_out_of_office(event: Event, person: Person, chronicle: Chronicle) -> Bool {
+  turn = event.question.turn()
+  event.effects.any(fact => fact is :post(post, _) and chronicle.holds(:post(post, person), turn))
+    and chronicle.holds(:presence(person, :here), turn)
 }
 
 // Returns the first question that went two ways for this person, if any did.
@@ -63,6 +69,7 @@ fn milestone(person: Person, fact: Fact, year: Year) -> Text? {
     :means(who, :rich) if who == person => "grew rich"
     :means(who, :poor) if who == person => "knew poverty"
     :post(:mayor, some(who)) if who == person => "mayor in {year}"
+    :post(:mayor, some(_)) => "voted out in {year}"
     :stands(building, true) => "founded {building.the}"
     :walkout(_, :won | :broken) => "led the strike of {year}"
     :presence(who, :gone) if who == person => "left in {year}"

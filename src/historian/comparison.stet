@@ -181,7 +181,7 @@ fn write_lives(edit page: Page, study: Study) {
   page.heading("Lives")
   page.paragraph("Of the {in_both.size} people who are in both, {changed.size} lived differently.")
   for person in changed
-      .sorted_by(person => -weight(unshared_events(study, person)))
+      .sorted_by(person => -weight(person, unshared_events(study, person)))
       .first_items(examples_per_list) {
     fork = biographies.fork_in_life(person, study.pair()) else panic("this life changed")
     page.gap()
@@ -202,8 +202,11 @@ fn unshared_events(study: Study, person: Person) -> List<Event> {
   events.filter(event => study.pair().differs_on(event.question))
 }
 
-fn weight(events: [Event]) -> Int {
+// Weighs events of this person's life. Being voted out adds nothing, since it's the winner's
+// headline.
+fn weight(person: Person, events: [Event]) -> Int {
   events.sum(event => match event.prominence {
+    _ if event.question.matter is :candidacy(winner) and winner != person => 0
     :headline => 6
     :notable => 4
     :everyday => 1
@@ -220,7 +223,7 @@ fn write_missing(edit page: Page, version: Version, other: Version, missing: [Pe
     "{missing.size.with_noun("person is", "people are")} only in {version.name}{if missing.size > examples_per_list { ", among them" } else { "" }}:"
   )
   for person in missing
-      .sorted_by(person => -weight(biographies.life_of(person, chronicle)))
+      .sorted_by(person => -weight(person, biographies.life_of(person, chronicle)))
       .first_items(examples_per_list) {
     entrance = biographies.life_of(person, chronicle)[0].question
     page.entry(version.cite(entrance), "{person}. {biographies.epitaph(person, chronicle)}")
