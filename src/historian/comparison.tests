@@ -1,7 +1,8 @@
 // The fact checker reads a whole report, in the order that it's printed. Counts and lists have to
-// be exact. Where the historian picks examples, any true ones will do.
+// be exact. The lives that it shows have to be the weightiest, but of other examples any true ones
+// will do.
 import ../rule { Outcome }
-import ../samples { Whim, eventful_shelf, shelf_of }
+import ../samples { Whim, eventful_shelf, shelf_of, shelf_of_offices }
 import ../versions { Shelf }
 import ./checker { Book, Books, Reader, meets, whose_event }
 import ./obituaries
@@ -149,6 +150,21 @@ fn check_threads(edit reader: Reader, books: Books, differences: [Question]) {
   }
 }
 
+// Weighs the part of someone's life that's in `a` and not in `b`. Someone else's election is no
+// part of that.
+fn weight_only_in(a: Book, b: Book, person: Person) -> Int {
+  in_b = b.life_of(person)
+  events = a.life_of(person).filter(
+    event => not in_b.has(event)
+      and (not event.text.contains("is elected mayor") or whose_event(event.question) == [person])
+  )
+  events.sum(event => [6, 4, 1][Int(event.prominence)])
+}
+
+fn Books.weight_of_change(self, person: Person) -> Int {
+  weight_only_in(@a, @b, person) + weight_only_in(@b, @a, person)
+}
+
 fn check_lives(edit reader: Reader, books: Books) {
   cast_a = Set.of(books.a.cast())
   cast_b = Set.of(books.b.cast())
@@ -162,6 +178,7 @@ fn check_lives(edit reader: Reader, books: Books) {
       person => reader.sees("{person}, whose two lives part in {fork.year}.")
         and books.fork_in_life(person) == fork
     ) else panic("nobody of that name has lives that part there")
+    expect books.weight_of_change(person) == changed.map(each => books.weight_of_change(each)).max()
     changed.retain(other => other != person)
     reader.reads("{person}, whose two lives part in {fork.year}.")
     for book in [books.a, books.b] {
@@ -186,6 +203,7 @@ fn check_missing(edit reader: Reader, books: Books, take missing: Set<Person>) {
     entrance = reader.cited(books)
     person = whose_event(entrance)[0]
     expect missing.has(person) and books.a.life_of(person)[0].question == entrance
+    expect books.weight_of_change(person) == missing.map(each => books.weight_of_change(each)).max()
     missing.swap_remove(person)
     reader.reads(books.a.entries[entrance].citation)
     reader.reads("{person}. {obituaries.summary(books.a, person, entrance)}")
@@ -291,6 +309,12 @@ test "whatever is decreed, every statement in the report is true" (
   set_time_limit(240s)
   shelf = shelf_of(seed, whims[0], whims[1], is_in_a_row)
   expect_true_report(Study { a: shelf.versions[1], b: shelf.versions[2] })
+}
+
+test "so it is when the decree is about an office" (seed: u64, whim: Whim) {
+  set_time_limit(240s)
+  shelf = shelf_of_offices(seed, whim)
+  expect_true_report(Study { a: shelf.versions[0], b: shelf.versions[1] })
 }
 
 test "so it is for versions that are far apart, either way round" {
