@@ -24,6 +24,7 @@
     lives `person` tells apart.
 11. If someone holds an office for longer in one version than in another, `person` never tells the
     two as one life.
+12. No child is taken away while a parent lives in town.
 
 ## Other rules that a reader would notice
 - A person is the same person in two versions if they have the same parents and year of birth, or

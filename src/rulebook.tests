@@ -1,9 +1,9 @@
 // These tests read a history from the start as a skeptical reader would, with no help from the
 // rules' own conditions or from the chronicle's lookups.
 import ./chronicle { Chronicle, Event }
-import ./facts { Building, Calamity, Post }
+import ./facts { Building, Calamity, Post, Presence }
 import ./history { History }
-import ./people { Person }
+import ./people { Child, Person }
 import ./questions { Matter, end_of_century, start_of }
 import ./samples { Whim, altered }
 
@@ -168,6 +168,38 @@ test "nobody is born to strangers, acts while dead or gone, or has two spouses" 
   original = History.new(seed)
   expect_plausible(original)
   expect_plausible(altered(altered(original, first), second))
+}
+
+// A child leaving the town, by any kind of event, and where the parents were by then.
+data Removal { event: Event, child: Child, mother: Presence, father: Presence }
+
+fn removals(chronicle: Chronicle) -> List<Removal> {
+  children = Map.of(chronicle.children(), child => (child.person(), child))
+  var whereabouts = Map<Person, Presence>(), found = List<Removal>()
+  for event in chronicle.events {
+    for fact in event.effects {
+      :presence(person, presence) = fact else continue
+      whereabouts[person] = presence
+      if presence == :gone and person.age(event.question.year) < 18 {
+        child = children[person]
+        found.push(Removal {
+          event,
+          child,
+          mother: whereabouts[child.mother],
+          father: whereabouts[child.father],
+        })
+      }
+    }
+  }
+
+  found
+}
+
+test "no child is taken away while a parent lives in town" (seed: u64, first: Whim, second: Whim) {
+  set_time_limit(120s)
+  for removal in removals(altered(altered(History.new(seed), first), second).chronicle) {
+    expect removal.mother != :here and removal.father != :here
+  }
 }
 
 test "keeping a couple apart removes their children and their grandchildren" {

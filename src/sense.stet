@@ -23,7 +23,9 @@ pub spec fn Scene.is_living_spouse(self, person: Person, of: Person) -> Bool {
 // Whether an event with these effects could happen on this occasion, after the earlier events.
 pub spec fn makes_sense(question: Question, effects: [Fact], events: [Event]) -> Bool {
   scene = Scene { events, turn: question.turn() }
-  scene.has_actors_for(question) and every fact in effects { scene.could_lead_to(fact) }
+  scene.has_actors_for(question)
+    and not scene.takes_child_from_parent(question)
+    and every fact in effects { scene.could_lead_to(fact) }
 }
 
 // The dead, the departed and the unborn do nothing. Of an uprooting it only asks that the child is
@@ -39,6 +41,10 @@ pub spec fn Scene.has_actors_for(self, question: Question) -> Bool {
     :birth(woman, man) | :wedding(woman, man) | :meeting(woman, man) =>
       @is_here(woman) and @is_here(man)
   }
+}
+
+pub spec fn Scene.takes_child_from_parent(self, question: Question) -> Bool {
+  question.matter is :uprooting(child) and (@is_here(child.mother) or @is_here(child.father))
 }
 
 pub spec fn Scene.could_lead_to(self, fact: Fact) -> Bool {

@@ -19,6 +19,13 @@ test "find looks for all of its words, in any case" {
   expect session.says("find dragons") == "The chronicle of A records nothing of that."
 }
 
+test "children stay with a father who stays" {
+  var session = Session.new(1)
+  told = session.says("read 1906")
+  expect told.contains("A1906.2 Petar Juric will not leave with Tereza Vidmar")
+  expect not told.contains("is taken away")
+}
+
 test "a line that makes no sense gets advice" {
   var session = Session.new(8)
   expect session.answer("  ") == ""
