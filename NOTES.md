@@ -44,6 +44,7 @@
   its odds the most. It goes back to the event since which that has differed, so someone who's
   married in one version and unattached in the other is traced to the meeting. It never ends at a
   decree for what luck would have brought anyway.
+- A lapsed decree cites the event since which its obstacle has differed, as a chain would.
 - The report's account of the town at the end of 1969 cites the latest entry about each thing, which
   isn't always the one that made it differ.
 - A child who is never born is said to have parents who "have not married by the start of" that year

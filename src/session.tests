@@ -355,6 +355,17 @@ test "the report tells of a decree that has lapsed" {
   expect told.contains("can find.\" C1878.1 The mine was closed in C, but was booming in B.")
 }
 
+test "a lapsed decree cites the event since which its obstacle has differed" {
+  var session = Session.new(8)
+  _ = session.answer("decree A1941.21 1")
+  told = session.says("decree B1935.10 1")
+  expect told.contains(
+    "by a minute.\" C1940.11 Annie Pascoe was married to Niilo Maki in C, but was unattached in B."
+  )
+  expect told.contains("Of the 154 people who are in both, 12 lived differently.")
+  expect session.says("read 1940").contains("C1940.11 Annie Pascoe meets Niilo Maki")
+}
+
 test "two versions that came out the same are said to be" {
   var session = Session.new(8)
   _ = session.answer("decree A1870.1 1")

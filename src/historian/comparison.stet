@@ -47,6 +47,11 @@ fn write_parting(edit page: Page, study: Study, differences: [Question]) {
 
 // Tells of the decrees that both versions have, but that were possible in only one.
 fn write_lapsed_decrees(edit page: Page, study: Study) {
+  // Like a link in a chain, it cites the event since which the obstacle has differed.
+  claim before write_contrast(_, _, fact, turn, cited) {
+    study.pair().differs_on(cited) and study.pair().dates_from(cited, fact, turn)
+  }
+
   for question, choice in study.a.history.decrees {
     has_lapsed_in_a = not study.a.history.is_decreed(question)
     has_lapsed_in_b = not study.b.history.is_decreed(question)
