@@ -1,10 +1,6 @@
 # Notes
 
 ## Open questions about the spec
-- Who takes a child once neither parent is in town? Today it's the mother if she's living, however
-  long ago she left: with seed 1, A1909.4 has her take a child three years after leaving, as the
-  father goes. The child could go with the last parent to leave instead, which would change the
-  chronicles of some seeds.
 - May a decree keep a miner in work when the mine is shut? Today he can "hang on to his living" for
   that year, as with seed 8 at B1878.9 after `decree A1878.1 1`. Rule 6 could forbid it instead.
 
@@ -33,6 +29,8 @@
 - The chronicle follows some of the town's people, so its head counts aren't the whole population.
   Those who leave are heard of no more, except as their spouse, sweetheart or children follow or
   stay. A decade's head count in the outline is for the end of its first year.
+- Once neither parent is in town, a child goes to one who's living elsewhere. The mother has first
+  claim, however long ago she left, though a decree may give the child to the father.
 - A decree covers one event in one year. A couple kept from meeting may meet the next year, and
   someone spared from death may die the next.
 - Only an event in the chronicle can be changed, and only to an outcome that was possible at the

@@ -202,6 +202,25 @@ test "no child is taken away while a parent lives in town" (seed: u64, first: Wh
   }
 }
 
+test "unless it's decreed otherwise, a child goes to its mother if she's living" (
+  seed: u64,
+  first: Whim,
+  second: Whim,
+) {
+  set_time_limit(120s)
+  history = altered(altered(History.new(seed), first), second)
+  for removal in removals(history.chronicle) {
+    if history.is_decreed(removal.event.question) { continue }
+
+    if removal.mother == :dead {
+      expect removal.father == :gone
+      expect removal.event.text.ends_with("father, {removal.child.father}.")
+    } else {
+      expect removal.event.text.ends_with("mother, {removal.child.mother}.")
+    }
+  }
+}
+
 test "keeping a couple apart removes their children and their grandchildren" {
   var history = History.new(1)
   events = copy history.chronicle.events

@@ -26,6 +26,17 @@ test "children stay with a father who stays" {
   expect not told.contains("is taken away")
 }
 
+test "the mother has first claim on her children, though she left years before their father" {
+  var session = Session.new(1)
+  expect session.says("find Tereza Vidmar")
+    .contains("A1906.1 Tereza Vidmar leaves for San Francisco.")
+  expect session.says("read 1909").contains(
+    "A1909.3 Petar Juric leaves town with Mara Vidmar. A1909.4 Jelena Juric is taken away by her mother, Tereza Vidmar. A1909.5 Milka Juric is taken away by her mother, Tereza Vidmar."
+  )
+  expect session.says("decree A1909.4")
+    .contains("instead: 1 Jelena Juric is taken away by her father, Petar Juric.")
+}
+
 test "a line that makes no sense gets advice" {
   var session = Session.new(8)
   expect session.answer("  ") == ""
