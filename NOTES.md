@@ -1,8 +1,7 @@
 # Notes
 
 ## Open questions about the spec
-- May a decree keep a miner in work when the mine is shut? Today he can "hang on to his living" for
-  that year, as with seed 8 at B1878.9 after `decree A1878.1 1`. Rule 6 could forbid it instead.
+None.
 
 ## Rules that must always hold
 1. Everything before the event that I changed stays identical.
@@ -33,6 +32,7 @@
   claim, however long ago she left, though a decree may give the child to the father.
 - A decree covers one event in one year. A couple kept from meeting may meet the next year, and
   someone spared from death may die the next.
+- A decree may keep a miner on for a year at a shut mine, since someone has to draw the pumps.
 - Only an event in the chronicle can be changed, and only to an outcome that was possible at the
   time. What a decree prevented stays listed, and decreeing it again replaces the earlier decree.
 - Later decrees are kept when a reader branches from an earlier event. One lapses while it's

@@ -49,9 +49,10 @@ lists the outcomes and the facts that bear on them (src/rule.stet, and the town'
 So a question can only go two ways by decree, or because a listed fact differed, which an earlier
 event must have set. src/causes.stet walks back along those, and src/historian/ puts it into words.
 
-Only claims use src/meaning.stet, which says what a rule means of a plain list of events, and
-src/sense.stet, which says what can't happen. src/guarantees.stet has what follows for every
-version, and src/proofs/ has the lemmas.
+Only claims use src/meaning.stet, which says what a rule means of a plain list of events,
+src/sense.stet, which says what can't happen, and src/offices.stet, which says what a life has to
+tell of an office. src/guarantees.stet has what follows for every version, and src/proofs/ has the
+lemmas.
 
 ## What's proved, and what isn't
 Proved, for every seed and any decrees:
@@ -68,11 +69,17 @@ Proved, for every seed and any decrees:
   chain has no gaps, and ends at a decree that the two versions don't share, and that went against
   its question's luck. At each link, a fact that the later difference's rule lists was true in only
   one version. The earlier difference is the last event to have changed its truth in either.
+- The event that's cited for a lapsed decree is likewise the last to have changed the truth of the
+  fact that's given. That this fact is what the decree lacked is only tested.
+- If someone's life has the same events in two versions, they're mayor, teacher or doctor at just the
+  same moments in both. That `person` tells versions together only then is tested.
 - Everyone who appears in a version is one of that year's travelers, or the child of two people who
   met earlier in that version.
 - These things never happen, even by decree:
   - Someone acts, courts or marries while dead or gone, or comes to the town a second time. The one
     exception is that a child can be taken away by a parent who has already left.
+  - A child is taken away while either parent lives in town. That children leave in no other way is
+    only tested.
   - Two living people are married to the same person, or someone marries who's married already.
   - A building is built while it stands, is lost while it doesn't, or burns in a year with no fire.
   - A teacher or a doctor is appointed with no school or hospital, or no vacancy.
@@ -89,11 +96,15 @@ Checked on every call: that the two versions being compared are of the same town
 Only tested:
 - That what the historian says is true. A fact checker (src/historian/checker.tests) reads the
   printed report, `why` and `person` for generated decrees, and `differences`, `why` with words and
-  `read` for fixed ones. It checks each count, citation, life and link against the chronicles. Which
-  examples are the most telling is only checked by quotations from a seed or two.
+  `read` for fixed ones. It checks each count, citation, life and link against the chronicles, and that
+  the lives shown are the weightiest. Which other examples are the most telling is only checked by
+  quotations from a seed or two.
+- That the report's count of those who lived differently is exactly the people in both versions whom
+  `person` tells apart.
 - That the fact at each link is one that the event needed or that moved its odds the right way, and
   not just one that its rule lists.
 - That a person's life has every event that changed them while they were in town.
+- That a child goes to its mother if she's living, unless a decree says otherwise.
 - That an event's words match the facts that it sets, and that facts about the same thing replace
   each other. Generated histories are read as a skeptic would, for their people, buildings, mine and
   offices.
