@@ -38,9 +38,6 @@ proof fn life_tells_tenure(
   event = events[count - 1]
   earlier = events[..count - 1]
   extract = earlier.filter(each => life.has(each))
-  prove events[..count] == earlier + [event]
-  prove events[..count].filter(each => life.has(each))
-    == if life.has(event) { extract + [event] } else { extract }
 
   if event.question.turn() < turn {
     prove every blank: Fact {
