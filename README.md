@@ -71,8 +71,8 @@ Proved, for every seed and any decrees:
   one version. The earlier difference is the last event to have changed its truth in either.
 - The event that's cited for a lapsed decree is likewise the last to have changed the truth of the
   fact that's given. That this fact is what the decree lacked is only tested.
-- If someone's life has the same events in two versions, they're mayor, teacher or doctor at just the
-  same moments in both. That `person` tells versions together only then is tested.
+- If someone's life has the same events in two versions, then while in town they're mayor, teacher
+  or doctor at just the same moments in both. How `person` groups and prints lives is only tested.
 - Everyone who appears in a version is one of that year's travelers, or the child of two people who
   met earlier in that version.
 - These things never happen, even by decree:
