@@ -20,6 +20,10 @@ None.
 11. If someone holds an office for longer in one version than in another, `person` never tells the
     two as one life.
 12. No child is taken away while a parent lives in town.
+13. `whatif` can find exactly what could have happened and didn't: nothing impossible, and nothing
+    left out.
+14. Decreeing a possibility makes that very thing happen, and everything before it stays identical.
+15. What's marked "only by decree" is exactly what no luck could have brought, as things stood.
 
 ## Other rules that a reader would notice
 - A person is the same person in two versions if they have the same parents and year of birth, or
@@ -33,8 +37,22 @@ None.
 - A decree covers one event in one year. A couple kept from meeting may meet the next year, and
   someone spared from death may die the next.
 - A decree may keep a miner on for a year at a shut mine, since someone has to draw the pumps.
-- Only an event in the chronicle can be changed, and only to an outcome that was possible at the
-  time. What a decree prevented stays listed, and decreeing it again replaces the earlier decree.
+- Only what was possible at the time can be decreed, whether or not the chronicle has an event for
+  the occasion. What a decree prevented stays listed, and a new decree on the same occasion replaces
+  the earlier one.
+- A possibility is an outcome that could have happened and didn't, even if a decree prevented it.
+  Nothing happening is never one. A year's are numbered in the order that the chronicle would have
+  told them, and one occasion's in the order that `decree` offers them, whatever was searched for.
+- A chance is that of luck alone, once the occasion came, allowing for the outcomes that are tried
+  first. It's given to the nearest percent, with halves rounded up, but anything below one percent is
+  "under 1%", even 0.9%.
+- `whatif` takes a first word that's `all`, or begins with a digit, as the years. Its words match as
+  in `find`, but not against the name or the chance. It shows twelve at most: the most prominent
+  first, then by exact chance, then by year and number. If only other years have a match, it names
+  the nearest, or the earlier of two.
+- `why` with a possibility's name, or `decree` with one and a number, only says how to make it happen,
+  and doesn't look at any version that follows the name. A word with a `?` is a name only if it has
+  the whole shape of one, so `why 1922?` is still a search by words.
 - Later decrees are kept when a reader branches from an earlier event. One lapses while it's
   impossible, and the historian says so.
 - Nothing is saved between sittings. The same seed and the same commands give the same versions again.
@@ -56,8 +74,8 @@ None.
 - `why` with words looks through entries as they're printed, including what a decree prevented. It
   and `find` also match parts of words, so `fire` finds the firehouse. `person` takes whole names.
 - The two versions last compared are those of the latest report, in its order, whether a `decree` or
-  a `compare` printed it. Nothing else changes them: not `switch`, `why` or a line that's refused.
-  Until there's a second version, `differences` and `why` advise decreeing something first.
+  a `compare` printed it. Nothing else changes them: not `switch`, `why`, `whatif` or a line that's
+  refused. Until there's a second version, `differences` and `why` advise decreeing something first.
 - `why EVENT` uses the two versions last compared if the event is in one of them. Otherwise it sets
   the event's version against its parent, or A against the version being read, or else the newest.
   A bare `compare` chooses in the same way, for the version being read.
