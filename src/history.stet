@@ -28,6 +28,12 @@ pub type History {
   claim every event in @chronicle.events { is_as_written(event) }
   claim every question, _ in @decrees { agenda.invites_only_travelers(question, @seed) }
 
+// An outcome that could have happened in a version, as things stood, and didn't.
+pub data Possibility {
+  question: Question,
+  outcome: Size,  // a position among the outcomes of the question's rule
+}
+
 // Only the year's travelers can arrive, so no rule has a say about anyone else's arrival.
 pub spec fn goes_by_rule(question: Question, events: [Event], seed: u64, decree: Choice?) -> Bool {
   opaque
@@ -184,6 +190,24 @@ pub fn History.alternatives(self, question: Question) -> List<Choice> {
   }
 
   choices.filter(choice => choice != @choice(question) and @occasion(question).allows(rule, choice))
+}
+
+// Returns all that could have happened in this year and didn't, in the order that the chronicle
+// would have told it.
+pub fn History.possibilities(self, year: Year) -> List<Possibility> {
+  agenda.for_year(@chronicle, @seed, year).flat_map(question => @possibilities_of(question))
+}
+
+fn History.possibilities_of(self, question: Question) -> List<Possibility> {
+  rule = rulebook.rule_for(question)
+  var found = List<Possibility>()
+  for at in 0..rule.outcomes.size {
+    if @occasion(question).allows(rule, :outcome(at)) and @choice(question) != :outcome(at) {
+      found.push(Possibility { question, outcome: at })
+    }
+  }
+
+  found
 }
 
 // Returns the way that this question went.

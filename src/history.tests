@@ -30,3 +30,11 @@ test "a town whose mine fails has fewer people" {
   expect failed.chronicle.residents(start_of(1900)).size
     < original.chronicle.residents(start_of(1900)).size
 }
+
+test "an event's other outcomes are possibilities, and so is what a decree prevented" {
+  original = History.new(8)
+  failed = original.branch(first_assay, mine_fails)
+  (history, others) = each((original, [0, 2, 3]), (failed, [1, 2, 3]))
+  expect history.possibilities(1878).first_items(3)
+    == others.map(outcome => Possibility { question: first_assay, outcome })
+}

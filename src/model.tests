@@ -2,7 +2,7 @@
 // whether or not they're in town, and keeps only the present state. It shares the rules and the
 // dice with the program, but not the agenda, the chronicle, the settling or the branching.
 import ./facts { Building, Calamity, Fact, Post }
-import ./history { History }
+import ./history { History, Possibility }
 import ./luck
 import ./people { Year }
 import ./questions { Matter, Question }
@@ -77,23 +77,39 @@ fn every_matter(history: History, year: Year) -> List<Matter> {
   matters
 }
 
-fn plain_run(history: History) -> List<(Question, Size)> {
-  var town = Town {}, happened = List<(Question, Size)>()
+data Run { happened: List<(Question, Size)> = [], missed: List<Possibility> = [] }
+
+fn plain_run(history: History) -> Run {
+  var town = Town {}, run = Run {}
   for year in 1870..=1969 {
     asked = every_matter(history, year).map(matter => Question { year, matter })
     for question in asked.sorted_by(question => question.turn()) {
       rule = rulebook.rule_for(question)
-      at = town.decide(rule, question.dice(history.seed), history.decrees.get(question))
-        else continue
+      decided = town.decide(rule, question.dice(history.seed), history.decrees.get(question))
+      for at, outcome in rule.outcomes {
+        if decided != at and town.meets(rule.needs) and town.meets(outcome.needs) {
+          run.missed.push(Possibility { question, outcome: at })
+        }
+      }
+
+      at = decided else continue
       for fact in rule.outcomes[at].effects { town.state[fact.blank()] = fact }
-      happened.push((question, at))
+      run.happened.push((question, at))
     }
   }
 
-  happened
+  run
 }
 
-test "a version is what a plain run from 1870 gives with the same decrees" {
+fn expect_as_plain_run(history: History) {
+  run = plain_run(history)
+  expect history.chronicle.events.map(event => (event.question, event.outcome)) == run.happened
+  for year in 1870..=1969 {
+    expect history.possibilities(year) == run.missed.filter(missed => missed.question.year == year)
+  }
+}
+
+test "a version and its possibilities are what a plain run from 1870 gives with the same decrees" {
   set_time_limit(120s)
   seed: u16 = each(2, 3, 4, 8, 13, 16)
   var history = History.new(seed)
@@ -101,8 +117,7 @@ test "a version is what a plain run from 1870 gives with the same decrees" {
     history = altered(history, Whim { event: seed * 101 + step * 7, choice: u8(step) })
   }
 
-  expect history.chronicle.events.map(event => (event.question, event.outcome))
-    == plain_run(history)
+  expect_as_plain_run(history)
 }
 
 test "a decree happens, leaves the past alone, and can be taken back" (
