@@ -7,6 +7,7 @@ pub type Command =
   | find(words: List<Text>)
   | choices(Citation)
   | decree(Citation, choice: Int)
+  | whatif(Years, words: List<Text>)
   | compare(versions: List<Text>)
   | differences(Years)
   | why(Citation, against: Text?)
@@ -27,6 +28,7 @@ pub table Verb | usage: Str                    | purpose: Str {
   read         | "read [YEARS]"                | "the century in outline, or everything in 1884, 1880-1890 or all"
   find         | "find WORDS"                  | "every event that mentions the words"
   decree       | "decree EVENT [N]"            | "list an event's other outcomes, or start a version with the Nth"
+  whatif       | "whatif [YEARS] [WORDS]"      | "what could have happened and didn't, and its chance"
   compare      | "compare [VERSION [VERSION]]" | "the historian's report on two versions"
   differences  | "differences [YEARS]"         | "every event on which the two versions last compared differ"
   why          | "why EVENT [VERSION]"         | "the causes of a difference; or try words, as in: why school"
@@ -49,6 +51,9 @@ pub fn parse(line: Str) -> Command? {
     (:decree, [event]) => :choices(parse_citation(event))
     (:decree, [event, number]) if parse_number(number) is some(choice) =>
       :decree(parse_citation(event), choice)
+    (:whatif, [years, ..]) if years == "all" or years[0].is_digit() =>
+      :whatif(parse_years(years), copy words[2..])
+    (:whatif, _) => :whatif(annals.century, copy words[1..])
     (:compare, [] | [_] | [_, _]) => :compare(copy words[1..])
     (:differences, []) => :differences(annals.century)
     (:differences, [years]) => :differences(parse_years(years))

@@ -3,6 +3,7 @@ import ./commands { Citation, Command, Refusal, Verb }
 import ./historian/annals
 import ./historian/biographies
 import ./historian/comparison
+import ./historian/conjectures
 import ./historian/explanations { Study }
 import ./history { choice_in }
 import ./names
@@ -92,6 +93,8 @@ fn Session.obey(edit self, command: Command, edit page: Page) {
       annals.write_choices(edit page, @shelf.versions[version], question)
     }
     :decree(citation, number) => @decree(citation, number, edit page)
+    :whatif(years, words) =>
+      conjectures.write_possibilities(edit page, @shelf.versions[@current], years, words)
     :compare(names) => {
       (a, b) = match names {
         [first, second] => (@version_named(first), @version_named(second))

@@ -98,6 +98,9 @@ pub fn Version.cite(self, question: Question) -> Text {
   @citation(question) else panic("a version only cites its own entries")
 }
 
+// Returns a name such as B1884?30, for the thirtieth possibility of 1884 in version B.
+pub fn Version.name_possibility(self, year: Year, number: Int) -> Text { "{@name}{year}?{number}" }
+
 // Returns what the chronicle says of one of its entries.
 pub fn Version.telling(self, question: Question) -> Text {
   words = wording(question, @history.choice(question))
