@@ -7,6 +7,8 @@ pub type Command =
   | find(words: List<Text>)
   | choices(Citation)
   | decree(Citation, choice: Int)
+  | decree_possibility(PossibilityName)
+  | mistaken_for_event(PossibilityName)
   | whatif(Years, words: List<Text>)
   | compare(versions: List<Text>)
   | differences(Years)
@@ -20,6 +22,13 @@ pub type Command =
 
 // As in B1884.3. Without the letter, it's in the version that's being read.
 pub data Citation { version: Text?, year: Year, number: Int }
+
+// As in B1884?30. The letter can be left out here too.
+pub data PossibilityName {
+  version: Text?,
+  year: Year,
+  number: Int?,  // none if it's too large for an Int
+}
 
 // A line that can't be acted on, and what to tell the reader.
 pub data Refusal { advice: Text }
@@ -48,6 +57,10 @@ pub fn parse(line: Str) -> Command? {
     (:read, []) => :read(none)
     (:read, [years]) => :read(parse_years(years))
     (:find, [_, ..]) => :find(copy words[1..])
+    (:decree, [word]) if parse_possibility(word) is some(name) => :decree_possibility(name)
+    (:decree, [word, number])
+      if parse_number(number) is not none and parse_possibility(word) is some(name) =>
+        :mistaken_for_event(name)
     (:decree, [event]) => :choices(parse_citation(event))
     (:decree, [event, number]) if parse_number(number) is some(choice) =>
       :decree(parse_citation(event), choice)
@@ -57,6 +70,7 @@ pub fn parse(line: Str) -> Command? {
     (:compare, [] | [_] | [_, _]) => :compare(copy words[1..])
     (:differences, []) => :differences(annals.century)
     (:differences, [years]) => :differences(parse_years(years))
+    (:why, [word] | [word, _]) if parse_possibility(word) is some(name) => :mistaken_for_event(name)
     (:why, [event]) if is_citation(event) => :why(parse_citation(event), none)
     (:why, [event, version]) if is_citation(event) => :why(parse_citation(event), version)
     (:why, [_, ..]) => :why_words(copy words[1..])
@@ -90,15 +104,29 @@ fn parse_year(word: Str) -> Year {
 fn is_citation(word: Str) -> Bool { word.has('.') and word.bytes.any(byte => byte.is_digit()) }
 
 fn parse_citation(word: Str) -> Citation {
-  letters = word.bytes.find_where(byte => not byte.is_letter()) else word.size
-  (year, after_dot) = word[letters..].cut('.')
+  (version, rest) = cut_version(word)
+  (year, after_dot) = rest.cut('.')
   number = parse_number(after_dot else "")
     else fail Refusal { advice: "Name an event as the chronicle does, as in A1884.3." }
-  Citation {
-    version: if letters > 0 { word[..letters] } else { none },
-    year: parse_year(year),
-    number,
-  }
+  Citation { version, year: parse_year(year), number }
+}
+
+// Returns none unless the word has the whole shape of a possibility's name.
+fn parse_possibility(word: Str) -> PossibilityName? {
+  (version, rest) = cut_version(word)
+  (year, some(number)) = rest.cut('?') else return none
+  if not is_digits(year) or not is_digits(number) { return none }
+  PossibilityName { version, year: parse_year(year), number: parse_number(number) }
+}
+
+// Splits off the letters that a word begins with, if it has any.
+fn cut_version(word: Str) -> (Str?, Str) {
+  letters = word.bytes.find_where(byte => not byte.is_letter()) else word.size
+  (if letters > 0 { word[..letters] } else { none }, word[letters..])
+}
+
+fn is_digits(word: Str) -> Bool {
+  not word.is_empty() and word.bytes.all(byte => byte.is_digit())
 }
 
 fn parse_number(word: Str) -> Int? { Int.of(try word.parse_digits(10)) }

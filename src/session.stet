@@ -1,15 +1,16 @@
 // A reader's sitting: takes a line, and returns the answer to print.
-import ./commands { Citation, Command, Refusal, Verb }
+import ./commands { Citation, Command, PossibilityName, Refusal, Verb }
 import ./historian/annals
 import ./historian/biographies
 import ./historian/comparison
 import ./historian/conjectures
 import ./historian/explanations { Study }
-import ./history { choice_in }
+import ./history { Possibility, choice_in }
 import ./names
 import ./page { Page }
 import ./people { first_year, last_year }
 import ./questions { Question }
+import ./rule { Choice }
 import ./versions { Origin, Shelf }
 
 // Nothing can close the mine before this, so every original version has it.
@@ -81,7 +82,7 @@ fn Session.obey(edit self, command: Command, edit page: Page) {
     and every at, version in old @shelf.versions { identical(@shelf.versions[at], version) }
 
   // Only a decree or a switch changes which version is being read.
-  claim command is :decree(_, _) | :switch(_) or @current == old @current
+  claim command is :decree(_, _) | :decree_possibility(_) | :switch(_) or @current == old @current
 
   match command {
     :read(none) => annals.write_outline(edit page, @shelf.versions[@current])
@@ -93,6 +94,14 @@ fn Session.obey(edit self, command: Command, edit page: Page) {
       annals.write_choices(edit page, @shelf.versions[version], question)
     }
     :decree(citation, number) => @decree(citation, number, edit page)
+    :decree_possibility(name) => @decree_possibility(name, edit page)
+    :mistaken_for_event(name) => {
+      (at, number, _) = @look_up_possibility(name)
+      version = @shelf.versions[at]
+      page.paragraph(
+        "That didn't happen in {version.name}. To make it happen, type: decree {version.name_possibility(name.year, number)}"
+      )
+    }
     :whatif(years, words) =>
       conjectures.write_possibilities(edit page, @shelf.versions[@current], years, words)
     :compare(names) => {
@@ -152,6 +161,16 @@ fn Session.decree(edit self, citation: Citation, number: Int, edit page: Page) {
       advice: "There's no such outcome. To list them, type: decree {@shelf.versions[parent].cite(question)}",
     }
 
+  @branch(parent, question, choice, edit page)
+}
+
+fn Session.decree_possibility(edit self, name: PossibilityName, edit page: Page) {
+  (parent, _, possibility) = @look_up_possibility(name)
+  @branch(parent, possibility.question, :outcome(possibility.outcome), edit page)
+}
+
+// Goes on to a new version, and reports on how it departs from its parent.
+fn Session.branch(edit self, parent: Size, question: Question, choice: Choice, edit page: Page) {
   @current = @shelf.branch(parent, question, choice)
   @compare(parent, @current, edit page)
   page.paragraph("You are reading version {@shelf.versions[@current].name}.")
@@ -202,15 +221,31 @@ fn Session.version_named(self, name: Str) -> Size {
     else fail Refusal { advice: "There's no such version. Type versions to see them." }
 }
 
+fn Session.version_meant(self, letters: Text?) -> Size {
+  if letters is some(name) { @version_named(name) } else { @current }
+}
+
 // Returns the version that a citation is in, and its question.
 fn Session.look_up(self, citation: Citation) -> (Size, Question) {
-  at = if citation.version is some(name) { @version_named(name) } else { @current }
+  at = @version_meant(citation.version)
   version = @shelf.versions[at]
   question = version.entries(citation.year).get(citation.number - 1) else fail Refusal {
     advice: "The chronicle of {version.name} has no such event in {citation.year}.",
   }
 
   (at, question)
+}
+
+// Returns the version that a possibility is in, its number and the possibility itself.
+fn Session.look_up_possibility(self, name: PossibilityName) -> (Size, Int, Possibility) {
+  at = @version_meant(name.version)
+  version = @shelf.versions[at]
+  if name.number is some(number)
+      and version.history.possibilities(name.year).get(number - 1) is some(possibility) {
+    return (at, number, possibility)
+  }
+
+  fail Refusal { advice: "{version.name} has no such possibility." }
 }
 
 fn write_help(edit page: Page) {

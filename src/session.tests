@@ -578,6 +578,110 @@ test "help lists whatif after decree" {
   )
 }
 
+test "a possibility that's decreed happens, and is a decree like any other" {
+  var session = Session.new(8)
+  elected = "By decree: Digory Polglase is elected mayor as a reformer."
+  expect session.says("whatif 1968 Digory")
+    .starts_with("A1968?73 Digory Polglase is elected mayor as a reformer. [14%]")
+  report = session.says("decree A1968?73")
+  expect report.starts_with(session.says("compare A B"))
+  expect report.contains("B1968.1 {elected} [B only] Nothing differs until that moment in 1968.")
+  expect report.contains("Of the 156 people who are in both, 2 lived differently.")
+  expect report.ends_with("You are reading version B.")
+  expect session.says("why B1968.1")
+    == "A and B differ here because you said so. B1968.1 {elected} [B only]"
+  expect session.says("person Matthew Polglase")
+    .contains("In B: Came in 1961; a farmer; mayor in 1964; voted out in 1968;")
+  expect session.says("versions").ends_with("* B From A, at B1968.1. {elected}")
+  expect session.answer("whatif 1968 mayor").trim().lines() == [
+    "B1968?71  Lucia Bruno is elected mayor as a reformer. [under 1%]",
+    "B1968?72  Zora Maric is elected mayor as a reformer. [under 1%]",
+    "For the first of those, type: decree B1968?71",
+  ]
+}
+
+test "a fire can be started, decreed away, and started again" {
+  var session = Session.new(8)
+  fire = "Fire breaks out in a boarding house and sweeps through the town."
+  buckets = "A fire in a boarding house is put out with buckets."
+  expect session.says("decree 1969?6").contains(
+    "Why B ends without the firehouse -------------------------------- B1969.1 By decree: {fire} [B only] | So in 1969,"
+  )
+  expect session.says("decree B1969.1").contains("You could decree instead: 1 {buckets} For the")
+  expect session.says("whatif 1969 fire takes")
+    == "B has no such possibility then. The nearest is in 1938."
+  _ = session.answer("decree B1969.1 1")
+  expect session.says("read 1969")
+    .starts_with("C1969.1 By decree: {buckets} C1969.2 Juana Pacheco dies")
+  expect session.says("whatif 1969 sweeps")
+    == "C1969?6 {fire} [4%] For the first of those, type: decree C1969?6"
+  expect session.says("decree c1969?6").contains("D1969.1 By decree: {fire}")
+  expect session.says("compare B D").contains("They are the same in every event.")
+}
+
+test "a decreed possibility is kept by an earlier branch, and lapses while it's impossible" {
+  var session = Session.new(8)
+  elected = "Digory Polglase is elected mayor as a reformer."
+  _ = session.answer("decree A1968?73")
+  expect session.says("decree B1966?12").contains(
+    "A decree for 1968 lapses in C: \"{elected}\" C1966.1 Digory Polglase was dead in C, but was living in town in B."
+  )
+  expect session.says("whatif 1968 Digory")
+    == "C has no such possibility then. The nearest is in 1965."
+  _ = session.answer("switch A")
+  expect session.says("whatif 1968 break off").starts_with("A1968?113 ")
+  expect session.says("differences 1968") == "B1968.1 By decree: {elected} [B only]"
+  _ = session.answer("decree C1966.1 1")
+  expect session.says("read 1968").starts_with("D1968.1 By decree: {elected}")
+}
+
+test "an event's other outcome is the same decree by either name" {
+  var by_name = Session.new(8), by_number = Session.new(8)
+  expect by_name.says("whatif 1968 Vukovich Polglase").starts_with(
+    "A1968?113 Zora Vukovich and Matthew Polglase break off their courtship. [12%] For"
+  )
+  expect by_name.answer("decree A1968?113") == by_number.answer("decree A1968.1 1")
+  _ = by_name.answer("decree A1968.1 1")
+  expect by_name.says("compare B C").contains("They are the same in every event.")
+}
+
+test "those who would have stood later have a possibility once the winner loses" {
+  var session = Session.new(8)
+  expect session.says("whatif 1964 Ochoa elected").starts_with("A has no such possibility")
+  _ = session.answer("decree A1964.1 1")
+  expect session.says("whatif 1964 Ochoa elected").starts_with("B1964?")
+}
+
+test "a possibility that can't be decreed starts no version" {
+  var session = Session.new(8)
+  for line in [
+    "decree A1922?192",
+    "decree A1922?0",
+    "why A1870?1",
+    "decree A1922?192 1",
+    "decree 1922?99999999999999999999",
+  ] {
+    expect session.says(line) == "A has no such possibility."
+  }
+
+  for line in ["decree A1922?79 1", "why 1922?79", "why a1922?079 A", "why A1922?79 Q"] {
+    expect session.says(line) == "That didn't happen in A. To make it happen, type: decree A1922?79"
+  }
+
+  expect session.says("decree Q1922?1") == "There's no such version. Type versions to see them."
+  expect session.says("decree A1850?1") == "The chronicle's years run from 1870 to 1969."
+  expect session.says("decree A1922?79 now") == "Write it as: decree EVENT [N]"
+  expect session.says("versions") == "* A The century as luck had it."
+}
+
+test "a question mark alone doesn't make a name" {
+  var session = three_versions()
+  for word in ["school?", "1922?", "A1922?x", "?79"] {
+    expect session.says("why {word}") == "No difference between A and C mentions that."
+    expect session.says("decree {word}") == "Name an event as the chronicle does, as in A1884.3."
+  }
+}
+
 // Returns the citations that label an answer's entries.
 fn citations_in(answer: Str) -> List<Text> {
   answer.lines().filter_map(line => {
@@ -646,6 +750,8 @@ table Word | text: Str {
   replaced | "a1878.1"
   bare     | "1900.2"
   far      | "1969.999"
+  possible | "b1900?20"
+  query    | "1900?"
   dot      | "1."
   one      | "1"
   years    | "1900-1901"
