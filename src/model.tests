@@ -8,7 +8,7 @@ import ./people { Year }
 import ./questions { Matter, Question }
 import ./rule { Choice, Condition, Rule }
 import ./rulebook
-import ./samples { Whim, altered, decree_for }
+import ./samples { Fancy, Whim, altered, decree_for, possibility_for }
 
 type Town { state: Map<Fact, Fact> = Map() }
 
@@ -115,6 +115,18 @@ test "a version and its possibilities are what a plain run from 1870 gives with 
   var history = History.new(seed)
   for step in u16(0)..6 {
     history = altered(history, Whim { event: seed * 101 + step * 7, choice: u8(step) })
+  }
+
+  expect_as_plain_run(history)
+}
+
+test "so they are when possibilities are decreed" {
+  set_time_limit(120s)
+  seed: u8 = each(1, 5, 8)
+  var history = History.new(seed)
+  for step in u8(0)..12 {
+    possibility = possibility_for(history, Fancy { year: seed + step, kind: step, pick: seed })
+    history = history.branch(possibility.question, :outcome(possibility.outcome))
   }
 
   expect_as_plain_run(history)

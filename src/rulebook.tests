@@ -5,7 +5,7 @@ import ./facts { Building, Calamity, Post, Presence }
 import ./history { History }
 import ./people { Child, Person }
 import ./questions { Matter, end_of_century, start_of }
-import ./samples { Whim, altered }
+import ./samples { Fancy, Whim, altered, shelf_of_fancies }
 
 fn expect_plausible(history: History) {
   var seen = Set<Person>(), present = Set<Person>(), met = Set<(Person, Person)>()
@@ -168,6 +168,16 @@ test "nobody is born to strangers, acts while dead or gone, or has two spouses" 
   original = History.new(seed)
   expect_plausible(original)
   expect_plausible(altered(altered(original, first), second))
+}
+
+test "nor does a possibility that's decreed make anything impossible happen" (
+  seed: u64,
+  fancies: [Fancy; 2],
+) {
+  set_time_limit(120s)
+  shelf = shelf_of_fancies(seed, fancies)
+  expect_plausible(shelf.versions[2].history)
+  expect_plausible_town(shelf.versions[2].history)
 }
 
 // A child leaving the town, by any kind of event, and where the parents were by then.

@@ -1,6 +1,7 @@
 // Histories for tests to look at.
 import ./chronicle { Event }
-import ./history { History }
+import ./history { History, Possibility }
+import ./people { Year }
 import ./questions { Question }
 import ./rule { Choice }
 import ./versions { Shelf }
@@ -34,6 +35,34 @@ pub fn shelf_of(seed: u64, first: Whim, second: Whim, is_in_a_row: Bool) -> Shel
   for (parent, whim) in [(0, first), (if is_in_a_row { 1 } else { 0 }, second)] {
     (question, choice) = decree_for(shelf.versions[parent].history, whim)
     _ = shelf.branch(parent, question, choice)
+  }
+
+  shelf
+}
+
+// A generated decree of something that never happened. Most of a year's possibilities are deaths
+// and departures, so it picks a kind of question first.
+pub data Fancy { year: u8, kind: u8, pick: u8 }
+
+pub fn possibility_for(history: History, fancy: Fancy) -> Possibility {
+  for step in 0..100 {
+    year = Year(1870 + (Int(fancy.year) * 37 + step) % 100)
+    kinds = history.possibilities(year).group_by(each => each.question.turn().stage).values()
+    if kinds.is_empty() { continue }
+
+    of_kind = kinds[(Int(fancy.kind) * 7 + year) % kinds.size]
+    return of_kind[Int(fancy.pick) % of_kind.size]
+  }
+
+  panic("something else could have happened")
+}
+
+// Returns versions A, B and C, where each decrees a possibility of the one before.
+pub fn shelf_of_fancies(seed: u64, fancies: [Fancy; 2]) -> Shelf {
+  var shelf = Shelf.new(seed)
+  for parent, fancy in fancies {
+    possibility = possibility_for(shelf.versions[parent].history, fancy)
+    _ = shelf.branch(parent, possibility.question, :outcome(possibility.outcome))
   }
 
   shelf

@@ -1,5 +1,5 @@
 import ./luck
-import ./samples { Whim, decree_for }
+import ./samples { Fancy, Whim, decree_for, possibility_for }
 
 fn Session.says(edit self, line: Str) -> Text { @answer(line).words().list().join(" ") }
 
@@ -727,6 +727,31 @@ test "whatever is decreed, everything that the report cites can be asked about" 
 ) {
   set_time_limit(240s)
   expect_answerable_report(seed, whims)
+}
+
+test "decreeing what whatif names makes that very thing happen, after the same past" (
+  seed: u64,
+  fancy: Fancy,
+) {
+  set_time_limit(240s)
+  var session = Session.new(seed)
+  original = copy session.shelf.versions[0].history
+  wish = possibility_for(original, fancy)
+  words = versions.wording(wish.question, :outcome(wish.outcome))
+  listed = session.answer("whatif {wish.question.year} {words}")
+  expect_tidy(listed)
+
+  (name, some(rest)) = listed.words().list().join(" ").cut(' ') else panic("it's listed")
+  told = rest.cut_text(" [").0
+  expect_tidy(session.answer("decree {name}"))
+
+  events = session.shelf.versions[1].history.chronicle.events
+  at = events.find_where(event => session.shelf.versions[1].history.is_decreed(event.question))
+    else panic("the decree is an event")
+  expect events[at].text == told and events[at].question.year == wish.question.year
+  expect not original.chronicle.events.has(events[at])
+  expect events[..at]
+    == original.chronicle.events.filter(event => event.question.turn() < events[at].question.turn())
 }
 
 test "a mayor elected sooner in one version, and again in the same year as in the other" {

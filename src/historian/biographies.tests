@@ -2,7 +2,9 @@ import ../facts { Post }
 import ../history { History }
 import ../people { Child }
 import ../questions { Matter, start_of }
-import ../samples { Whim, altered, eventful_shelf, shelf_of, shelf_of_offices }
+import ../samples {
+  Fancy, Whim, altered, eventful_shelf, shelf_of, shelf_of_fancies, shelf_of_offices,
+}
 import ../versions { Version }
 import ./checker { Book, Books, Reader }
 import ./comparison
@@ -60,6 +62,15 @@ test "whatever is decreed, what's said of a person is true of each version" (
 ) {
   set_time_limit(240s)
   expect_true_biographies(shelf_of(seed, whims[0], whims[1], is_in_a_row), stride: 25)
+}
+
+test "so it is of those to whom a possibility is made to happen" (seed: u64, fancies: [Fancy; 2]) {
+  set_time_limit(240s)
+  shelf = shelf_of_fancies(seed, fancies)
+  books = shelf.versions.map(version => Book.new(version))
+  for question, _ in books[2].history.decrees {
+    for person in question.subjects() { expect_true_lives(shelf, books, person) }
+  }
 }
 
 test "so it is of everyone in versions that are far apart" {

@@ -2,7 +2,7 @@
 // be exact. The lives that it shows have to be the weightiest, but of other examples any true ones
 // will do.
 import ../rule { Outcome }
-import ../samples { Whim, eventful_shelf, shelf_of, shelf_of_offices }
+import ../samples { Fancy, Whim, eventful_shelf, shelf_of, shelf_of_fancies, shelf_of_offices }
 import ../versions { Shelf }
 import ./checker { Book, Books, Reader, meets, whose_event }
 import ./obituaries
@@ -315,6 +315,12 @@ test "so it is when the decree is about an office" (seed: u64, whim: Whim) {
   set_time_limit(240s)
   shelf = shelf_of_offices(seed, whim)
   expect_true_report(Study { a: shelf.versions[0], b: shelf.versions[1] })
+}
+
+test "so it is when what's decreed had never happened" (seed: u64, fancies: [Fancy; 2]) {
+  set_time_limit(240s)
+  shelf = shelf_of_fancies(seed, fancies)
+  expect_true_report(Study { a: shelf.versions[1], b: shelf.versions[2] })
 }
 
 test "so it is for versions that are far apart, either way round" {

@@ -1,4 +1,4 @@
-import ../samples { Whim, eventful_shelf, shelf_of }
+import ../samples { Fancy, Whim, eventful_shelf, shelf_of, shelf_of_fancies }
 import ./checker { Book, Books, Reader }
 
 fn expect_true_differences(study: Study, books: Books, years: Years) {
@@ -75,6 +75,12 @@ test "whatever is decreed, why tells the truth about both chronicles" (
   set_time_limit(240s)
   shelf = shelf_of(seed, whims[0], whims[1], is_in_a_row)
   expect_true_explanations(Study { a: shelf.versions[1], b: shelf.versions[2] }, stride: 60)
+}
+
+test "so it does when what's decreed had never happened" (seed: u64, fancies: [Fancy; 2]) {
+  set_time_limit(240s)
+  shelf = shelf_of_fancies(seed, fancies)
+  expect_true_explanations(Study { a: shelf.versions[0], b: shelf.versions[2] }, stride: 60)
 }
 
 test "so it does of versions that are far apart, and every difference is listed" {
