@@ -131,6 +131,12 @@ pub spec fn History.could_go(self, question: Question, choice: Choice) -> Bool {
     }
 }
 
+// Whether this outcome could have happened, as things stood, and didn't.
+pub spec fn History.misses(self, possibility: Possibility) -> Bool {
+  @could_go(possibility.question, :outcome(possibility.outcome))
+    and choice_in(@chronicle.events, possibility.question) != :outcome(possibility.outcome)
+}
+
 pub spec fn History.obeys(self, question: Question) -> Bool {
   @decrees.get(question) is some(choice) and @could_go(question, choice)
 }
@@ -195,10 +201,38 @@ pub fn History.alternatives(self, question: Question) -> List<Choice> {
 // Returns all that could have happened in this year and didn't, in the order that the chronicle
 // would have told it.
 pub fn History.possibilities(self, year: Year) -> List<Possibility> {
-  agenda.for_year(@chronicle, @seed, year).flat_map(question => @possibilities_of(question))
+  // Nothing impossible is listed, and nothing is left out.
+  claim every possibility: Possibility {
+    result.has(possibility) == (possibility.question.year == year and @misses(possibility))
+  }
+
+  asked = agenda.for_year(@chronicle, @seed, year)
+  prove every possibility: Possibility {
+    if possibility.question.year == year and @misses(possibility) {
+      asked.has(possibility.question)
+    }
+  } by {
+    possible_was_due(self, possibility.question, possibility.outcome)
+  }
+
+  var found = List<Possibility>()
+  for at, question in asked {
+    invariant every possibility: Possibility {
+      found.has(possibility) == (asked[..at].has(possibility.question) and @misses(possibility))
+    }
+
+    found.append(@possibilities_of(question))
+  }
+
+  found
 }
 
 fn History.possibilities_of(self, question: Question) -> List<Possibility> {
+  proved require agenda.invites_only_travelers(question, @seed)
+  claim every possibility: Possibility {
+    result.has(possibility) == (possibility.question == question and @misses(possibility))
+  }
+
   rule = rulebook.rule_for(question)
   var found = List<Possibility>()
   for at in 0..rule.outcomes.size {

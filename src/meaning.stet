@@ -66,6 +66,22 @@ pub spec fn is_verdict(
   }
 }
 
+// Whether these rolls, one for each outcome, would bring this one if there were no decree.
+pub spec fn is_brought_by(
+  rolls: [Int],
+  rule: Rule,
+  outcome: Size,
+  events: [Event],
+  turn: Turn,
+) -> Bool {
+  outcome < rule.outcomes.size
+    and rolls.size == rule.outcomes.size
+    and (every roll in rolls { 0 <= roll < luck.certain })
+    and every at in 0..=outcome {
+      is_lucky(rule.outcomes[at], rolls[at], events, turn) == (at == outcome)
+    }
+}
+
 // Whether every fact that the rule lists is the same in two pasts.
 pub spec fn are_alike(rule: Rule, one: [Event], other: [Event], turn: Turn) -> Bool {
   every fact: Fact {

@@ -1,4 +1,5 @@
 // Finds the rule for each question.
+import ./chances
 import ./facts { Fact }
 import ./people
 import ./questions { Question }
@@ -31,6 +32,7 @@ pub spec fn may_bring_about(question: Question, fact: Fact) -> Bool {
 pub fn rule_for(question: Question) -> Rule {
   claim never panics
   claim terminates
+  claim result.outcomes.size <= chances.most_rolls
   claim every outcome in result.outcomes {
     every fact in outcome.effects { may_bring_about(question, fact) }
   }

@@ -1,4 +1,5 @@
 // A reader's sitting: takes a line, and returns the answer to print.
+import ./agenda
 import ./commands { Citation, Command, PossibilityName, Refusal, Verb }
 import ./historian/annals
 import ./historian/biographies
@@ -165,12 +166,35 @@ fn Session.decree(edit self, citation: Citation, number: Int, edit page: Page) {
 }
 
 fn Session.decree_possibility(edit self, name: PossibilityName, edit page: Page) {
+  // The reader goes on to a branch of the named version, in which that very thing happens.
+  claim if succeeds {
+    @current == old @shelf.versions.size
+      and if (old self).look_up_possibility(name) returns (parent, _, possibility) {
+        @shelf.versions[@current].origin == Origin { parent, question: possibility.question }
+          and choice_in(@shelf.versions[@current].history.chronicle.events, possibility.question)
+            == :outcome(possibility.outcome)
+      }
+  }
+
+  // Everything before it stays identical.
+  claim if succeeds {
+    if (old self).look_up_possibility(name) returns (parent, _, possibility) {
+      @shelf.versions[@current].history.chronicle.events_before(possibility.question.turn())
+        == (old @shelf).versions[parent].history.chronicle.events_before(
+          possibility.question.turn()
+        )
+    }
+  }
+
   (parent, _, possibility) = @look_up_possibility(name)
   @branch(parent, possibility.question, :outcome(possibility.outcome), edit page)
 }
 
 // Goes on to a new version, and reports on how it departs from its parent.
 fn Session.branch(edit self, parent: Size, question: Question, choice: Choice, edit page: Page) {
+  proved require parent < @shelf.versions.size
+    and agenda.invites_only_travelers(question, @shelf.versions[parent].history.seed)
+
   @current = @shelf.branch(parent, question, choice)
   @compare(parent, @current, edit page)
   page.paragraph("You are reading version {@shelf.versions[@current].name}.")

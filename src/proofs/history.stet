@@ -119,6 +119,19 @@ proof fn unasked_comes_to_nothing(
   }
 }
 
+// Whatever could have happened had its people as the year began, so it was on the agenda.
+proof fn possible_was_due(history: History, question: Question, at: Size) {
+  spec events = history.chronicle.events
+  claim if history.could_go(question, :outcome(at)) {
+    agenda.has_its_people(question, events, start_of(question.year))
+  }
+
+  if history.could_go(question, :outcome(at)) {
+    agenda.rules_need_their_people(question, at, events)
+    agenda.people_were_there_all_year(question, events)
+  }
+}
+
 // Spells out what History's claims say of one question.
 pub proof fn went_by_rule(history: History, question: Question) {
   spec events = history.chronicle.events
