@@ -47,7 +47,6 @@ proof fn life_tells_tenure(
     }
 
     history.every_event_makes_sense(version)
-    history.event_was_possible(version, event)
     rules_name_their_subjects(event.question, event.outcome)
   }
 
