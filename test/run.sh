@@ -37,3 +37,12 @@ wait $!
 } | "$PROGRAM" --seed 8 > long
 expect_text long 'The historian compares AB with A'
 expect_text long 'Onni Lahti, born'
+
+# A possibility decreed in every year, and then the widest search and the longest vain one.
+{
+  for year in $(seq 1871 1969); do echo "decree $year?9"; done
+  printf 'whatif\nwhatif 1870 xylophone\ncompare A\n'
+} | "$PROGRAM" --seed 1 > fanciful
+expect_text fanciful 'more. Narrow them by years or words.'
+expect_text fanciful 'CV has no such possibility.'
+expect_text fanciful 'The historian compares CV with A'
