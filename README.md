@@ -18,6 +18,8 @@ that you're reading.
 | `find cave-in` | see every event that mentions the words |
 | `decree A1878.1` | list an event's other outcomes |
 | `decree A1878.1 1` | start a version with the first of them, and get the historian's report |
+| `whatif`, `whatif 1922`, `whatif 1920-1930 Ybarra leaves` | list what could have happened and didn't, with its chance |
+| `decree A1922?79` | start a version in which one of those happens |
 | `compare`, `compare A`, `compare A B` | get the report on any two versions |
 | `differences`, `differences 1878-1880` | list every event on which the latest report's two versions differ |
 | `why B1884.1`, `why B1884.1 A` | follow a difference from the decree that caused it |
@@ -42,12 +44,29 @@ With seed 8, `decree A1878.1 1` and then `why B1884.1` gives:
        |      So in 1884, John Rodda was living in town in B, but was dead in A.
     B1884.1   John Rodda is elected mayor as a reformer. [B only]
 
+## What never happened
+A *possibility* is any outcome that could have happened, as things stood, and didn't. `A1968?73` is
+the 73rd possibility of 1968 in version A. With seed 8, `whatif 1968 Digory` gives:
+
+    A1968?73  Digory Polglase is elected mayor as a reformer. [14%]
+    A1968?100 Digory Polglase makes a fortune lending money. [only by decree]
+    A1968?12  Digory Polglase dies of an illness, aged 53. [1%]
+    A1968?28  Digory Polglase leaves for Seattle. [only by decree]
+    For the first of those, type: decree A1968?73
+
+The chance is how likely luck alone was to bring it, once its occasion came. "Only by decree" means
+that no luck could have. After `decree A1968?73`, it's a decree like any other.
+
+Once an election is won, those who would have stood later have no possibility. You can first decree
+that the winner loses: after `decree A1964.1 1`, `whatif 1964 elected` has Salvador Ochoa too.
+
 ## How it works
 Everything that may happen is a *question*, such as whether these two marry in 1877
 (src/questions.stet). Its luck comes from the seed and the question alone. Its *rule* is data that
 lists the outcomes and the facts that bear on them (src/rule.stet, and the town's own in src/rules/).
 So a question can only go two ways by decree, or because a listed fact differed, which an earlier
 event must have set. src/causes.stet walks back along those, and src/historian/ puts it into words.
+Possibilities are found by asking a year's questions again, and src/chances.stet gives their chances.
 
 Only claims use src/meaning.stet, which says what a rule means of a plain list of events,
 src/sense.stet, which says what can't happen, and src/offices.stet, which says what a life has to
@@ -64,6 +83,12 @@ Proved, for every seed and any decrees:
   lists are the same, however else they differ.
 - The outcomes that are offered for an event are exactly the others that were possible. If a
   `decree` is accepted, you go on to a new version in which the event has the outcome of that number.
+- A year's possibilities are exactly the outcomes that were possible and didn't happen. If a
+  `decree` of one is accepted, you go on to a new version in which that outcome happens, with the
+  same events before it. Their numbering, and which of them `whatif` prints, are only tested.
+- A chance is worded "only by decree" exactly when no rolls of the dice would have brought the
+  outcome. The size of any other chance, and that `whatif` prints each beside the right possibility,
+  are only tested.
 - The differences found between two versions are exactly the questions that went two ways.
 - Every difference has a chain of causes, and the search for it always ends and never panics. The
   chain has no gaps, and ends at a decree that the two versions don't share, and that went against
@@ -99,6 +124,8 @@ Only tested:
   `read` for fixed ones. It checks each count, citation, life and link against the chronicles, and that
   the lives shown are the weightiest. Which other examples are the most telling is only checked by
   quotations from a seed or two.
+- That `whatif` prints the right possibilities in the right order, with the right names and chances.
+  A year's list is set against a plain run of the century, and the printed answer against the list.
 - That the report's count of those who lived differently is exactly the people in both versions whom
   `person` tells apart.
 - That the fact at each link is one that the event needed or that moved its odds the right way, and
@@ -109,4 +136,5 @@ Only tested:
   each other. Generated histories are read as a skeptic would, for their people, buildings, mine and
   offices.
 - That the luck is even, and that the rules give a plausible town.
-- Reading commands, finding the event that a citation names, and that a valid `decree` is accepted.
+- Reading commands, finding the event or the possibility that's named, and that a valid `decree` is
+  accepted.
