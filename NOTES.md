@@ -24,6 +24,9 @@ None.
     left out.
 14. Decreeing a possibility makes that very thing happen, and everything before it stays identical.
 15. What's marked "only by decree" is exactly what no luck could have brought, as things stood.
+16. While a decree that two people never meet stands, they don't meet, so they never marry or have a
+    child together.
+17. If I never decree that, I get the same answers as if it weren't on offer, apart from the offer.
 
 ## Other rules that a reader would notice
 - A person is the same person in two versions if they have the same parents and year of birth, or
@@ -34,8 +37,15 @@ None.
   stay. A decade's head count in the outline is for the end of its first year.
 - Once neither parent is in town, a child goes to one who's living elsewhere. The mother has first
   claim, however long ago she left, though a decree may give the child to the father.
-- A decree covers one event in one year. A couple kept from meeting may meet the next year, and
-  someone spared from death may die the next.
+- A decree covers one event in one year, unless it's that two people never meet. A couple who miss
+  each other may meet the next year, and someone spared from death may die the next.
+- While a decree that two people never meet stands, their later meetings are impossible. So those
+  aren't possibilities, and any later decree about their meeting lapses, even a miss or another
+  "never meet". The meeting of its own year is still a possibility, which replaces it.
+- "Never meet" is nothing happening, so set against a miss, or against no entry, it isn't an event on
+  which two versions differ: the report doesn't count it, and `differences` doesn't list it. But if
+  the two meet later in the other version, the report and `why` treat its entry as where the versions
+  part, and a chain from it says that they "were kept apart for good".
 - A decree may keep a miner on for a year at a shut mine, since someone has to draw the pumps.
 - Only what was possible at the time can be decreed, whether or not the chronicle has an event for
   the occasion. What a decree prevented stays listed, and a new decree on the same occasion replaces
