@@ -13,12 +13,13 @@ pub data Event {
   text: Text,
   effects: List<Fact>,
   prominence: Prominence,
+  is_nonevent: Bool = false,  // It's recorded for its effects, but to a reader nothing happened.
 }
 
 // A fact, and the question whose outcome made it true.
 pub data Setting { question: Question, fact: Fact }
 
-// A question on which nothing happened has no event.
+// A question on which nothing happened has no event, unless that was a nonevent.
 pub type Chronicle {
   pub readonly events: List<Event> = [],
   settings: Map<Fact, List<Setting>> = Map(),  // the events' effects, in order, by their blanks

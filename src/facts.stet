@@ -86,6 +86,7 @@ pub type Fact =
   | presence(Person, Presence)
   | born(Child, Bool)
   | met(woman: Person, man: Person, Bool)
+  | kept_apart(woman: Person, man: Person, Bool)
   | bond(Person, Bond)
   | trade(Person, Trade)
   | means(Person, Means)
@@ -108,6 +109,7 @@ pub fn Fact.blank(self) -> Fact {
     :presence(person, _) => :presence(person, :unknown)
     :born(child, _) => :born(child, false)
     :met(woman, man, _) => :met(woman, man, false)
+    :kept_apart(woman, man, _) => :kept_apart(woman, man, false)
     :bond(person, _) => :bond(person, :single)
     :trade(person, _) => :trade(person, :idle)
     :means(person, _) => :means(person, :modest)
@@ -149,6 +151,8 @@ pub fn Fact.clause(self) -> Clause {
     :born(child, false) => say("{child.person()}", "had never been born")
     :met(woman, man, true) => say("{woman} and {man}", "had met")
     :met(woman, man, false) => say("{woman} and {man}", "had never met")
+    :kept_apart(woman, man, true) => say("{woman} and {man}", "were kept apart for good")
+    :kept_apart(woman, man, false) => say("{woman} and {man}", "were not kept apart for good")
     :bond(person, :single) => say("{person}", "was unattached")
     :bond(person, :courting(other)) => say("{person}", "was courting {other}")
     :bond(person, :married(other)) => say("{person}", "was married to {other}")

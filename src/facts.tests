@@ -40,6 +40,8 @@ test told {
   :born(child, false)          => "Cy had never been born"
   :met(ann, bob, true)         => "Ann and Bob had met"
   :met(ann, bob, false)        => "Ann and Bob had never met"
+  :kept_apart(ann, bob, true)  => "Ann and Bob were kept apart for good"
+  :kept_apart(ann, bob, false) => "Ann and Bob were not kept apart for good"
   :bond(ann, :single)          => "Ann was unattached"
   :bond(ann, :courting(bob))   => "Ann was courting Bob"
   :bond(ann, :married(bob))    => "Ann was married to Bob"

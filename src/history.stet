@@ -48,6 +48,11 @@ pub spec fn choice_in(events: [Event], question: Question) -> Choice {
   :outcome(event.outcome)
 }
 
+pub spec fn is_nonevent(question: Question, at: Size) -> Bool {
+  rulebook.rule_for(question) returns _
+    and if rulebook.rule_for(question) returns rule { rule.outcomes.get(at)?.is_nonevent == true }
+}
+
 // An event has the words and the effects of its outcome.
 pub spec fn is_as_written(event: Event) -> Bool {
   opaque
@@ -57,6 +62,7 @@ pub spec fn is_as_written(event: Event) -> Bool {
         and event.text == outcome.text
         and event.effects == outcome.effects
         and event.prominence == outcome.prominence
+        and event.is_nonevent == outcome.is_nonevent
     }
 }
 
@@ -73,6 +79,7 @@ pub spec fn is_accounted_for(event: Event, events: [Event], seed: u64) -> Bool {
       :birth(mother, father) => any earlier in events {
         earlier.question.turn() < question.turn()
           and earlier.question.matter == :meeting(mother, father)
+          and earlier.effects.has(:met(mother, father, true))
       }
       else => true
     }
@@ -131,9 +138,11 @@ pub spec fn History.could_go(self, question: Question, choice: Choice) -> Bool {
     }
 }
 
-// Whether this outcome could have happened, as things stood, and didn't.
+// Whether this outcome could have happened, as things stood, and didn't. Nothing happening doesn't
+// count.
 pub spec fn History.misses(self, possibility: Possibility) -> Bool {
   @could_go(possibility.question, :outcome(possibility.outcome))
+    and not is_nonevent(possibility.question, possibility.outcome)
     and choice_in(@chronicle.events, possibility.question) != :outcome(possibility.outcome)
 }
 
@@ -188,6 +197,7 @@ pub fn History.alternatives(self, question: Question) -> List<Choice> {
   rule = rulebook.rule_for(question)
   var choices = List.filled_by(rule.outcomes.size, at => Choice.outcome(at))
   prove every at in 0..rule.outcomes.size { choices[at] == :outcome(at) }
+  choices.retain(choice => choice is :outcome(at) and not rule.outcomes[at].is_nonevent)
   choices.push(:nothing)
   prove every choice: Choice {
     if meaning.is_possible(rule, choice, @chronicle.events, question.turn()) { choices.has(choice) }
@@ -235,7 +245,8 @@ fn History.possibilities_of(self, question: Question) -> List<Possibility> {
 
   rule = rulebook.rule_for(question)
   var found = List<Possibility>()
-  for at in 0..rule.outcomes.size {
+  for at, outcome in rule.outcomes {
+    if outcome.is_nonevent { continue }
     if @occasion(question).allows(rule, :outcome(at)) and @choice(question) != :outcome(at) {
       found.push(Possibility { question, outcome: at })
     }
@@ -407,5 +418,6 @@ fn happening(past: Chronicle, question: Question, seed: u64, decree: Choice?) ->
     text: outcome.text,
     effects: outcome.effects,
     prominence: outcome.prominence,
+    is_nonevent: outcome.is_nonevent,
   }
 }

@@ -1,6 +1,7 @@
 // A slow, plain way to run a century. It starts in 1870 whatever was decreed, asks about everyone
 // whether or not they're in town, and keeps only the present state. It shares the rules and the
-// dice with the program, but not the agenda, the chronicle, the settling or the branching.
+// dice with the program, but not the agenda, the chronicle, the settling or the branching. It keeps
+// its own list of those who are never to meet.
 import ./facts { Building, Calamity, Fact, Post }
 import ./history { History, Possibility }
 import ./luck
@@ -8,7 +9,7 @@ import ./people { Year }
 import ./questions { Matter, Question }
 import ./rule { Choice, Condition, Rule }
 import ./rulebook
-import ./samples { Fancy, Whim, altered, decree_for, possibility_for }
+import ./samples { Fancy, Whim, altered, decree_for, meetings, never_meet, possibility_for }
 
 type Town { state: Map<Fact, Fact> = Map() }
 
@@ -80,20 +81,28 @@ fn every_matter(history: History, year: Year) -> List<Matter> {
 data Run { happened: List<(Question, Size)> = [], missed: List<Possibility> = [] }
 
 fn plain_run(history: History) -> Run {
-  var town = Town {}, run = Run {}
+  var town = Town {}, run = Run {}, ruled_out = Set<Matter>()
   for year in 1870..=1969 {
     asked = every_matter(history, year).map(matter => Question { year, matter })
     for question in asked.sorted_by(question => question.turn()) {
+      if ruled_out.has(question.matter) { continue }
+
       rule = rulebook.rule_for(question)
       decided = town.decide(rule, question.dice(history.seed), history.decrees.get(question))
       for at, outcome in rule.outcomes {
+        if outcome.text.ends_with("never meet.") { continue }
         if decided != at and town.meets(rule.needs) and town.meets(outcome.needs) {
           run.missed.push(Possibility { question, outcome: at })
         }
       }
 
       at = decided else continue
-      for fact in rule.outcomes[at].effects { town.state[fact.blank()] = fact }
+      if rule.outcomes[at].text.ends_with("never meet.") {
+        ruled_out.add(question.matter)
+      } else {
+        for fact in rule.outcomes[at].effects { town.state[fact.blank()] = fact }
+      }
+
       run.happened.push((question, at))
     }
   }
@@ -127,6 +136,16 @@ test "so they are when possibilities are decreed" {
   for step in u8(0)..12 {
     possibility = possibility_for(history, Fancy { year: seed + step, kind: step, pick: seed })
     history = history.branch(possibility.question, :outcome(possibility.outcome))
+  }
+
+  expect_as_plain_run(history)
+}
+
+test "so they are when couples are kept apart, and later decrees of that may lapse" {
+  set_time_limit(120s)
+  var history = History.new(each(2, 8))
+  for at, meeting in reverse meetings(history) {
+    if at % 4 == 0 { history = history.branch(meeting, never_meet) }
   }
 
   expect_as_plain_run(history)

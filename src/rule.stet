@@ -30,6 +30,7 @@ pub data Outcome {
   sways: List<Sway> = [],
   effects: List<Fact> = [],
   prominence: Prominence = :everyday,
+  is_nonevent: Bool = false,  // It's nothing happening, but with effects that last.
 }
 
 pub data Rule {

@@ -5,7 +5,7 @@ import ./facts { Building, Calamity, Post, Presence }
 import ./history { History }
 import ./people { Child, Person }
 import ./questions { Matter, end_of_century, start_of }
-import ./samples { Fancy, Whim, altered, shelf_of_fancies }
+import ./samples { Fancy, Whim, altered, meetings, never_meet, shelf_of_fancies }
 
 fn expect_plausible(history: History) {
   var seen = Set<Person>(), present = Set<Person>(), met = Set<(Person, Person)>()
@@ -17,7 +17,7 @@ fn expect_plausible(history: History) {
         expect woman.is_woman() and not man.is_woman()
         expect woman.age(year) >= 18 and man.age(year) >= 18
         expect woman.family != man.family and woman.mothers_family != man.mothers_family
-        met.add((woman, man))
+        if event.text.contains(" meets ") { met.add((woman, man)) }
       }
       :birth(mother, father) => {
         expect met.has((mother, father)) and present.has(mother) and present.has(father)
@@ -250,6 +250,28 @@ test "keeping a couple apart removes their children and their grandchildren" {
   cast = history.chronicle.cast()
   expect cast.has(child.mother) and cast.has(child.father)
   expect not cast.has(child.person()) and not cast.has(grandchild.person())
+}
+
+test "two who are never to meet don't, or marry or have a child, however later decrees insist" (
+  seed: u64,
+  pick: u8,
+) {
+  set_time_limit(120s)
+  original = History.new(seed)
+  meeting = meetings(original)[Int(pick) * 37 % meetings(original).size]
+  :meeting(woman, man) = meeting.matter else panic("it's a meeting")
+  theirs: List<Matter> = [meeting.matter, :wedding(woman, man), :birth(woman, man)]
+  var history = original.branch(meeting, never_meet)
+  for at, matter in theirs {
+    year = meeting.year + at + 1
+    if year <= people.last_year {
+      history = history.branch(Question { year, matter }, :outcome(0))
+    }
+  }
+
+  told = history.chronicle.events.filter(event => theirs.has(event.question.matter))
+  expect told.map(event => event.text) == ["{woman} and {man} never meet."]
+  expect_plausible(history)
 }
 
 test "when the mine fails its miners are out of work that year, and nobody takes their place" {

@@ -6,6 +6,8 @@ import ./questions { Question }
 import ./rule { Choice }
 import ./versions { Shelf }
 
+pub const never_meet: Choice = :outcome(1)
+
 // A generated decree: it picks any event, and any other way that it could have gone.
 pub data Whim { event: u16, choice: u8 }
 
@@ -79,6 +81,12 @@ pub fn shelf_of_offices(seed: u64, whim: Whim) -> Shelf {
   (question, choice) = decree_among(events, original, whim)
   _ = shelf.branch(0, question, choice)
   shelf
+}
+
+pub fn meetings(history: History) -> List<Question> {
+  history.chronicle.events
+    .filter(event => event.text.contains(" meets "))
+    .map(event => event.question)
 }
 
 // Returns versions A to D. B has a decree for 1887, which lapses in C because the mine fails in

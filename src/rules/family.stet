@@ -27,6 +27,7 @@ pub fn meeting(woman: Person, man: Person, year: Year) -> Rule {
       unless(:met(woman, man, true)),
       when(:bond(woman, :single)),
       when(:bond(man, :single)),
+      unless(:kept_apart(woman, man, true)),
     ],
     outcomes: [
       Outcome {
@@ -38,6 +39,12 @@ pub fn meeting(woman: Person, man: Person, year: Year) -> Rule {
           :bond(woman, :courting(man)),
           :bond(man, :courting(woman)),
         ],
+      },
+      Outcome {
+        text: "{woman} and {man} never meet.",
+        odds: 0,
+        effects: [:kept_apart(woman, man, true)],
+        is_nonevent: true,
       },
     ],
     otherwise: "{woman} and {man} miss each other by a minute.",
