@@ -27,6 +27,26 @@ pub fn Pair.differs_on(self, question: Question) -> Bool {
   @a.choice(question) != @b.choice(question)
 }
 
+// Whether something happened in one version that didn't in the other. If a question went two ways
+// and this is false, then two people are kept apart from there on in just one of them.
+pub fn Pair.differs_in_event(self, question: Question) -> Bool {
+  @a.seen(question) != @b.seen(question)
+}
+
+// Whether a reader would say that the versions differ here. Keeping two people apart, where they
+// didn't meet anyway, only matters if they meet later in the other version.
+pub fn Pair.matters(self, question: Question) -> Bool {
+  @differs_in_event(question)
+    or (@differs_on(question)
+      and [@a, @b].any(
+        version => version.chronicle.events.any(
+          later => later.question.matter == question.matter
+            and later.question.year > question.year
+            and not later.is_nonevent
+        )
+      ))
+}
+
 // Returns every question that went two ways, in order of time.
 pub fn Pair.differences(self) -> List<Question> {
   claim every question: Question { result.has(question) == @differs_on(question) }
@@ -37,18 +57,22 @@ pub fn Pair.differences(self) -> List<Question> {
   Set.of(differing).keys().sorted_by(question => question.turn())
 }
 
-// Whether a decree that only one version has went against this question's luck there.
+// Whether a decree that only one version has went against this question's luck there, or else keeps
+// apart two people who met on this occasion in neither.
 pub fn Pair.is_parted_by_decree(self, question: Question) -> Bool {
   claim result == @has_telling_decree(question)
 
   @a.decrees.get(question) != @b.decrees.get(question)
-    and (@a.is_overruled(question) or @b.is_overruled(question))
+    and (@a.is_overruled(question)
+      or @b.is_overruled(question)
+      or (@differs_on(question) and not @differs_in_event(question)))
 }
 
 pub spec fn Pair.has_telling_decree(self, question: Question) -> Bool {
   @a.decrees.get(question) != @b.decrees.get(question)
     and ((@a.obeys(question) and @a.defies_luck(question))
-      or (@b.obeys(question) and @b.defies_luck(question)))
+      or (@b.obeys(question) and @b.defies_luck(question))
+      or (@differs_on(question) and not @differs_in_event(question)))
 }
 
 // The earlier question went two ways, and parted the versions on a fact that the later one's rule
@@ -254,8 +278,8 @@ fn Pair.turning_point(self, question: Question) -> Condition? {
   }
 
   // Outcomes are tried in order, so the earlier of the two was tried in both and came up in one.
-  at_a = rule.position(@a.choice(question))
-  at_b = rule.position(@b.choice(question))
+  at_a = rule.position(@a.seen(question))
+  at_b = rule.position(@b.seen(question))
   if at_a < at_b {
     advantage(rule.outcomes[at_a], in_a, in_b)
   } else {

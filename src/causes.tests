@@ -1,5 +1,5 @@
 import ./chronicle { Chronicle, Event }
-import ./samples { Whim, altered }
+import ./samples { Whim, altered, meetings, never_meet, shelf_of_near_misses }
 
 const first_assay = Question { year: 1878, matter: :assay }
 
@@ -102,6 +102,38 @@ test "decreeing what happened anyway changes no chain" (seed: u64, whim: Whim) {
   pair = Pair { a: insisted, b: other }
   expect pair.differences() == differences
   for each in differences { expect pair.trace(each) == plain.trace(each) }
+}
+
+test "a later meeting is traced to the decree that the two never meet, or to why that lapsed" {
+  shelf = shelf_of_near_misses()
+  apart = shelf.versions[2]
+  other = shelf.versions[each(1, 5)]
+  never_entry = (apart.origin else panic("it's a branch")).question
+  later = meetings(other.history).first_where(meeting => meeting.matter == never_entry.matter)
+    else panic("they meet later")
+
+  pair = Pair { a: apart.history, b: other.history }
+  expect pair.matters(never_entry) and not pair.differs_in_event(never_entry)
+  expect pair.trace(later).decree == other.origin?.question
+  expect_all_explained(pair)
+}
+
+test "never meeting isn't blamed for a meeting that luck wouldn't have brought" {
+  set_time_limit(120s)
+  original = History.new(8)
+  for meeting in meetings(original) {
+    closing = Question { year: meeting.year, matter: :closing(:opera_house) }
+    dark = original.branch(closing, :outcome(0))
+    if dark.choice(meeting) != :nothing or not dark.alternatives(meeting).has(:outcome(0)) {
+      continue
+    }
+
+    chain = Pair { a: original, b: dark.branch(meeting, never_meet) }.trace(meeting)
+    expect chain == Pair { a: original, b: dark }.trace(meeting) and chain.decree == closing
+    return
+  }
+
+  panic("some couple only meet because there's an opera house")
 }
 
 test "undoing the century's last birth changes nothing else" {

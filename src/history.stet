@@ -48,6 +48,12 @@ pub spec fn choice_in(events: [Event], question: Question) -> Choice {
   :outcome(event.outcome)
 }
 
+// The same, but as a reader sees it, to whom a nonevent is nothing happening.
+pub spec fn seen_in(events: [Event], question: Question) -> Choice {
+  choice = choice_in(events, question)
+  if choice is :outcome(at) and is_nonevent(question, at) { :nothing } else { choice }
+}
+
 pub spec fn is_nonevent(question: Question, at: Size) -> Bool {
   rulebook.rule_for(question) returns _
     and if rulebook.rule_for(question) returns rule { rule.outcomes.get(at)?.is_nonevent == true }
@@ -150,12 +156,12 @@ pub spec fn History.obeys(self, question: Question) -> Bool {
   @decrees.get(question) is some(choice) and @could_go(question, choice)
 }
 
-// Whether this question went some other way than it would have with no decree about it.
+// Whether this question had some other event than it would have with no decree about it.
 pub spec fn History.defies_luck(self, question: Question) -> Bool {
   events = @chronicle.events
   rulebook.rule_for(question) returns _
     and if rulebook.rule_for(question) returns rule {
-      not meaning.is_verdict(choice_in(events, question), rule, question, @seed, none, events)
+      not meaning.is_verdict(seen_in(events, question), rule, question, @seed, none, events)
     }
 }
 
@@ -182,7 +188,7 @@ pub fn History.is_overruled(self, question: Question) -> Bool {
   claim result == (@obeys(question) and @defies_luck(question))
 
   by_luck = @occasion(question).settle(rulebook.rule_for(question), @seed, none)
-  @is_decreed(question) and @choice(question) != by_luck
+  @is_decreed(question) and @seen(question) != by_luck
 }
 
 // Returns the other ways that this question could have gone, as things stood.
@@ -260,6 +266,14 @@ pub fn History.choice(self, question: Question) -> Choice {
   claim result == choice_in(@chronicle.events, question)
 
   if @chronicle.outcome(question) is some(at) { :outcome(at) } else { :nothing }
+}
+
+// Returns what a reader would say happened. For a nonevent, that's nothing.
+pub fn History.seen(self, question: Question) -> Choice {
+  claim result == seen_in(@chronicle.events, question)
+
+  event = @chronicle.event(question) else return :nothing
+  if event.is_nonevent { :nothing } else { :outcome(event.outcome) }
 }
 
 // Runs the century from `start` to its end. `chronicle` holds what happened before that.

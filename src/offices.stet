@@ -18,7 +18,7 @@ spec fn is_in_office(scene: Scene, person: Person, post: Post) -> Bool {
 // Whether an event is about the person, or about an office that they held until then.
 pub spec fn concerns(event: Event, person: Person, events: [Event]) -> Bool {
   before = Scene { events, turn: event.question.turn() }
-  event.question.subjects().has(person) or any fact in event.effects {
+  (event.question.subjects().has(person) and not event.is_nonevent) or any fact in event.effects {
     fact is :post(post, _) and is_in_office(before, person, post)
   }
 }

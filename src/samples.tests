@@ -98,3 +98,38 @@ pub fn eventful_shelf(seed: u64) -> Shelf {
   _ = shelf.branch(0, Question { year: 1878, matter: :assay }, :outcome(2))
   shelf
 }
+
+// Returns the first meeting that's told in these words.
+pub fn meeting_of(history: History, words: Str) -> Question {
+  history.chronicle.events.first_where(event => event.text.starts_with(words))?.question
+    else panic("they meet")
+}
+
+// Returns versions A to F, about a couple who meet in 1944 in A. In B they miss each other, and
+// meet in 1960. In C they never meet, and in D they miss each other and then never meet. E is C
+// with a decree that they meet in 1960, which lapses. F is C with a rival, so that "never meet"
+// lapses.
+pub fn shelf_of_near_misses() -> Shelf {
+  var shelf = Shelf.new(8)
+  first = meeting_of(shelf.versions[0].history, "Lucia Bruno meets Felipe Pacheco")
+  missed = shelf.branch(0, first, :nothing)
+  apart = shelf.branch(0, first, never_meet)
+  second = meeting_of(shelf.versions[missed].history, "Lucia Bruno meets Felipe Pacheco")
+  rival = meeting_of(shelf.versions[apart].history, "Agnes Harrington meets Felipe Pacheco")
+  _ = shelf.branch(missed, second, never_meet)
+  _ = shelf.branch(apart, second, :outcome(0))
+  _ = shelf.branch(apart, Question { ..rival, year: first.year }, :outcome(0))
+  shelf
+}
+
+// Returns versions A to D. A couple miss each other in B, and never meet in C. D branches from C.
+pub fn shelf_of_strangers(seed: u64, pick: u8, whim: Whim) -> Shelf {
+  var shelf = Shelf.new(seed)
+  all = meetings(shelf.versions[0].history)
+  meeting = all[Int(pick) * 37 % all.size]
+  _ = shelf.branch(0, meeting, :nothing)
+  apart = shelf.branch(0, meeting, never_meet)
+  (question, choice) = decree_for(shelf.versions[apart].history, whim)
+  _ = shelf.branch(apart, question, choice)
+  shelf
+}

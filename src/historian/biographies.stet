@@ -19,7 +19,8 @@ pub fn life_of(person: Person, chronicle: Chronicle) -> List<Event> {
   }
 
   chronicle.events.filter(
-    event => event.question.subjects().has(person) or puts_out_of_office(event, person, chronicle)
+    event => (event.question.subjects().has(person) and not event.is_nonevent)
+      or puts_out_of_office(event, person, chronicle)
   )
 }
 

@@ -3,7 +3,8 @@ import ../history { History }
 import ../people { Child }
 import ../questions { Matter, start_of }
 import ../samples {
-  Fancy, Whim, altered, eventful_shelf, shelf_of, shelf_of_fancies, shelf_of_offices,
+  Fancy, Whim, altered, eventful_shelf, shelf_of, shelf_of_fancies, shelf_of_near_misses,
+  shelf_of_offices,
 }
 import ../versions { Version }
 import ./checker { Book, Books, Reader }
@@ -76,6 +77,11 @@ test "so it is of those to whom a possibility is made to happen" (seed: u64, fan
 test "so it is of everyone in versions that are far apart" {
   set_time_limit(120s)
   expect_true_biographies(eventful_shelf(each(3, 8)), stride: 1)
+}
+
+test "so it is of those who never meet, and of their children" {
+  set_time_limit(120s)
+  expect_true_biographies(shelf_of_near_misses(), stride: 1)
 }
 
 // Whether `person` prints one life for versions A and B.

@@ -25,13 +25,16 @@ pub data Book {
 
 pub fn Book.new(version: Version) -> Book {
   history = version.history
-  events = Map.of(history.chronicle.events, event => (event.question, event))
+  happenings = history.chronicle.events.filter(event => not event.text.ends_with("never meet."))
+  events = Map.of(happenings, event => (event.question, event))
   var texts = Map.of(history.chronicle.events, event => (event.question, event.text))
   for question, choice in history.decrees {
     rule = rulebook.rule_for(question)
     if not rule.needs.all(need => meets(history, need, question)) { continue }
     if choice is :outcome(at) {
-      if events.get(question)?.outcome == at { texts[question] = "By decree: {texts[question]}" }
+      if texts.get(question) == rule.outcomes[at].text {
+        texts[question] = "By decree: {texts[question]}"
+      }
     } else if rule.otherwise is some(words) {
       texts[question] = "By decree: {words}"
     }
@@ -45,7 +48,7 @@ pub fn Book.new(version: Version) -> Book {
   }
 
   var lives = Map<Person, List<Event>>(), mayor: Person? = none
-  for event in history.chronicle.events {
+  for event in happenings {
     for person in whose_event(event.question) { lives.get_or_insert(person, []).push(event) }
     match event.question.matter {
       :vacancy(_, holder) if event.text.contains("no more work") => lives[holder].push(event)
@@ -81,6 +84,10 @@ pub fn Book.is_by_decree(self, question: Question) -> Bool {
   @entries.get(question) is some(entry) and entry.text.starts_with("By decree:")
 }
 
+fn Book.keeps_apart(self, question: Question) -> Bool {
+  @entries.get(question) is some(entry) and entry.text.ends_with("never meet.")
+}
+
 // Whether this entry is by decree, and the dice would have given something else.
 fn Book.is_against_luck(self, question: Question) -> Bool {
   if not @is_by_decree(question) { return false }
@@ -113,10 +120,32 @@ pub fn Books.differences(self) -> List<Question> {
   questions.filter(question => @differ_on(question)).sorted_by(question => question.turn())
 }
 
+// Whether the events differ here, or only one version keeps two people apart from here on.
+fn Books.go_two_ways(self, question: Question) -> Bool {
+  @differ_on(question) or @a.keeps_apart(question) != @b.keeps_apart(question)
+}
+
+// Returns the differences, and the entries that keep apart two who meet later in the other version.
+pub fn Books.partings(self) -> List<Question> {
+  var partings = @differences()
+  for (book, other) in [(@a, @b), (@b, @a)] {
+    for question, _ in book.history.decrees {
+      if book.keeps_apart(question)
+          and other.events.any(
+            (met, _) => met.matter == question.matter and met.year > question.year
+          ) {
+        partings.push(question)
+      }
+    }
+  }
+
+  partings.sorted_by(question => question.turn())
+}
+
 pub fn Books.differ_by_decree(self, question: Question) -> Bool {
-  @differ_on(question)
+  @go_two_ways(question)
     and @a.history.decrees.get(question) != @b.history.decrees.get(question)
-    and (@a.is_against_luck(question) or @b.is_against_luck(question))
+    and (@a.is_against_luck(question) or @b.is_against_luck(question) or not @differ_on(question))
 }
 
 // Returns the question at which a person's two lives stop being the same.
@@ -161,7 +190,7 @@ pub fn Books.accounts_for(self, question: Question, subject: Fact, turn: Turn) -
 // Whether this question went two ways, and is why a fact is true in only one version as of the
 // turn: it changed where the fact is true, and no event has changed that since.
 pub fn Books.is_cause(self, question: Question, fact: Fact, turn: Turn) -> Bool {
-  if not @differ_on(question) or question.turn() >= turn or not @disagree(fact, turn) {
+  if not @go_two_ways(question) or question.turn() >= turn or not @disagree(fact, turn) {
     return false
   }
 
@@ -244,7 +273,7 @@ pub fn Reader.entry(edit self, book: Book, question: Question) {
 }
 
 pub fn Reader.difference(edit self, books: Books, question: Question) {
-  expect books.differ_on(question)
+  expect books.go_two_ways(question)
   for (book, other) in [(books.a, books.b), (books.b, books.a)] {
     if not book.entries.has(question) { continue }
     @entry(book, question)

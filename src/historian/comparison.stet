@@ -14,7 +14,8 @@ import ./explanations { Study, examples_per_list }
 import ./survivals
 
 pub fn write_report(edit page: Page, study: Study) {
-  differences = study.pair().differences()
+  partings = study.pair().differences().filter(question => study.pair().matters(question))
+  differences = partings.filter(question => study.pair().differs_in_event(question))
   page.heading("The historian compares {study.b.name} with {study.a.name}")
   if differences.is_empty() {
     page.paragraph("They are the same in every event.")
@@ -22,22 +23,25 @@ pub fn write_report(edit page: Page, study: Study) {
     return
   }
 
-  write_parting(edit page, study, differences)
+  write_parting(edit page, study, partings, differences)
   write_lapsed_decrees(edit page, study)
   write_final_state(edit page, study)
   write_threads(edit page, study, differences)
   write_lives(edit page, study)
-  survivals.write_what_happened_anyway(edit page, study, differences[0].turn())
+  survivals.write_what_happened_anyway(edit page, study, partings[0].turn())
 }
 
-fn write_parting(edit page: Page, study: Study, differences: [Question]) {
-  for question in differences {
+// `partings` has the differences, and any entry that prevents one by keeping two people apart.
+fn write_parting(edit page: Page, study: Study, partings: [Question], differences: [Question]) {
+  for question in partings {
     if study.pair().is_parted_by_decree(question) { study.write_difference(edit page, question) }
   }
 
-  first = differences[0]
+  first = partings[0]
   shared = study.b.history.chronicle.events.count(
-    event => event.question.turn() > first.turn() and not differences.has(event.question)
+    event => event.question.turn() > first.turn()
+      and not event.is_nonevent
+      and not differences.has(event.question)
   )
   page.gap()
   page.paragraph(

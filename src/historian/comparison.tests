@@ -2,7 +2,10 @@
 // be exact. The lives that it shows have to be the weightiest, but of other examples any true ones
 // will do.
 import ../rule { Outcome }
-import ../samples { Fancy, Whim, eventful_shelf, shelf_of, shelf_of_fancies, shelf_of_offices }
+import ../samples {
+  Fancy, Whim, eventful_shelf, shelf_of, shelf_of_fancies, shelf_of_near_misses, shelf_of_offices,
+  shelf_of_strangers,
+}
 import ../versions { Shelf }
 import ./checker { Book, Books, Reader, meets, whose_event }
 import ./obituaries
@@ -17,14 +20,15 @@ fn expect_true_report(study: Study) {
   reader.reads("The historian compares {b.name} with {a.name}")
 
   differences = books.differences()
-  parting = differences.first() else {
+  partings = books.partings()
+  parting = partings.first() else {
     reader.reads("They are the same in every event.")
     check_lapses(edit reader, books)
     reader.finishes()
     return
   }
 
-  for question in differences {
+  for question in partings {
     if books.differ_by_decree(question) { reader.difference(books, question) }
   }
 
@@ -342,4 +346,25 @@ test "so it is when a decree changes little, or has been taken back" {
   mine_fails = shelf.branch(0, Question { year: 1878, matter: :assay }, :outcome(0))
   (a, b) = each((0, 1), (0, 2), (2, mine_fails))
   expect_true_report(Study { a: shelf.versions[a], b: shelf.versions[b] })
+}
+
+test "so it is when two people never meet, set against a miss or another branch" (
+  seed: u64,
+  pick: u8,
+  whim: Whim,
+) {
+  set_time_limit(240s)
+  shelf = shelf_of_strangers(seed, pick, whim)
+  expect_true_report(Study { a: shelf.versions[1], b: shelf.versions[2] })
+  expect_true_report(Study { a: shelf.versions[2], b: shelf.versions[3] })
+}
+
+test "so it is of any two ways of keeping one couple apart" {
+  set_time_limit(120s)
+  shelf = shelf_of_near_misses()
+  for a in shelf.versions {
+    for b in shelf.versions {
+      if a.name != b.name { expect_true_report(Study { a, b }) }
+    }
+  }
 }

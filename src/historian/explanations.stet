@@ -32,7 +32,11 @@ pub fn Study.write_difference(self, edit page: Page, question: Question) {
 }
 
 pub fn Study.write_differences(self, edit page: Page, years: Years) {
-  differences = @pair().differences().filter(question => years.from <= question.year <= years.to)
+  differences = @pair()
+    .differences()
+    .filter(
+      question => years.from <= question.year <= years.to and @pair().differs_in_event(question)
+    )
   for question in differences { @write_difference(edit page, question) }
   if differences.is_empty() {
     page.paragraph("{@a.name} and {@b.name} agree on all of that.")
@@ -56,13 +60,13 @@ fn Study.write_link(self, edit page: Page, link: Link) {
 // Explains why an entry of either version is missing from the other, or why it isn't.
 pub fn Study.write_why(self, edit page: Page, question: Question) {
   // A difference is always answered with a chain, which is that very difference's.
-  claim if @pair().differs_on(question) { Study.write_chain called }
+  claim if @pair().matters(question) { Study.write_chain called }
   claim before Study.write_chain(_, _, chain) {
-    not @pair().differs_on(question) or causes.leads(chain.links, question, chain.decree)
+    not @pair().matters(question) or causes.leads(chain.links, question, chain.decree)
   }
 
   pair = @pair()
-  if pair.differs_on(question) {
+  if pair.matters(question) {
     chain = pair.trace(question)
     steps = chain.links.size
     page.paragraph(
@@ -101,7 +105,7 @@ pub fn Study.write_why_of_words(self, edit page: Page, words: [Text]) {
   var matches = @pair().differences().filter(question => {
     [@a, @b].any(
       version => version.has_entry(question) and annals.mentions(version.telling(question), words)
-    )
+    ) and @pair().matters(question)
   })
 
   matches.sort_by(question => @obscurity(question))

@@ -1,4 +1,4 @@
-import ../samples { Fancy, Whim, eventful_shelf, shelf_of, shelf_of_fancies }
+import ../samples { Fancy, Whim, eventful_shelf, shelf_of, shelf_of_fancies, shelf_of_near_misses }
 import ./checker { Book, Books, Reader }
 
 fn expect_true_differences(study: Study, books: Books, years: Years) {
@@ -14,9 +14,9 @@ fn expect_true_differences(study: Study, books: Books, years: Years) {
   reader.finishes()
 }
 
-fn check_why(edit reader: Reader, books: Books, question: Question) {
+fn check_why(edit reader: Reader, books: Books, question: Question, is_parting: Bool) {
   both = "{books.a.name} and {books.b.name}"
-  if books.differ_on(question) {
+  if is_parting {
     told = reader.prose()
     chain = reader.chain(books)
     expect chain.last() == question
@@ -54,6 +54,7 @@ fn expect_true_explanations(study: Study, stride: Size) {
   b = Book.new(study.b)
   books = Books { a, b }
   expect_true_differences(study, books, Years { from: 1878, to: 1880 })
+  partings = books.partings()
   for book in [a, b] {
     for at, question in book.entries.keys() {
       if at % stride != 0 and not book.is_by_decree(question) { continue }
@@ -61,7 +62,7 @@ fn expect_true_explanations(study: Study, stride: Size) {
       var page = Page.new()
       study.write_why(edit page, question)
       var reader = Reader.new(page)
-      check_why(edit reader, books, question)
+      check_why(edit reader, books, question, partings.has(question))
       reader.finishes()
     }
   }
@@ -100,7 +101,7 @@ fn expect_true_search(study: Study, books: Books, words: Str) {
   var page = Page.new()
   study.write_why_of_words(edit page, words.words().map(word => "{word}"))
   var reader = Reader.new(page)
-  matches = books.differences().filter(question => {
+  matches = books.partings().filter(question => {
     [books.a, books.b].any(
       book => book.entries.get(question) is some(entry)
         and words.words().all(word => entry.text.lower_ascii().contains(word))
@@ -141,5 +142,19 @@ test "why with words accounts for every difference that mentions them" {
   b = Book.new(study.b)
   for words in ["school", "mayor reformer", "mine fails", "miss each other", "decree", "dragons"] {
     expect_true_search(study, Books { a, b }, words)
+  }
+}
+
+test "why and differences are true of any two ways of keeping one couple apart" {
+  set_time_limit(120s)
+  shelf = shelf_of_near_misses()
+  for at, a in shelf.versions {
+    for b in shelf.versions[at + 1..] {
+      study = Study { a, b }
+      books = Books { a: Book.new(a), b: Book.new(b) }
+      expect_true_explanations(study, stride: 200)
+      expect_true_differences(study, books, annals.century)
+      for words in ["never meet", "lucia bruno"] { expect_true_search(study, books, words) }
+    }
   }
 }

@@ -11,7 +11,9 @@ import ./explanations { Study, examples_per_list }
 // Looks at what came after `parting`, the turn of the first difference.
 pub fn write_what_happened_anyway(edit page: Page, study: Study, parting: Turn) {
   shared = study.b.history.chronicle.events.filter(
-    event => event.question.turn() > parting and not study.pair().differs_on(event.question)
+    event => event.question.turn() > parting
+      and not event.is_nonevent
+      and not study.pair().differs_on(event.question)
   )
   if shared.is_empty() { return }
 
