@@ -191,7 +191,8 @@ pub fn History.is_overruled(self, question: Question) -> Bool {
   @is_decreed(question) and @seen(question) != by_luck
 }
 
-// Returns the other ways that this question could have gone, as things stood.
+// Returns the other ways that this question could have gone, as things stood. Nothing happening
+// comes after the events, and nonevents last of all.
 pub fn History.alternatives(self, question: Question) -> List<Choice> {
   claim if agenda.invites_only_travelers(question, @seed) {
     every choice: Choice {
@@ -203,7 +204,6 @@ pub fn History.alternatives(self, question: Question) -> List<Choice> {
   rule = rulebook.rule_for(question)
   var choices = List.filled_by(rule.outcomes.size, at => Choice.outcome(at))
   prove every at in 0..rule.outcomes.size { choices[at] == :outcome(at) }
-  choices.retain(choice => choice is :outcome(at) and not rule.outcomes[at].is_nonevent)
   choices.push(:nothing)
   prove every choice: Choice {
     if meaning.is_possible(rule, choice, @chronicle.events, question.turn()) { choices.has(choice) }
@@ -211,7 +211,9 @@ pub fn History.alternatives(self, question: Question) -> List<Choice> {
     prove choices[rule.position(choice)] == choice
   }
 
-  choices.filter(choice => choice != @choice(question) and @occasion(question).allows(rule, choice))
+  choices
+    .filter(choice => choice != @choice(question) and @occasion(question).allows(rule, choice))
+    .sorted_by(choice => choice is :outcome(at) and rule.outcomes.get(at)?.is_nonevent == true)
 }
 
 // Returns all that could have happened in this year and didn't, in the order that the chronicle
