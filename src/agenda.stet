@@ -7,6 +7,7 @@ import ./facts { Building, Calamity, Fact, Post }
 import ./meaning { is_true }
 import ./people { Child, Person, Year }
 import ./questions { Matter, Question, Turn, start_of }
+import ./rule { Rule }
 import ./rulebook
 
 // The list is made from how things stood as the year began. That's enough because births, meetings

@@ -7,7 +7,7 @@ part proofs/causes
 
 import ./chronicle { Setting, last_word }
 import ./facts { Fact }
-import ./history { History, choice_in }
+import ./history { History, seen_in }
 import ./luck
 import ./meaning
 import ./questions { Question, Turn }
@@ -260,6 +260,8 @@ fn Pair.turning_point(self, question: Question) -> Condition? {
 
   proof history.went_by_rule(@a, question)
   proof history.went_by_rule(@b, question)
+  proof history.luck_is_seen(@a, question)
+  proof history.luck_is_seen(@b, question)
 
   // Decrees that aren't shared have left the question to its luck.
   spec shared = if @a.decrees.get(question) == @b.decrees.get(question) {
@@ -268,6 +270,23 @@ fn Pair.turning_point(self, question: Question) -> Condition? {
     none
   }
 
+  prove @differs_in_event(question)
+  prove meaning.is_verdict(
+    seen_in(@a.chronicle.events, question),
+    rule,
+    question,
+    @a.seed,
+    shared,
+    @a.chronicle.events,
+  )
+  prove meaning.is_verdict(
+    seen_in(@b.chronicle.events, question),
+    rule,
+    question,
+    @a.seed,
+    shared,
+    @b.chronicle.events,
+  )
   proof @parting_has_a_reason(question, rule, shared)
 
   // A decree that both versions have may have lapsed in one.

@@ -1,5 +1,5 @@
 // One version of the century: a seed, some decrees, and everything that follows from them.
-part guarantees, proofs/history
+part guarantees, proofs/history, proofs/nonevents
 
 import ./agenda
 import ./chronicle { Chronicle, Event, last_word }

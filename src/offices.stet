@@ -8,6 +8,7 @@ import ./historian/biographies { life_of }
 import ./history { History }
 import ./people { Person }
 import ./questions { Question, Turn }
+import ./rule { Rule }
 import ./rulebook
 import ./sense { Scene }
 

@@ -1,9 +1,11 @@
 // Finds the rule for each question.
+import ./agenda
 import ./chances
 import ./facts { Fact }
+import ./offices
 import ./people
 import ./questions { Question }
-import ./rule { Rule, when }
+import ./rule { Outcome, Rule, unless, when }
 import ./rules/buildings
 import ./rules/calamities
 import ./rules/family
@@ -11,6 +13,7 @@ import ./rules/lives
 import ./rules/mine
 import ./rules/politics
 import ./rules/work
+import ./sense
 
 // People only meet at their own meeting, and only appear by arriving or by being born. Couples and
 // holders of office have their own occasions too.
@@ -29,6 +32,15 @@ pub spec fn may_bring_about(question: Question, fact: Fact) -> Bool {
   }
 }
 
+// No luck can bring a nonevent, and all that it does is keep two people apart.
+pub spec fn only_keeps_apart(question: Question, outcome: Outcome) -> Bool {
+  outcome.odds == 0
+    and outcome.sways.is_empty()
+    and outcome.needs.is_empty()
+    and question.matter is :meeting(woman, man)
+    and outcome.effects == [:kept_apart(woman, man, true)]
+}
+
 pub fn rule_for(question: Question) -> Rule {
   claim never panics
   claim terminates
@@ -39,6 +51,16 @@ pub fn rule_for(question: Question) -> Rule {
 
   claim if question.matter is :birth(mother, father) {
     result.outcomes.is_empty() or result.needs.has(when(:met(mother, father, true)))
+  }
+
+  // Together the rules are more code than the prover will look inside for a caller. So whatever a
+  // lemma needs to know of them all has to be claimed here.
+  claim agenda.needs_its_people(question, result)
+  claim sense.is_sensible(question, result)
+  claim sense.treats_couples_as_couples(question, result)
+  claim offices.always_names_its_subjects(question, result)
+  claim every outcome in result.outcomes {
+    not outcome.is_nonevent or only_keeps_apart(question, outcome)
   }
 
   year = question.year

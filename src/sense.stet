@@ -7,6 +7,7 @@ import ./facts { Fact }
 import ./meaning { is_true, state_at }
 import ./people { Person }
 import ./questions { Question, Turn }
+import ./rule { Rule }
 import ./rulebook
 
 // The town just before a turn.
@@ -97,12 +98,22 @@ pub spec fn mirror(fact: Fact) -> Fact? {
   }
 }
 
+pub spec fn is_sensible(question: Question, rule: Rule) -> Bool {
+  opaque
+  every events: [Event] {
+    every at: Size {
+      not meaning.is_possible(rule, :outcome(at), events, question.turn())
+        or makes_sense(question, rule.outcomes[at].effects, events)
+    }
+  }
+}
+
 pub proof fn rules_make_sense(question: Question, at: Size, events: [Event]) {
   claim if rulebook.rule_for(question) returns rule {
     if meaning.is_possible(rule, :outcome(at), events, question.turn()) {
       makes_sense(question, rule.outcomes[at].effects, events)
     }
-  } by {
-    cases question.matter
   }
+
+  if rulebook.rule_for(question) returns rule { unfold is_sensible(question, rule) }
 }

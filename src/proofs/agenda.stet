@@ -26,15 +26,25 @@ spec fn was_born(child: Child, events: [Event]) -> Bool {
   }
 }
 
+pub spec fn needs_its_people(question: Question, rule: Rule) -> Bool {
+  opaque
+  every events: [Event] {
+    every at: Size {
+      not meaning.is_possible(rule, :outcome(at), events, question.turn())
+        or has_its_people(question, events, question.turn())
+    }
+  }
+}
+
 // No rule lets anything happen without them.
 pub proof fn rules_need_their_people(question: Question, at: Size, events: [Event]) {
   claim if rulebook.rule_for(question) returns rule {
     if meaning.is_possible(rule, :outcome(at), events, question.turn()) {
       has_its_people(question, events, question.turn())
     }
-  } by {
-    cases question.matter
   }
+
+  if rulebook.rule_for(question) returns rule { unfold needs_its_people(question, rule) }
 }
 
 // Whoever is there for a question was there as its year began.

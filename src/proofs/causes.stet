@@ -58,14 +58,14 @@ proof fn Pair.parting_has_a_reason(self, question: Question, rule: Rule, decree:
   spec turn = question.turn()
   spec a = @a.chronicle.events
   spec b = @b.chronicle.events
-  spec at_a = rule.position(choice_in(a, question))
-  spec at_b = rule.position(choice_in(b, question))
+  spec at_a = rule.position(seen_in(a, question))
+  spec at_b = rule.position(seen_in(b, question))
   spec first = min(at_a, at_b)
   spec roll = luck.roll(question.dice(@a.seed), first)
 
-  require choice_in(a, question) != choice_in(b, question)
-  require meaning.is_verdict(choice_in(a, question), rule, question, @a.seed, decree, a)
-  require meaning.is_verdict(choice_in(b, question), rule, question, @a.seed, decree, b)
+  require seen_in(a, question) != seen_in(b, question)
+  require meaning.is_verdict(seen_in(a, question), rule, question, @a.seed, decree, a)
+  require meaning.is_verdict(seen_in(b, question), rule, question, @a.seed, decree, b)
   require meaning.are_met(rule.needs, a, turn) == meaning.are_met(rule.needs, b, turn)
 
   claim if is_obeyed(decree, @a, question, rule) != is_obeyed(decree, @b, question, rule) {

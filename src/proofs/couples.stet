@@ -26,6 +26,23 @@ spec fn Scene.is_a_couples_event(self, effects: [Fact], one: Person, other: Pers
     or (is_bound and @has(:presence(other, :dead)) and effects == [:bond(one, :single)])
 }
 
+pub spec fn treats_couples_as_couples(question: Question, rule: Rule) -> Bool {
+  opaque
+  every events: [Event] {
+    every at: Size {
+      if meaning.is_possible(rule, :outcome(at), events, question.turn()) {
+        (every fact in rule.outcomes[at].effects { fact is not :bond(_, _) })
+          or (question.matter is :meeting(one, other) | :wedding(one, other) | :parting(one, other)
+            and Scene { events, turn: question.turn() }.is_a_couples_event(
+              rule.outcomes[at].effects,
+              one,
+              other,
+            ))
+      }
+    }
+  }
+}
+
 pub proof fn rules_keep_couples(question: Question, at: Size, events: [Event]) {
   spec scene = Scene { events, turn: question.turn() }
 
@@ -44,7 +61,7 @@ pub proof fn rules_keep_couples(question: Question, at: Size, events: [Event]) {
     prove (every fact in effects { fact is not :bond(_, _) })
         or (question.matter is :meeting(one, other) | :wedding(one, other) | :parting(one, other)
           and scene.is_a_couples_event(effects, one, other)) by {
-      cases question.matter
+      unfold treats_couples_as_couples(question, rule)
     }
 
     if question.matter is :meeting(one, other) | :wedding(one, other) | :parting(one, other)

@@ -74,6 +74,7 @@ proof fn extract_keeps_up(
   require if event.question.turn() < turn {
     sense.makes_sense(event.question, event.effects, events)
       and names_its_subjects(event.question, event.effects)
+      and (not event.is_nonevent or every fact in event.effects { fact is :kept_apart(_, _, _) })
       and every blank: Fact {
         last_word(earlier, blank, turn) == last_word(events, blank, event.question.turn())
       }
@@ -119,10 +120,15 @@ spec fn names_its_subjects(question: Question, effects: [Fact]) -> Bool {
   }
 }
 
+pub spec fn always_names_its_subjects(question: Question, rule: Rule) -> Bool {
+  opaque
+  every outcome in rule.outcomes { names_its_subjects(question, outcome.effects) }
+}
+
 proof fn rules_name_their_subjects(question: Question, at: Size) {
   claim if rulebook.rule_for(question) returns rule {
     at >= rule.outcomes.size or names_its_subjects(question, rule.outcomes[at].effects)
-  } by {
-    cases question.matter
   }
+
+  if rulebook.rule_for(question) returns rule { unfold always_names_its_subjects(question, rule) }
 }
