@@ -84,3 +84,59 @@ pub proof fn like_circumstances_like_event(a: History, b: History, question: Que
     }
   }
 }
+
+// While a decree that two people never meet stands, they don't, before it or after. They never
+// court, marry or have a child together, and the decree's is the only entry about their meeting.
+pub proof fn those_kept_apart_never_meet(
+  history: History,
+  question: Question,
+  woman: Person,
+  man: Person,
+  event: Event,
+) {
+  spec events = history.chronicle.events
+
+  require question.matter == :meeting(woman, man), history.obeys(question)
+  require history.decrees.get(question) is some(:outcome(at)) and is_nonevent(question, at)
+  require events.has(event)
+
+  claim not brings_together(event, woman, man) and not brings_together(event, man, woman)
+  claim event.question.matter != question.matter or event.question == question
+
+  only_entry_keeps_them_apart(history, question, woman, man)
+  prove is_accounted_for(event, events, history.seed)
+  if event.effects.has(:bond(woman, :married(man))) {
+    only_sweethearts_marry(history, event, woman, man)
+  }
+
+  if event.effects.has(:bond(man, :married(woman))) {
+    only_sweethearts_marry(history, event, man, woman)
+  }
+}
+
+pub spec fn brings_together(event: Event, one: Person, other: Person) -> Bool {
+  event.effects.has(:met(one, other, true))
+    or event.effects.has(:bond(one, :courting(other)))
+    or event.effects.has(:bond(one, :married(other)))
+    or event.question.matter == :birth(one, other)
+}
+
+// Never meeting can be decreed just when the meeting could have happened.
+pub proof fn any_meeting_can_be_ruled_out(history: History, question: Question) {
+  require question.matter is :meeting(_, _)
+  claim history.could_go(question, :outcome(0))
+    == (history.could_go(question, :outcome(1)) and is_nonevent(question, 1))
+}
+
+// Luck never keeps two people apart for good.
+pub proof fn only_a_decree_keeps_apart(history: History, event: Event) {
+  require history.chronicle.events.has(event)
+  require event.is_nonevent or any fact in event.effects { fact is :kept_apart(_, _, _) }
+  claim history.decrees.get(event.question) == :outcome(event.outcome)
+
+  event_was_possible(history, event)
+  unfold is_as_written(event)
+  prove is_nonevent(event.question, event.outcome)
+  luck_is_seen(history, event.question)
+  went_by_rule(history, event.question)
+}

@@ -3,7 +3,7 @@ import ./agenda
 import ./chances
 import ./facts { Fact }
 import ./offices
-import ./people
+import ./people { Person }
 import ./questions { Question }
 import ./rule { Outcome, Rule, unless, when }
 import ./rules/buildings
@@ -16,16 +16,18 @@ import ./rules/work
 import ./sense
 
 // People only meet at their own meeting, and only appear by arriving or by being born. Couples and
-// holders of office have their own occasions too.
+// holders of office have their own occasions too. Nothing undoes having met, or being kept apart.
 pub spec fn may_bring_about(question: Question, fact: Fact) -> Bool {
   match fact {
-    :met(woman, man, true) => question.matter == :meeting(woman, man)
+    :met(woman, man, is_so) | :kept_apart(woman, man, is_so) =>
+      is_so and question.matter == :meeting(woman, man)
     :presence(person, :here) => question.matter == :arrival(person)
       or (question.matter is :birth(mother, father)
         and person == people.child_of(mother, father, question.year))
     :born(child, true) =>
       question.matter == :birth(child.mother, child.father) and question.year == child.born
-    :bond(person, :courting(_)) => question.matter is :meeting(_, _) and person.born < question.year
+    :bond(person, :courting(other)) => person.born < question.year
+      and (question.matter == :meeting(person, other) or question.matter == :meeting(other, person))
     :bond(_, :married(_)) => question.matter is :wedding(_, _)
     :post(_, some(_)) => question.matter is :candidacy(_) | :appointment(_, _)
     else => true
@@ -39,6 +41,21 @@ pub spec fn only_keeps_apart(question: Question, outcome: Outcome) -> Bool {
     and outcome.needs.is_empty()
     and question.matter is :meeting(woman, man)
     and outcome.effects == [:kept_apart(woman, man, true)]
+}
+
+// Two people either meet or are kept apart, on the same terms, and only if neither has happened
+// yet.
+pub spec fn is_once_only(rule: Rule, woman: Person, man: Person) -> Bool {
+  [meets, never_meets] = rule.outcomes else return false
+  woman.is_woman()
+    and not man.is_woman()
+    and rule.needs.has(unless(:met(woman, man, true)))
+    and rule.needs.has(unless(:kept_apart(woman, man, true)))
+    and meets.needs.is_empty()
+    and meets.effects.has(:met(woman, man, true))
+    and not meets.is_nonevent
+    and not meets.effects.has(:kept_apart(woman, man, true))
+    and never_meets.is_nonevent
 }
 
 pub fn rule_for(question: Question) -> Rule {
@@ -61,6 +78,10 @@ pub fn rule_for(question: Question) -> Rule {
   claim offices.always_names_its_subjects(question, result)
   claim every outcome in result.outcomes {
     not outcome.is_nonevent or only_keeps_apart(question, outcome)
+  }
+
+  claim if question.matter is :meeting(woman, man) {
+    result.outcomes.is_empty() or is_once_only(result, woman, man)
   }
 
   year = question.year
