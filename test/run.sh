@@ -46,3 +46,13 @@ expect_text long 'Onni Lahti, born'
 expect_text fanciful 'more. Narrow them by years or words.'
 expect_text fanciful 'CV has no such possibility.'
 expect_text fanciful 'The historian compares CV with A'
+
+# Every couple of the century kept apart, from the last to the first, so that citations stay put.
+echo 'find meets' | "$PROGRAM" --seed 1 | sed -n 's/^A\([0-9.]*\) .* meets .*/\1/p' > meetings
+{
+  sed -n '1!G;h;$p' meetings | sed 's/.*/decree & 2/'
+  printf 'compare A\ndifferences\nwhy never meet\nwhatif never\n'
+} | "$PROGRAM" --seed 1 > lonely
+test "$(grep -c '^You are reading version' lonely)" -eq "$(wc -l < meetings)"
+expect_text lonely 'differ here because you said so.'
+expect_text lonely 'has no such possibility.'
