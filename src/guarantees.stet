@@ -5,6 +5,7 @@ part of history
 pub proof fn every_event_makes_sense(history: History) {
   spec events = history.chronicle.events
   claim every event in events { sense.makes_sense(event.question, event.effects, events) } by {
+    // Its rule allowed it, and no rule allows nonsense.
     event_was_possible(history, event)
     sense.rules_make_sense(event.question, event.outcome, events)
   }
@@ -61,6 +62,7 @@ pub proof fn like_circumstances_like_event(a: History, b: History, question: Que
     }
   }
 
+  // Both versions followed the same rule.
   went_by_rule(a, question)
   went_by_rule(b, question)
   if rulebook.rule_for(question) returns rule {
@@ -134,9 +136,7 @@ pub proof fn only_a_decree_keeps_apart(history: History, event: Event) {
   require event.is_nonevent or any fact in event.effects { fact is :kept_apart(_, _, _) }
   claim history.decrees.get(event.question) == :outcome(event.outcome)
 
-  event_was_possible(history, event)
   unfold is_as_written(event)
   prove is_nonevent(event.question, event.outcome)
   luck_is_seen(history, event.question)
-  went_by_rule(history, event.question)
 }

@@ -114,6 +114,4 @@ pub proof fn rules_make_sense(question: Question, at: Size, events: [Event]) {
       makes_sense(question, rule.outcomes[at].effects, events)
     }
   }
-
-  if rulebook.rule_for(question) returns rule { unfold is_sensible(question, rule) }
 }

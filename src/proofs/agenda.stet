@@ -43,8 +43,6 @@ pub proof fn rules_need_their_people(question: Question, at: Size, events: [Even
       has_its_people(question, events, question.turn())
     }
   }
-
-  if rulebook.rule_for(question) returns rule { unfold needs_its_people(question, rule) }
 }
 
 // Whoever is there for a question was there as its year began.

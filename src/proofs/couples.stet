@@ -58,12 +58,6 @@ pub proof fn rules_keep_couples(question: Question, at: Size, events: [Event]) {
     if not meaning.is_possible(rule, :outcome(at), events, question.turn()) { return }
 
     effects = rule.outcomes[at].effects
-    prove (every fact in effects { fact is not :bond(_, _) })
-        or (question.matter is :meeting(one, other) | :wedding(one, other) | :parting(one, other)
-          and scene.is_a_couples_event(effects, one, other)) by {
-      unfold treats_couples_as_couples(question, rule)
-    }
-
     if question.matter is :meeting(one, other) | :wedding(one, other) | :parting(one, other)
         and scene.is_a_couples_event(effects, one, other) {
       couples_events_keep_couples(scene, effects, one, other)

@@ -114,6 +114,7 @@ proof fn unasked_comes_to_nothing(
     prove every at: Size {
       not meaning.is_possible(rule, :outcome(at), events, question.turn())
     } by {
+      // Its people weren't there.
       agenda.rules_need_their_people(question, at, events)
     }
   }
@@ -127,6 +128,7 @@ proof fn possible_was_due(history: History, question: Question, at: Size) {
   }
 
   if history.could_go(question, :outcome(at)) {
+    // Its people were there when it came up, and so since the year began.
     agenda.rules_need_their_people(question, at, events)
     agenda.people_were_there_all_year(question, events)
   }
@@ -203,7 +205,6 @@ proof fn bonds_are_mutual(history: History, count: Int, turn: Turn) {
 
   bonds_are_mutual(history, count - 1, event.question.turn())
   before = sense.Scene { events, turn: event.question.turn() }
-  every_event_makes_sense(history)
   event_was_possible(history, event)
   sense.rules_keep_couples(event.question, event.outcome, events)
 
@@ -231,7 +232,6 @@ pub proof fn event_was_possible(history: History, event: Event) {
   }
 
   went_by_rule(history, event.question)
-  unfold is_as_written(event)
 }
 
 // Between one event and the next, only the first one's effects have changed.

@@ -30,7 +30,6 @@ proof fn only_entry_keeps_them_apart(
 
   went_by_rule(history, question)
   entry = events.first_where(event => event.question == question) else return
-  event_was_possible(history, entry)
   prove entry.effects == [:kept_apart(woman, man, true)]
   meeting_had_its_needs(history, entry, woman, man)
   prove every event in events { event.question.matter != :meeting(man, woman) } by {
@@ -41,7 +40,6 @@ proof fn only_entry_keeps_them_apart(
 
   prove every event in events { event.question.matter != question.matter or event == entry } by {
     if event.question.matter == question.matter {
-      questions.turns_are_distinct(event.question, question)
       settled_once(history, event, entry, woman, man)
       settled_once(history, entry, event, woman, man)
     }

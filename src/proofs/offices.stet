@@ -129,6 +129,4 @@ proof fn rules_name_their_subjects(question: Question, at: Size) {
   claim if rulebook.rule_for(question) returns rule {
     at >= rule.outcomes.size or names_its_subjects(question, rule.outcomes[at].effects)
   }
-
-  if rulebook.rule_for(question) returns rule { unfold always_names_its_subjects(question, rule) }
 }
