@@ -44,6 +44,21 @@ With seed 8, `decree A1878.1 1` and then `why B1884.1` gives:
        |      So in 1884, John Rodda was living in town in B, but was dead in A.
     B1884.1   John Rodda is elected mayor as a reformer. [B only]
 
+## Keeping two people apart
+A couple who miss each other may still meet in a later year, so a meeting has one more outcome. With
+seed 8, `decree A1952.4` gives:
+
+    A1952.4   Slava Juric meets Heikki Kangas in a quarrel about a fence.
+    You could decree instead:
+      1  Slava Juric and Heikki Kangas miss each other by a minute.
+      2  Slava Juric and Heikki Kangas never meet.
+    For the first of those, type: decree A1952.4 1
+
+After the first, they meet in 1953 and marry all the same. After the second, they don't meet in that
+year or any later one, though each may meet other people. It has one entry, where the meeting was.
+Like a miss, it's nothing happening, so it's no event in either life and `whatif` never lists it. If
+an earlier change means that they couldn't have met in its year, it lapses altogether.
+
 ## What never happened
 A *possibility* is any outcome that could have happened, as things stood, and didn't. `A1968?73` is
 the 73rd possibility of 1968 in version A. With seed 8, `whatif 1968 Digory` gives:
@@ -66,6 +81,8 @@ Everything that may happen is a *question*, such as whether these two marry in 1
 lists the outcomes and the facts that bear on them (src/rule.stet, and the town's own in src/rules/).
 So a question can only go two ways by decree, or because a listed fact differed, which an earlier
 event must have set. src/causes.stet walks back along those, and src/historian/ puts it into words.
+"Never meet" is a *nonevent*: it's recorded as an event is, and sets a fact that rules out the couple's
+later meetings, but the historian counts it as nothing happening.
 Possibilities are found by asking a year's questions again, and src/chances.stet gives their chances.
 
 Only claims use src/meaning.stet, which says what a rule means of a plain list of events,
@@ -83,17 +100,23 @@ Proved, for every seed and any decrees:
   lists are the same, however else they differ.
 - The outcomes that are offered for an event are exactly the others that were possible. If a
   `decree` is accepted, you go on to a new version in which the event has the outcome of that number.
-- A year's possibilities are exactly the outcomes that were possible and didn't happen. If a
-  `decree` of one is accepted, you go on to a new version in which that outcome happens, with the
-  same events before it. Their numbering, and which of them `whatif` prints, are only tested.
+- A year's possibilities are exactly the outcomes that were possible and didn't happen, apart from
+  nothing happening or never meeting. If a `decree` of one is accepted, you go on to a new version in
+  which that outcome happens, with the same events before it. Their numbering, and which of them
+  `whatif` prints, are only tested.
+- While a decree that two people never meet stands, they never meet, court, marry or have a child
+  together, and have no other "never meet". It's possible just when their meeting is, and luck never
+  brings it. That it's offered last, and is left out of lives and counts, is only tested.
 - A chance is worded "only by decree" exactly when no rolls of the dice would have brought the
   outcome. The size of any other chance, and that `whatif` prints each beside the right possibility,
   are only tested.
-- The differences found between two versions are exactly the questions that went two ways.
+- The differences found between two versions are exactly the questions that went two ways. Which of
+  them you're told of, where "never meet" is set against nothing happening, is only tested.
 - Every difference has a chain of causes, and the search for it always ends and never panics. The
   chain has no gaps, and ends at a decree that the two versions don't share, and that went against
-  its question's luck. At each link, a fact that the later difference's rule lists was true in only
-  one version. The earlier difference is the last event to have changed its truth in either.
+  its question's luck or keeps two people apart in just one of them. At each link, a fact that the
+  later difference's rule lists was true in only one version. The earlier difference is the last
+  event, or "never meet", to have changed its truth in either.
 - The event that's cited for a lapsed decree is likewise the last to have changed the truth of the
   fact that's given. That this fact is what the decree lacked is only tested.
 - If someone's life has the same events in two versions, then while in town they're mayor, teacher
