@@ -91,38 +91,38 @@ tell of an office. src/guarantees.stet has what follows for every version, and s
 lemmas.
 
 ## What's proved, and what isn't
+The proofs are about the events and facts that the program works out, and stop before anything is
+put into words. So for every rule below, **what's printed is only tested**: which things you're
+shown, their order and numbers, and their wording. Apart from the search for a chain, the proofs
+don't rule out a panic in answering a line.
+
 Proved, for every seed and any decrees:
-- A branch has exactly its parent's events up to the changed one. It keeps the seed and the other
-  decrees. No command changes a version that has been made.
-- In a finished version, every question went as its rule, its luck and its decree say, given the
-  latest facts before it. That includes those that the program saves time by not asking. So a
-  question has the same event in two versions if it has the same decree, and the facts that its rule
-  lists are the same, however else they differ.
-- The outcomes that are offered for an event are exactly the others that were possible. If a
-  `decree` is accepted, you go on to a new version in which the event has the outcome of that number.
-- A year's possibilities are exactly the outcomes that were possible and didn't happen, apart from
-  nothing happening or never meeting. If a `decree` of one is accepted, you go on to a new version in
-  which that outcome happens, with the same events before it. Their numbering, and which of them
-  `whatif` prints, are only tested.
+- A new version has exactly its parent's events up to the changed one, and keeps the seed and the
+  other decrees. No command changes a version that has been made.
+- Everything goes as its rule, its luck and its decree say, given the facts at the time. So a
+  question goes the same way in two versions if its decree and the facts that its rule lists are the
+  same, however else they differ.
+- An event's other outcomes are exactly those that its rule allowed at the time. If a `decree` of one
+  is accepted, you go on to a new version in which it happens.
+- A year's possibilities are exactly the outcomes that the rules allowed and that didn't happen, apart
+  from nothing happening or never meeting. If a `decree` of one is accepted, you go on to a new version
+  in which it happens, with the same events before it.
 - While a decree that two people never meet stands, they never meet, court, marry or have a child
-  together, and have no other "never meet". It's possible just when their meeting is, and luck never
-  brings it. That it's offered last, and is left out of lives and counts, is only tested.
-- A chance is worded "only by decree" exactly when no rolls of the dice would have brought the
-  outcome. The size of any other chance, and that `whatif` prints each beside the right possibility,
-  are only tested.
-- The differences found between two versions are exactly the questions that went two ways. Which of
-  them you're told of, where "never meet" is set against nothing happening, is only tested.
-- Every difference has a chain of causes, and the search for it always ends and never panics. The
-  chain has no gaps, and ends at a decree that the two versions don't share, and that went against
-  its question's luck or keeps two people apart in just one of them. At each link, a fact that the
-  later difference's rule lists was true in only one version. The earlier difference is the last
-  event, or "never meet", to have changed its truth in either.
-- The event that's cited for a lapsed decree is likewise the last to have changed the truth of the
-  fact that's given. That this fact is what the decree lacked is only tested.
+  together, and have no other "never meet". It can be decreed just when they could have met, and luck
+  never brings it. That it's left out of lives and counts is only tested.
+- A chance is "only by decree" exactly when no luck could have brought the outcome. The size of any
+  other chance is only tested.
+- The differences found between two versions are exactly the questions that went two ways.
+- The search for a difference's chain of causes always finds one, with no gaps. It ends at a decree
+  that the two versions don't share, and that either went against luck or keeps two people apart in
+  just one of them.
+- Each link in a chain names a fact that the later event's rule lists, and that was true in only one
+  version. It goes back to the last entry, in either version, that changed whether that fact was
+  true. So does the citation for a lapsed decree.
 - If someone's life has the same events in two versions, then while in town they're mayor, teacher
-  or doctor at just the same moments in both. How `person` groups and prints lives is only tested.
-- Everyone who appears in a version is one of that year's travelers, or the child of two people who
-  met earlier in that version.
+  or doctor at just the same moments in both.
+- Everyone who appears in a version came as a traveler, or is the child of two people who met earlier
+  in that version.
 - These things never happen, even by decree:
   - Someone acts, courts or marries while dead or gone, or comes to the town a second time. The one
     exception is that a child can be taken away by a parent who has already left.
@@ -132,12 +132,12 @@ Proved, for every seed and any decrees:
   - A building is built while it stands, is lost while it doesn't, or burns in a year with no fire.
   - A teacher or a doctor is appointed with no school or hospital, or no vacancy.
   - A closed mine fails, caves in, cuts wages, hires or sees a strike.
-- After a report, `differences` and `why` with words are put to the historian with that report's two
-  versions, in its order, until there's another report.
-- Only `decree` and `switch` change which version you're reading.
 
-The proofs are about the facts that events set, and stop before anything is put into words. Apart
-from the search for a chain, they don't rule out a panic in answering a line.
+  This doesn't cover a decree that nothing happens, such as "stands for mayor, and loses". It isn't
+  proved that such an entry makes sense, and one can be "passed over in the will" of a living parent.
+- After a report, `differences` and `why` with words use that report's two versions, in its order,
+  until there's another report.
+- Only `decree` and `switch` change which version you're reading.
 
 Checked on every call: that the two versions being compared are of the same town.
 
@@ -146,13 +146,13 @@ Only tested:
   printed report, `why` and `person` for generated decrees, and `differences`, `why` with words and
   `read` for fixed ones. It checks each count, citation, life and link against the chronicles, and that
   the lives shown are the weightiest. Which other examples are the most telling is only checked by
-  quotations from a seed or two.
+  quotations from a seed or two. REVIEWS.md has some wrong statements that the checker misses.
 - That `whatif` prints the right possibilities in the right order, with the right names and chances.
   A year's list is set against a plain run of the century, and the printed answer against the list.
 - That the report's count of those who lived differently is exactly the people in both versions whom
   `person` tells apart.
 - That the fact at each link is one that the event needed or that moved its odds the right way, and
-  not just one that its rule lists.
+  not just one that its rule lists. Likewise, that the fact given for a lapsed decree is one it lacked.
 - That a person's life has every event that changed them while they were in town.
 - That a child goes to its mother if she's living, unless a decree says otherwise.
 - That an event's words match the facts that it sets, and that facts about the same thing replace
