@@ -134,6 +134,78 @@ test "a decree that was taken back isn't blamed for what another one did" {
   expect told.contains("D1874.9 By decree: John Rodda never comes to the town.")
 }
 
+test "a chain goes on past a decree that only changed a mayor's ticket" {
+  var session = Session.new(28)
+  _ = session.answer("decree A1878.1 1")
+  _ = session.answer("decree B1944.1 1")
+  expect session.says("why C1944.1 B").starts_with("B and C differ here because you said so.")
+
+  chain = """
+    A1878.1   The mine cuts a rich new vein, and the company takes on every man it
+              can find.
+    C1878.1   By decree: The mine fails. The pumps are drawn and the shafts left to
+              flood.
+       |      So in 1878, the mine was closed in C, but was booming in A.
+    C1878.8   Filip Juric is thrown out of work with the mine shut. [C only]
+       |      So in 1883, Filip Juric was without a trade in C, but was a miner in
+              A.
+    C1883.4   Filip Juric takes up a farm in the valley. [C only]
+       |      So in 1913, Filip Juric was a farmer in C, but was a miner in A.
+    C1913.1   Filip Juric raises a subscription for an irrigation ditch. [C only]
+       |      So in 1916, the town had an irrigation ditch in C, but lacked an
+              irrigation ditch in A.
+    C1916.3   Slavko Maric comes from Croatia, a farmer, aged 18. [C only]
+       |      So in 1944, Slavko Maric was living in town in C, but had never
+              appeared in A.
+    C1944.1   By decree: Slavko Maric is elected mayor with the company's backing.
+              [C only]
+              Without that decree: Slavko Maric is elected mayor as a reformer.
+    """
+  expect session.answer("compare A C").contains("became mayor\n{"-".repeat(47)}\n{chain}\n\nLives")
+  expect session.says("compare A C")
+    .contains("with the company's backing. [C only] Nothing differs until that moment in 1878.")
+  expect session.answer("why C1944.1 A").trim()
+    == "A and C differ here because of a decree, 5 steps back.\n\n{chain}"
+}
+
+test "it goes on past a decree that only changed how someone died" {
+  var session = Session.new(8)
+  _ = session.answer("decree A1878.1 1")
+  _ = session.answer("decree A1878.4 1")
+  expect session.answer("why B1884.1 C").trim() == """
+    C and B differ here because of a decree, 3 steps back.
+
+    C1878.1   The mine cuts a rich new vein, and the company takes on every man it
+              can find.
+    B1878.1   By decree: The mine fails. The pumps are drawn and the shafts left to
+              flood.
+       |      So in 1878, the mine was closed in B, but was booming in C.
+    C1878.2   The timbers give way on the 400-foot level, with a shift below.
+              [C only]
+       |      So in 1878, the year had brought no cave-in in B, but had brought a
+              cave-in in C.
+    C1878.4   By decree: John Rodda dies in the fire, aged 30. [C only]
+              Without that decree: John Rodda dies in the cave-in, aged 30.
+       |      So in 1884, John Rodda was living in town in B, but was dead in C.
+    B1884.1   John Rodda is elected mayor as a reformer. [B only]
+    """
+  expect not session.says("why B1884.1 A").contains("Without that decree")
+}
+
+test "it still ends at a mayor's ticket for what turned on who held the town hall" {
+  var session = Session.new(14)
+  _ = session.answer("decree A1941.1 2")
+  _ = session.answer("decree B1968.7 1")
+  election = "C1968.7 By decree: Tekla Koski is elected mayor as a reformer. [C only]"
+  told = session.says("why C1968.7 A")
+  expect told.starts_with("A and C differ here because of a decree, 2 steps back. A1941.1")
+  expect told.ends_with(
+    "Tekla Koski was rich in C, but was of modest means in A. {election} Without that decree: Tekla Koski is elected mayor with the company's backing."
+  )
+  expect session.says("why C1969.2 A")
+    == "A and C differ here because of a decree, 1 step back. {election} | So in 1969, the town hall was held by reformers in C, but was held by the company's friends in A. C1969.2 Drago Barac pays for a union hall. [C only]"
+}
+
 test "why says so when nothing differs" {
   var session = Session.new(8)
   expect session.says("why 1870.1") == "There's only one version so far. Decree something first."
