@@ -7,7 +7,7 @@ part proofs/causes
 
 import ./chronicle { Setting, last_word }
 import ./facts { Fact }
-import ./history { History, seen_in }
+import ./history { History, choice_in, seen_in }
 import ./luck
 import ./meaning
 import ./questions { Question, Turn }
@@ -22,6 +22,11 @@ pub data Link { effect: Question, circumstance: Fact, cause: Question }
 
 // The links run backward in time, from the difference that was asked about to the decree.
 pub data Chain { links: List<Link>, decree: Question }
+
+// A decree that only changed how something happened. One version has the event by a decree that the
+// other doesn't share, the other has no entry for it, and luck would have brought another event.
+// These are positions among the outcomes of the question's rule.
+pub data Variation { decreed: Size, by_luck: Size }
 
 pub fn Pair.differs_on(self, question: Question) -> Bool {
   @a.choice(question) != @b.choice(question)
@@ -73,6 +78,47 @@ pub spec fn Pair.has_telling_decree(self, question: Question) -> Bool {
     and ((@a.obeys(question) and @a.defies_luck(question))
       or (@b.obeys(question) and @b.defies_luck(question))
       or (@differs_on(question) and not @differs_in_event(question)))
+}
+
+pub spec fn Pair.is_varied(self, question: Question, variation: Variation) -> Bool {
+  @a.decrees.get(question) != @b.decrees.get(question)
+    and (is_varied_in(@a, @b, question, variation) or is_varied_in(@b, @a, question, variation))
+}
+
+spec fn is_varied_in(
+  version: History,
+  other: History,
+  question: Question,
+  variation: Variation,
+) -> Bool {
+  version.obeys(question)
+    and seen_in(version.chronicle.events, question) == :outcome(variation.decreed)
+    and version.is_luck(question, :outcome(variation.by_luck))
+    and variation.by_luck != variation.decreed
+    and choice_in(other.chronicle.events, question) == :nothing
+    and not other.obeys(question)
+}
+
+// Whether a decree on this question is all there is to say of a fact that it changed or, if there's
+// no fact, of its own entry. One that only changed how something happened never explains its
+// happening. It only explains a fact on which its outcome and luck's disagree.
+pub spec fn Pair.is_whole_reason(self, question: Question, fact: Fact?) -> Bool {
+  @has_telling_decree(question)
+    and if rulebook.rule_for(question) returns rule {
+      every variation: Variation {
+        if @is_varied(question, variation) {
+          fact is some(changed)
+            and makes_true(rule, variation.decreed, changed)
+              != makes_true(rule, variation.by_luck, changed)
+        }
+      }
+    }
+}
+
+// Whether an outcome leaves a fact true or false. It's none if it has no word on the subject.
+spec fn makes_true(rule: Rule, at: Size, fact: Fact) -> Bool? {
+  outcome = try rule.outcomes.get(at)
+  (try chronicle.effect_on(outcome.effects, fact.blank())) == fact
 }
 
 // The earlier question went two ways, and parted the versions on a fact that the later one's rule
@@ -130,6 +176,7 @@ pub fn Pair.trace(self, question: Question) -> Chain {
   claim leads(result.links, question, result.decree)
   claim every link in result.links { @is_sound(link) }
   claim @differs_on(result.decree) and @has_telling_decree(result.decree)
+  claim @is_whole_reason(result.decree, result.links.last()?.circumstance)
 
   var links = List<Link>(), effect = question
   while not @is_parted_by_decree(effect) {

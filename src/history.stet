@@ -156,6 +156,14 @@ pub spec fn History.obeys(self, question: Question) -> Bool {
   @decrees.get(question) is some(choice) and @could_go(question, choice)
 }
 
+// Whether this is the way that the question would have gone with no decree about it.
+pub spec fn History.is_luck(self, question: Question, choice: Choice) -> Bool {
+  rulebook.rule_for(question) returns _
+    and if rulebook.rule_for(question) returns rule {
+      meaning.is_verdict(choice, rule, question, @seed, none, @chronicle.events)
+    }
+}
+
 // Whether this question had some other event than it would have with no decree about it.
 pub spec fn History.defies_luck(self, question: Question) -> Bool {
   events = @chronicle.events

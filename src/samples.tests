@@ -83,6 +83,29 @@ pub fn shelf_of_offices(seed: u64, whim: Whim) -> Shelf {
   shelf
 }
 
+// Returns versions A to D, where the mine fails in B. C changes one of B's events that A lacks into
+// another event, and D does that to one of A's that B lacks. It picks a kind of question first.
+pub fn shelf_of_variations(seed: u64, whim: Whim) -> Shelf {
+  var shelf = Shelf.new(seed)
+  _ = shelf.branch(0, Question { year: 1878, matter: :assay }, :outcome(0))
+  for parent in [1, 0] {
+    history = shelf.versions[parent].history
+    other = shelf.versions[1 - parent].history
+    decrees = history.chronicle.events
+      .filter(event => other.chronicle.event(event.question) is none)
+      .flat_map(
+        event => history.alternatives(event.question).map(choice => (event.question, choice))
+      )
+      .filter(((question, choice)) => choice != :nothing and question.matter is not :meeting(_, _))
+    kinds = decrees.group_by(((question, _)) => question.turn().stage).values()
+    of_kind = kinds[Int(whim.choice) % kinds.size]
+    (question, choice) = of_kind[Int(whim.event) % of_kind.size]
+    _ = shelf.branch(parent, question, choice)
+  }
+
+  shelf
+}
+
 pub fn meetings(history: History) -> List<Question> {
   history.chronicle.events
     .filter(event => event.text.contains(" meets "))

@@ -8,7 +8,7 @@ import ../luck
 import ../page { Page }
 import ../people { Person }
 import ../questions { Question, Turn }
-import ../rule { Condition }
+import ../rule { Condition, Outcome }
 import ../rulebook
 import ../versions { Version }
 
@@ -88,20 +88,23 @@ fn Book.keeps_apart(self, question: Question) -> Bool {
   @entries.get(question) is some(entry) and entry.text.ends_with("never meet.")
 }
 
-// Whether this entry is by decree, and the dice would have given something else.
-fn Book.is_against_luck(self, question: Question) -> Bool {
-  if not @is_by_decree(question) { return false }
-
+// Returns the event that the dice would have given for this entry, if any.
+fn Book.by_the_dice(self, question: Question) -> Outcome? {
   for at, outcome in rulebook.rule_for(question).outcomes {
     sways = outcome.sways.filter(sway => meets(@history, sway.condition, question))
     odds = outcome.odds + sways.sum(sway => Int(sway.shift))
     if outcome.needs.all(need => meets(@history, need, question))
         and luck.roll(question.dice(@history.seed), at) < odds {
-      return @events.get(question)?.outcome != at
+      return outcome
     }
   }
 
-  @events.has(question)
+  none
+}
+
+// Whether this entry is by decree, and the dice would have given something else.
+fn Book.is_against_luck(self, question: Question) -> Bool {
+  @is_by_decree(question) and @events.get(question)?.text != @by_the_dice(question)?.text
 }
 
 pub fn Book.cast(self) -> List<Person> { @lives.keys() }
@@ -146,6 +149,26 @@ pub fn Books.differ_by_decree(self, question: Question) -> Bool {
   @go_two_ways(question)
     and @a.history.decrees.get(question) != @b.history.decrees.get(question)
     and (@a.is_against_luck(question) or @b.is_against_luck(question) or not @differ_on(question))
+}
+
+// If a decree only changed how something happened that's missing from the other version, returns
+// what would have happened without it.
+fn Books.without_decree(self, question: Question) -> Outcome? {
+  (book, other) = if @a.events.has(question) { (@a, @b) } else { (@b, @a) }
+  if not book.events.has(question) or other.entries.has(question) { return none }
+  if @differ_by_decree(question) { book.by_the_dice(question) } else { none }
+}
+
+// Whether a decree here is the whole reason for this entry, or else for a fact that it changed.
+fn Books.is_whole_reason(self, question: Question, fact: Fact?) -> Bool {
+  anyway = @without_decree(question) else return @differ_by_decree(question)
+  changed = fact else return false
+
+  // It is if the versions would have agreed on that fact after what the dice gave.
+  (book, other) = if @a.events.has(question) { (@a, @b) } else { (@b, @a) }
+  state = anyway.effects.last_where(effect => effect.blank() == changed.blank())
+    else book.history.chronicle.state(changed, question.turn())
+  (state == changed) == other.history.chronicle.holds(changed, question.turn())
 }
 
 // Returns the question at which a person's two lives stop being the same.
@@ -281,29 +304,41 @@ pub fn Reader.difference(edit self, books: Books, question: Question) {
   }
 }
 
-// Checks a chain forward from its decree, and returns the questions along it.
-pub fn Reader.chain(edit self, books: Books) -> List<Question> {
-  var cause = @cited(books)
-  var questions: List<Question> = [cause]
-  expect books.differ_by_decree(cause)
-  @difference(books, cause)
-  while @skips("|") {
+// Checks a chain forward from its decree, and returns the questions along it. If it was given as
+// the reason for a contrast, `contrasted` has the facts that those words could be about.
+pub fn Reader.chain(edit self, books: Books, contrasted: [Fact] = []) -> List<Question> {
+  var questions = List<Question>()
+  loop {
+    cause = @cited(books)
+    is_first = questions.is_empty()
+    questions.push(cause)
+    @difference(books, cause)
+    if not is_first and books.without_decree(cause) is some(anyway) {
+      @reads("Without that decree: {anyway.text}")
+    }
+
+    // It starts at a decree that's the whole reason for what comes next, and passes no other.
+    if not @skips("|") {
+      if contrasted.is_empty() {
+        expect books.is_whole_reason(cause, none) == is_first
+      } else {
+        expect contrasted.any(fact => books.is_whole_reason(cause, fact) == is_first)
+      }
+
+      return questions
+    }
+
     told = @prose()
     effect = @cited(books)
-    truths = books.changed_facts(effect)
-      .filter(fact => books.is_cause(cause, fact, effect.turn()))
-      .map(fact => "So in {effect.year}, {books.contrast(fact, effect.turn())}.")
-    expect truths.has(told)
-    expect not books.differ_by_decree(effect)
-    @difference(books, effect)
-    questions.push(effect)
-    cause = effect
+    facts = books.changed_facts(effect).filter(
+      fact => books.is_cause(cause, fact, effect.turn())
+        and told == "So in {effect.year}, {books.contrast(fact, effect.turn())}."
+    )
+    expect facts.any(fact => books.is_whole_reason(cause, fact) == is_first)
   }
-
-  questions
 }
 
 // Checks a chain, and returns the difference that it explains.
-pub fn Reader.end_of_chain(edit self, books: Books) -> Question {
-  @chain(books).last() else panic("a chain has at least its decree")
+pub fn Reader.end_of_chain(edit self, books: Books, contrasted: [Fact] = []) -> Question {
+  @chain(books, contrasted).last() else panic("a chain has at least its decree")
 }

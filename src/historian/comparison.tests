@@ -4,7 +4,7 @@
 import ../rule { Outcome }
 import ../samples {
   Fancy, Whim, eventful_shelf, shelf_of, shelf_of_fancies, shelf_of_near_misses, shelf_of_offices,
-  shelf_of_strangers,
+  shelf_of_strangers, shelf_of_variations,
 }
 import ../versions { Shelf }
 import ./checker { Book, Books, Reader, meets, whose_event }
@@ -325,6 +325,12 @@ test "so it is when what's decreed had never happened" (seed: u64, fancies: [Fan
   set_time_limit(240s)
   shelf = shelf_of_fancies(seed, fancies)
   expect_true_report(Study { a: shelf.versions[1], b: shelf.versions[2] })
+}
+
+test "so it is when a decree only changes how something happens" (seed: u64, whim: Whim) {
+  set_time_limit(240s)
+  shelf = shelf_of_variations(seed, whim)
+  expect_true_report(Study { a: shelf.versions[0], b: shelf.versions[2] })
 }
 
 test "so it is for versions that are far apart, either way round" {

@@ -1,4 +1,7 @@
-import ../samples { Fancy, Whim, eventful_shelf, shelf_of, shelf_of_fancies, shelf_of_near_misses }
+import ../samples {
+  Fancy, Whim, eventful_shelf, shelf_of, shelf_of_fancies, shelf_of_near_misses,
+  shelf_of_variations,
+}
 import ./checker { Book, Books, Reader }
 
 fn expect_true_differences(study: Study, books: Books, years: Years) {
@@ -41,11 +44,19 @@ fn check_why(edit reader: Reader, books: Books, question: Question, is_parting: 
 
   reader.reads("It goes the same way in {both}, although")
   told = reader.prose()
-  cause = reader.end_of_chain(books)
-  truths = changed
-    .filter(fact => books.is_cause(cause, fact, question.turn()))
-    .map(fact => "{books.contrast(fact, question.turn())}. This is how that came about:")
-  expect truths.has(told)
+  contrasted = changed.filter(
+    fact => told == "{books.contrast(fact, question.turn())}. This is how that came about:"
+  )
+  cause = reader.end_of_chain(books, contrasted)
+  expect contrasted.any(fact => books.is_cause(cause, fact, question.turn()))
+}
+
+fn expect_true_why(study: Study, books: Books, question: Question, is_parting: Bool) {
+  var page = Page.new()
+  study.write_why(edit page, question)
+  var reader = Reader.new(page)
+  check_why(edit reader, books, question, is_parting)
+  reader.finishes()
 }
 
 // Asks why of the decrees, and of entries from all through each chronicle.
@@ -57,13 +68,9 @@ fn expect_true_explanations(study: Study, stride: Size) {
   partings = books.partings()
   for book in [a, b] {
     for at, question in book.entries.keys() {
-      if at % stride != 0 and not book.is_by_decree(question) { continue }
-
-      var page = Page.new()
-      study.write_why(edit page, question)
-      var reader = Reader.new(page)
-      check_why(edit reader, books, question, partings.has(question))
-      reader.finishes()
+      if at % stride == 0 or book.is_by_decree(question) {
+        expect_true_why(study, books, question, partings.has(question))
+      }
     }
   }
 }
@@ -82,6 +89,27 @@ test "so it does when what's decreed had never happened" (seed: u64, fancies: [F
   set_time_limit(240s)
   shelf = shelf_of_fancies(seed, fancies)
   expect_true_explanations(Study { a: shelf.versions[0], b: shelf.versions[2] }, stride: 60)
+}
+
+test "so it does when a decree only changes how something happens, and of all that it bears on" (
+  seed: u64,
+  whim: Whim,
+) {
+  set_time_limit(240s)
+  shelf = shelf_of_variations(seed, whim)
+  for (a, b, varied) in [(0, 2, 2), (3, 1, 3)] {
+    study = Study { a: shelf.versions[a], b: shelf.versions[b] }
+    books = Books { a: Book.new(study.a), b: Book.new(study.b) }
+    decree = shelf.versions[varied].origin?.question else panic("it's a branch")
+    partings = books.partings()
+    for question in Set.of(books.a.entries.keys() + books.b.entries.keys()) {
+      if question == decree
+          or books.changed_facts(question)
+            .any(fact => books.is_cause(decree, fact, question.turn())) {
+        expect_true_why(study, books, question, partings.has(question))
+      }
+    }
+  }
 }
 
 test "so it does of versions that are far apart, and every difference is listed" {
