@@ -27,6 +27,8 @@ None.
 16. While a decree that two people never meet stands, they don't meet, so they never marry or have a
     child together.
 17. If I never decree that, I get the same answers as if it weren't on offer, apart from the offer.
+18. A decree that only changed how something happened is never the whole reason given for its
+    happening.
 
 ## Other rules that a reader would notice
 - A person is the same person in two versions if they have the same parents and year of birth, or
@@ -70,6 +72,13 @@ None.
   its odds the most. It goes back to the event since which that has differed, so someone who's
   married in one version and unattached in the other is traced to the meeting. It never ends at a
   decree for what luck would have brought anyway.
+- A decree only changed how something happened if one version has the event by that decree, the other
+  has neither that decree nor any entry for the occasion, and luck would have brought another event. A
+  chain goes on past it as it would from luck's event, with the remark "Without that decree: …". The
+  report's opening still lists it, and it's never "the last ripple".
+- A chain does end at such a decree, with no remark, if luck's event wouldn't have made the same
+  difference to the fact that the next link names, or that `why` gives for a shared entry. So what
+  needed the company to be out of the town hall goes on back if luck would have put it out too.
 - A lapsed decree cites the event since which its obstacle has differed, as a chain would.
 - The report's account of the town at the end of 1969 cites the latest entry about each thing, which
   isn't always the one that made it differ.

@@ -44,6 +44,13 @@ With seed 8, `decree A1878.1 1` and then `why B1884.1` gives:
        |      So in 1884, John Rodda was living in town in B, but was dead in A.
     B1884.1   John Rodda is elected mayor as a reformer. [B only]
 
+A chain doesn't stop at a decree that only changed how something happened, such as a mayor's ticket,
+unless the ticket is what mattered. It goes on to why he was elected at all, and adds a remark:
+
+    C1944.1   By decree: Slavko Maric is elected mayor with the company's backing.
+              [C only]
+              Without that decree: Slavko Maric is elected mayor as a reformer.
+
 ## Keeping two people apart
 A couple who miss each other may still meet in a later year, so a meeting has one more outcome. With
 seed 8, `decree A1952.4` gives:
@@ -116,6 +123,9 @@ Proved, for every seed and any decrees:
 - The search for a difference's chain of causes always finds one, with no gaps. It ends at a decree
   that the two versions don't share, and that either went against luck or keeps two people apart in
   just one of them.
+- If such a decree only turned luck's event into another, where the other version has no entry, the
+  chain ends there just when the fact that it's explaining would have been otherwise after luck's
+  event. So it never ends there to explain that entry itself. At any other such decree, it ends.
 - Each link in a chain names a fact that the later event's rule lists, and that was true in only one
   version. It goes back to the last entry, in either version, that changed whether that fact was
   true. So does the citation for a lapsed decree.

@@ -2,9 +2,11 @@
 //
 // Luck is shared, so a question can only go two ways if a decree says so, or if a fact in its rule
 // differs. A fact can only differ if an earlier question went two ways. Following those two steps
-// back has to end at a decree.
+// back has to end at a decree. If that decree only changed how something happened, then luck would
+// have sent the question two ways too, so the walk can go on.
 part proofs/causes
 
+import ./agenda
 import ./chronicle { Setting, last_word }
 import ./facts { Fact }
 import ./history { History, choice_in, seen_in }
@@ -99,6 +101,31 @@ spec fn is_varied_in(
     and not other.obeys(question)
 }
 
+// If a decree only changed how this question's event happened, returns what it changed.
+pub fn Pair.variation(self, question: Question) -> Variation? {
+  claim every variation: Variation { (result == variation) == @is_varied(question, variation) }
+
+  if @a.decrees.get(question) == @b.decrees.get(question) { return none }
+  variation_in(@a, @b, question) else variation_in(@b, @a, question)
+}
+
+fn variation_in(version: History, other: History, question: Question) -> Variation? {
+  if not version.is_overruled(question) or other.has_entry(question) { return none }
+  (:outcome(decreed), :outcome(by_luck)) =
+    (version.seen(question), version.by_luck(question)) else return none
+  Variation { decreed, by_luck }
+}
+
+// Whether a chain goes no further back than this question. `explaining` is the fact that led there.
+fn Pair.ends_chain(self, question: Question, explaining: Fact?) -> Bool {
+  claim result == @is_whole_reason(question, explaining)
+
+  variation = @variation(question) else return @is_parted_by_decree(question)
+  fact = explaining else return false
+  outcomes = rulebook.rule_for(question).outcomes
+  outcomes[variation.decreed].word_on(fact) != outcomes[variation.by_luck].word_on(fact)
+}
+
 // Whether a decree on this question is all there is to say of a fact that it changed or, if there's
 // no fact, of its own entry. One that only changed how something happened never explains its
 // happening. It only explains a fact on which its outcome and luck's disagree.
@@ -164,7 +191,14 @@ pub spec fn leads(links: [Link], from: Question, to: Question) -> Bool {
     and every at in 1..links.size { links[at].effect == links[at - 1].cause }
 }
 
-pub fn Pair.trace(self, question: Question) -> Chain {
+// Returns the fact that the walk was explaining once it had taken these links back.
+pub spec fn fact_after(links: [Link], explaining: Fact?) -> Fact? {
+  if links.is_empty() { explaining } else { links[links.size - 1].circumstance }
+}
+
+// Follows a difference back to its decree. If it's only of interest for a fact that it changed,
+// pass that as `explaining`.
+pub fn Pair.trace(self, question: Question, explaining: Fact? = none) -> Chain {
   proved require @differs_on(question)
 
   // Every difference has a chain.
@@ -176,13 +210,23 @@ pub fn Pair.trace(self, question: Question) -> Chain {
   claim leads(result.links, question, result.decree)
   claim every link in result.links { @is_sound(link) }
   claim @differs_on(result.decree) and @has_telling_decree(result.decree)
-  claim @is_whole_reason(result.decree, result.links.last()?.circumstance)
 
-  var links = List<Link>(), effect = question
-  while not @is_parted_by_decree(effect) {
+  // That decree is the whole reason for what follows it, and the chain passes no other that is.
+  claim @is_whole_reason(result.decree, fact_after(result.links, explaining))
+  claim every at, link in result.links {
+    not @is_whole_reason(link.effect, fact_after(result.links[..at], explaining))
+  }
+
+  var links = List<Link>(), effect = question, fact = explaining
+  while not @ends_chain(effect, fact) {
     // The walk is always at a difference, with fewer events before it than the last.
     invariant leads(links, question, effect) and @differs_on(effect)
+    invariant fact == fact_after(links, explaining)
     invariant every link in links { @is_sound(link) }
+    invariant every at, link in links {
+      not @is_whole_reason(link.effect, fact_after(links[..at], explaining))
+    }
+
     decreases @events_before(effect.turn())
 
     condition = @turning_point(effect) else panic("the same circumstances meet the same luck")
@@ -190,6 +234,7 @@ pub fn Pair.trace(self, question: Question) -> Chain {
     links.push(Link { effect, circumstance: condition.fact, cause })
     proof @fewer_events_before(cause, effect.turn())
     effect = cause
+    fact = condition.fact
   }
 
   Chain { links, decree: effect }
@@ -285,9 +330,12 @@ pub fn Pair.changed_circumstance(self, question: Question) -> Fact? {
   first_differing(conditions, @a.occasion(question), @b.occasion(question))?.fact
 }
 
-// Returns the condition that did most to send this question two ways.
+// Returns the condition that did most to send this question two ways, or that would have if a
+// decree hadn't changed how it happened.
 fn Pair.turning_point(self, question: Question) -> Condition? {
-  proved require @differs_on(question), not @has_telling_decree(question)
+  proved require @differs_on(question)
+  proved require not @has_telling_decree(question)
+    or any variation: Variation { @is_varied(question, variation) }
   claim result is not none
   claim never panics
   claim if result is some(condition) {
@@ -304,37 +352,8 @@ fn Pair.turning_point(self, question: Question) -> Condition? {
     == meaning.are_met(rule.needs, @b.chronicle.events, question.turn())
   prove @a.obeys(question) == is_obeyed(@a.decrees.get(question), @a, question, rule)
   prove @b.obeys(question) == is_obeyed(@b.decrees.get(question), @b, question, rule)
-
   proof history.went_by_rule(@a, question)
   proof history.went_by_rule(@b, question)
-  proof history.luck_is_seen(@a, question)
-  proof history.luck_is_seen(@b, question)
-
-  // Decrees that aren't shared have left the question to its luck.
-  spec shared = if @a.decrees.get(question) == @b.decrees.get(question) {
-    @a.decrees.get(question)
-  } else {
-    none
-  }
-
-  prove @differs_in_event(question)
-  prove meaning.is_verdict(
-    seen_in(@a.chronicle.events, question),
-    rule,
-    question,
-    @a.seed,
-    shared,
-    @a.chronicle.events,
-  )
-  prove meaning.is_verdict(
-    seen_in(@b.chronicle.events, question),
-    rule,
-    question,
-    @a.seed,
-    shared,
-    @b.chronicle.events,
-  )
-  proof @parting_has_a_reason(question, rule, shared)
 
   // A decree that both versions have may have lapsed in one.
   if @a.decrees.get(question) is some(:outcome(at))
@@ -343,9 +362,15 @@ fn Pair.turning_point(self, question: Question) -> Condition? {
     return first_differing(rule.outcomes[at].needs, in_a, in_b)
   }
 
+  // Otherwise luck alone would have parted the versions here.
+  luck_a = @a.by_luck(question)
+  luck_b = @b.by_luck(question)
+  proof @luck_parts_them(question, luck_a, luck_b)
+  proof @parting_has_a_reason(question, rule, luck_a, luck_b)
+
   // Outcomes are tried in order, so the earlier of the two was tried in both and came up in one.
-  at_a = rule.position(@a.seen(question))
-  at_b = rule.position(@b.seen(question))
+  at_a = rule.position(luck_a)
+  at_b = rule.position(luck_b)
   if at_a < at_b {
     advantage(rule.outcomes[at_a], in_a, in_b)
   } else {

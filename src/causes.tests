@@ -1,5 +1,5 @@
 import ./chronicle { Chronicle, Event }
-import ./samples { Whim, altered, meetings, never_meet, shelf_of_near_misses }
+import ./samples { Whim, altered, meetings, never_meet, shelf_of_near_misses, shelf_of_variations }
 
 const first_assay = Question { year: 1878, matter: :assay }
 
@@ -26,13 +26,15 @@ fn expect_sound(pair: Pair, link: Link) {
   expect sets(pair.a, link.cause, link.circumstance) or sets(pair.b, link.cause, link.circumstance)
   expect (state_before(pair.a, link.circumstance, link.effect) == link.circumstance)
     != (state_before(pair.b, link.circumstance, link.effect) == link.circumstance)
-  expect favors(link, pair.a) or favors(link, pair.b)
+  expect favors(link, pair.a, pair.b) or favors(link, pair.b, pair.a)
 }
 
 // Whether the circumstance, as it was in this version, was needed for its outcome or raised the
-// odds.
-fn favors(link: Link, history: History) -> Bool {
-  at = history.chronicle.outcome(link.effect) else return false
+// odds. Past a decree that only this version has, that's the outcome that luck would have brought.
+fn favors(link: Link, history: History, other: History) -> Bool {
+  is_own_decree = history.decrees.get(link.effect) != other.decrees.get(link.effect)
+  choice = if is_own_decree { history.by_luck(link.effect) } else { history.choice(link.effect) }
+  :outcome(at) = choice else return false
   rule = rulebook.rule_for(link.effect)
   outcome = rule.outcomes[at]
   is_true = state_before(history, link.circumstance, link.effect) == link.circumstance
@@ -56,11 +58,13 @@ fn expect_all_explained(pair: Pair) {
     chain = pair.trace(question)
     expect pair.a.decrees.get(chain.decree) != pair.b.decrees.get(chain.decree)
 
-    // The rest of the chain is the chain of an earlier difference, so it has been checked already.
+    // The rest of the chain is from the chain of an earlier difference, so it has been checked
+    // already.
     if chain.links.first() is some(link) {
       expect link.effect == question
       expect_sound(pair, link)
-      expect pair.trace(link.cause) == Chain { links: copy chain.links[1..], decree: chain.decree }
+      expect pair.trace(link.cause, explaining: link.circumstance)
+        == Chain { links: copy chain.links[1..], decree: chain.decree }
     } else {
       expect chain.decree == question
     }
@@ -89,6 +93,20 @@ test "so does every difference between distant cousins, whose shared decrees may
   right = altered(altered(trunk, Whim { event: 1, choice: 1 }), Whim { event: seed, choice: 0 })
   expect_all_explained(Pair { a: left, b: right })
   expect_all_explained(Pair { a: trunk, b: left })
+}
+
+test "past a decree that only changed how something happened, a chain is the one that luck's event has" (
+  seed: u64,
+  whim: Whim,
+) {
+  set_time_limit(240s)
+  shelf = shelf_of_variations(seed, whim)
+  for (other, parent, varied) in [(0, 1, 2), (1, 0, 3)] {
+    decree = shelf.versions[varied].origin?.question else panic("it's a branch")
+    plain = Pair { a: shelf.versions[other].history, b: shelf.versions[parent].history }
+    pair = Pair { a: shelf.versions[other].history, b: shelf.versions[varied].history }
+    expect pair.trace(decree) == plain.trace(decree)
+  }
 }
 
 test "decreeing what happened anyway changes no chain" (seed: u64, whim: Whim) {

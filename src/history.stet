@@ -195,8 +195,19 @@ pub fn History.is_decreed(self, question: Question) -> Bool {
 pub fn History.is_overruled(self, question: Question) -> Bool {
   claim result == (@obeys(question) and @defies_luck(question))
 
-  by_luck = @occasion(question).settle(rulebook.rule_for(question), @seed, none)
-  @is_decreed(question) and @seen(question) != by_luck
+  @is_decreed(question) and @seen(question) != @by_luck(question)
+}
+
+// Returns the way that this question would have gone with no decree about it.
+pub fn History.by_luck(self, question: Question) -> Choice {
+  claim @is_luck(question, result)
+
+  @occasion(question).settle(rulebook.rule_for(question), @seed, none)
+}
+
+// Whether the chronicle lists this question, for its event or for what a decree prevented.
+pub fn History.has_entry(self, question: Question) -> Bool {
+  @choice(question) != :nothing or @is_decreed(question)
 }
 
 // Returns the other ways that this question could have gone, as things stood. Nothing happening

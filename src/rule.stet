@@ -33,6 +33,11 @@ pub data Outcome {
   is_nonevent: Bool = false,  // It's nothing happening, but with effects that last.
 }
 
+// Returns whether this outcome leaves a fact true, or none if it has no word on the fact's subject.
+pub fn Outcome.word_on(self, fact: Fact) -> Bool? {
+  (try @effects.last_where(effect => effect.blank() == fact.blank())) == fact
+}
+
 pub data Rule {
   needs: List<Condition> = [],   // Without these the question doesn't arise.
   outcomes: List<Outcome> = [],  // Each has its own roll, and the first to come up happens.

@@ -85,10 +85,6 @@ pub fn Version.entries(self, year: Year) -> List<Question> {
   entries.sorted_by(question => question.turn())
 }
 
-pub fn Version.has_entry(self, question: Question) -> Bool {
-  @history.chronicle.event(question) is not none or @history.is_decreed(question)
-}
-
 // Returns a citation such as B1884.3, for the third entry of 1884 in version B.
 pub fn Version.citation(self, question: Question) -> Text? {
   "{@name}{question.year}.{(try @entries(question.year).find(question)) + 1}"

@@ -55,6 +55,9 @@ fn Study.write_link(self, edit page: Page, link: Link) {
     "So in {link.effect.year}, {@contrast(link.circumstance, link.effect.turn())}.",
   )
   @write_difference(edit page, link.effect)
+  if @pair().variation(link.effect) is some(variation) {
+    page.remark("Without that decree: {versions.wording(link.effect, :outcome(variation.by_luck))}")
+  }
 }
 
 // Explains why an entry of either version is missing from the other, or why it isn't.
@@ -97,14 +100,15 @@ pub fn Study.write_why(self, edit page: Page, question: Question) {
     "It goes the same way in {@a.name} and {@b.name}, although {@contrast(fact, question.turn())}. This is how that came about:"
   )
   page.gap()
-  @write_chain(edit page, pair.trace(pair.origin(fact, question.turn())))
+  @write_chain(edit page, pair.trace(pair.origin(fact, question.turn()), explaining: fact))
 }
 
 // Explains the most prominent difference that mentions the words, and cites the next few.
 pub fn Study.write_why_of_words(self, edit page: Page, words: [Text]) {
   var matches = @pair().differences().filter(question => {
     [@a, @b].any(
-      version => version.has_entry(question) and annals.mentions(version.telling(question), words)
+      version => version.history.has_entry(question)
+        and annals.mentions(version.telling(question), words)
     ) and @pair().matters(question)
   })
 

@@ -52,31 +52,73 @@ spec fn is_obeyed(decree: Choice?, version: History, question: Question, rule: R
     and meaning.is_possible(rule, choice, version.chronicle.events, question.turn())
 }
 
-// A question that arose in both versions, under the same decree or none, went two ways because the
-// decree lapsed in one of them, or else because luck favored an outcome in only one.
-proof fn Pair.parting_has_a_reason(self, question: Question, rule: Rule, decree: Choice?) {
+// A question goes as luck has it, unless a decree that's obeyed says otherwise.
+proof fn luck_has_its_way(version: History, question: Question, by_luck: Choice) {
+  spec events = version.chronicle.events
+  spec seen = seen_in(events, question)
+
+  require version.is_luck(question, by_luck), agenda.invites_only_travelers(question, version.seed)
+
+  claim every choice: Choice { version.is_luck(question, choice) == (choice == by_luck) } by {
+    if rulebook.rule_for(question) returns rule {
+      if meaning.is_verdict(choice, rule, question, version.seed, none, events) {
+        meaning.alike_pasts_agree(
+          choice, by_luck, rule, question, version.seed, none, events, events,
+        )
+      }
+    }
+  }
+
+  claim version.defies_luck(question) == (seen != by_luck)
+  claim if version.obeys(question) {
+    version.decrees.get(question) == choice_in(events, question)
+  } else {
+    seen == by_luck and seen == choice_in(events, question)
+  }
+
+  history.went_by_rule(version, question)
+  history.luck_is_seen(version, question)
+}
+
+// A difference is one that luck alone would have made, unless it's down to a decree or to a lapse.
+proof fn Pair.luck_parts_them(self, question: Question, in_a: Choice, in_b: Choice) {
+  require @differs_on(question), @a.is_luck(question, in_a), @b.is_luck(question, in_b)
+  require not @has_telling_decree(question)
+    or any variation: Variation { @is_varied(question, variation) }
+  require @a.decrees.get(question) != @b.decrees.get(question)
+    or @a.obeys(question) == @b.obeys(question)
+
+  claim in_a != in_b
+
+  history.went_by_rule(@a, question)
+  history.went_by_rule(@b, question)
+  luck_has_its_way(@a, question, in_a)
+  luck_has_its_way(@b, question, in_b)
+}
+
+// If luck sends a question that arose in both versions two ways, it favored an outcome in only one.
+proof fn Pair.parting_has_a_reason(
+  self,
+  question: Question,
+  rule: Rule,
+  in_a: Choice,
+  in_b: Choice,
+) {
   spec turn = question.turn()
   spec a = @a.chronicle.events
   spec b = @b.chronicle.events
-  spec at_a = rule.position(seen_in(a, question))
-  spec at_b = rule.position(seen_in(b, question))
+  spec at_a = rule.position(in_a)
+  spec at_b = rule.position(in_b)
   spec first = min(at_a, at_b)
   spec roll = luck.roll(question.dice(@a.seed), first)
 
-  require seen_in(a, question) != seen_in(b, question)
-  require meaning.is_verdict(seen_in(a, question), rule, question, @a.seed, decree, a)
-  require meaning.is_verdict(seen_in(b, question), rule, question, @a.seed, decree, b)
+  require in_a != in_b
+  require meaning.is_verdict(in_a, rule, question, @a.seed, none, a)
+  require meaning.is_verdict(in_b, rule, question, @a.seed, none, b)
   require meaning.are_met(rule.needs, a, turn) == meaning.are_met(rule.needs, b, turn)
 
-  claim if is_obeyed(decree, @a, question, rule) != is_obeyed(decree, @b, question, rule) {
-    decree is some(:outcome(at))
-      and at < rule.outcomes.size
-      and meaning.are_met(rule.outcomes[at].needs, a, turn)
-        != meaning.are_met(rule.outcomes[at].needs, b, turn)
-  } else {
-    at_a != at_b
-      and first < rule.outcomes.size
-      and meaning.is_lucky(rule.outcomes[first], roll, a, turn) == (at_a < at_b)
-      and meaning.is_lucky(rule.outcomes[first], roll, b, turn) == (at_b < at_a)
-  }
+  claim at_a != at_b
+    and first < rule.outcomes.size
+    and meaning.is_lucky(rule.outcomes[first], roll, a, turn) == (at_a < at_b)
+    and meaning.is_lucky(rule.outcomes[first], roll, b, turn) == (at_b < at_a)
 }
