@@ -76,9 +76,10 @@ None.
   has neither that decree nor any entry for the occasion, and luck would have brought another event. A
   chain goes on past it as it would from luck's event, with the remark "Without that decree: …". The
   report's opening still lists it, and it's never "the last ripple".
-- A chain does end at such a decree, with no remark, if luck's event wouldn't have made the same
-  difference to the fact that the next link names, or that `why` gives for a shared entry. So what
-  needed the company to be out of the town hall goes on back if luck would have put it out too.
+- A chain does end at such a decree, with no remark, if what follows needed the decreed outcome. That
+  is, after luck's event, with the entries between left as they are, the fact that's named next wouldn't
+  have differed, or the next entry would have been impossible or gone as in the other version. So what
+  only needed the company out of the town hall goes on back if luck would have put it out too.
 - A lapsed decree cites the event since which its obstacle has differed, as a chain would.
 - The report's account of the town at the end of 1969 cites the latest entry about each thing, which
   isn't always the one that made it differ.

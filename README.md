@@ -124,8 +124,8 @@ Proved, for every seed and any decrees:
   that the two versions don't share, and that either went against luck or keeps two people apart in
   just one of them.
 - If such a decree only turned luck's event into another, where the other version has no entry, the
-  chain ends there just when the fact that it's explaining would have been otherwise after luck's
-  event. So it never ends there to explain that entry itself. At any other such decree, it ends.
+  chain ends there just when its next fact or its next entry needed the decreed outcome. So it never
+  ends there to explain that entry itself. At any other such decree, it ends.
 - Each link in a chain names a fact that the later event's rule lists, and that was true in only one
   version. It goes back to the last entry, in either version, that changed whether that fact was
   true. So does the citation for a lapsed decree.

@@ -30,6 +30,10 @@ pub data Chain { links: List<Link>, decree: Question }
 // These are positions among the outcomes of the question's rule.
 pub data Variation { decreed: Size, by_luck: Size }
 
+// What a chain is explaining as it comes back to a question: a fact that the question changed, and
+// the later difference that this led to, if any.
+pub data Sequel { fact: Fact, effect: Question? = none }
+
 pub fn Pair.differs_on(self, question: Question) -> Bool {
   @a.choice(question) != @b.choice(question)
 }
@@ -116,30 +120,81 @@ fn variation_in(version: History, other: History, question: Question) -> Variati
   Variation { decreed, by_luck }
 }
 
-// Whether a chain goes no further back than this question. `explaining` is the fact that led there.
-fn Pair.ends_chain(self, question: Question, explaining: Fact?) -> Bool {
-  claim result == @is_whole_reason(question, explaining)
+// Whether a chain goes no further back than this question.
+fn Pair.ends_chain(self, question: Question, sequel: Sequel?) -> Bool {
+  claim result == @is_whole_reason(question, sequel)
 
   variation = @variation(question) else return @is_parted_by_decree(question)
-  fact = explaining else return false
+  Sequel { fact, effect } = sequel else return false
   outcomes = rulebook.rule_for(question).outcomes
-  outcomes[variation.decreed].word_on(fact) != outcomes[variation.by_luck].word_on(fact)
+  by_luck = outcomes[variation.by_luck]
+  if outcomes[variation.decreed].word_on(fact) != by_luck.word_on(fact) { return true }
+
+  // Luck's event would have done as much for the fact, but perhaps not for what came of it.
+  later = effect else return false
+  if @a.is_decreed(question) {
+    is_undone(question, by_luck, later, @a, @b)
+  } else {
+    is_undone(question, by_luck, later, @b, @a)
+  }
 }
 
-// Whether a decree on this question is all there is to say of a fact that it changed or, if there's
-// no fact, of its own entry. One that only changed how something happened never explains its
-// happening. It only explains a fact on which its outcome and luck's disagree.
-pub spec fn Pair.is_whole_reason(self, question: Question, fact: Fact?) -> Bool {
+// Asks a later question again, supposing that one of a version's events had had another outcome.
+fn is_undone(
+  question: Question,
+  instead: Outcome,
+  later: Question,
+  version: History,
+  other: History,
+) -> Bool {
+  claim result == would_undo(question, instead, later, version, other)
+
+  past = version.chronicle.supposing(question, instead.effects)
+  occasion = Occasion { past, question: later }
+  rule = rulebook.rule_for(later)
+  (version.choice(later) != :nothing and not occasion.allows(rule, version.choice(later)))
+    or occasion.settle(rule, version.seed, version.decrees.get(later)) == other.choice(later)
+}
+
+// Whether a decree on this question is all there is to say of its sequel or, if there's none, of
+// its own entry. One that only changed how something happened never explains its happening. It only
+// explains a sequel that needed its outcome, and not luck's.
+pub spec fn Pair.is_whole_reason(self, question: Question, sequel: Sequel?) -> Bool {
   @has_telling_decree(question)
     and if rulebook.rule_for(question) returns rule {
       every variation: Variation {
         if @is_varied(question, variation) {
-          fact is some(changed)
-            and makes_true(rule, variation.decreed, changed)
-              != makes_true(rule, variation.by_luck, changed)
+          sequel is some(Sequel { fact, effect })
+            and (makes_true(rule, variation.decreed, fact)
+                != makes_true(rule, variation.by_luck, fact)
+              or (effect is some(later)
+                and rule.outcomes.get(variation.by_luck) is some(by_luck)
+                and if @a.obeys(question) {
+                  would_undo(question, by_luck, later, @a, @b)
+                } else {
+                  would_undo(question, by_luck, later, @b, @a)
+                }))
         }
       }
     }
+}
+
+// Whether, if a version's event had had the effects of another outcome, its later event would have
+// been impossible, or that question would have gone as it did in the other version.
+spec fn would_undo(
+  question: Question,
+  instead: Outcome,
+  later: Question,
+  version: History,
+  other: History,
+) -> Bool {
+  events = chronicle.supposing(version.chronicle.events, question, instead.effects)
+  here = choice_in(version.chronicle.events, later)
+  there = choice_in(other.chronicle.events, later)
+  if rulebook.rule_for(later) returns rule {
+    (here != :nothing and not meaning.is_possible(rule, here, events, later.turn()))
+      or meaning.is_verdict(there, rule, later, version.seed, version.decrees.get(later), events)
+  }
 }
 
 // Whether an outcome leaves a fact true or false. It's none if it has no word on the subject.
@@ -191,14 +246,15 @@ pub spec fn leads(links: [Link], from: Question, to: Question) -> Bool {
     and every at in 1..links.size { links[at].effect == links[at - 1].cause }
 }
 
-// Returns the fact that the walk was explaining once it had taken these links back.
-pub spec fn fact_after(links: [Link], explaining: Fact?) -> Fact? {
-  if links.is_empty() { explaining } else { links[links.size - 1].circumstance }
+// Returns what the walk was explaining once it had taken these links back.
+pub spec fn sequel_after(links: [Link], first: Sequel?) -> Sequel? {
+  link = links.last() else return first
+  Sequel { fact: link.circumstance, effect: link.effect }
 }
 
-// Follows a difference back to its decree. If it's only of interest for a fact that it changed,
-// pass that as `explaining`.
-pub fn Pair.trace(self, question: Question, explaining: Fact? = none) -> Chain {
+// Follows a difference back to its decree. If it's only of interest for what came of it, pass that
+// as `explaining`.
+pub fn Pair.trace(self, question: Question, explaining: Sequel? = none) -> Chain {
   proved require @differs_on(question)
 
   // Every difference has a chain.
@@ -212,19 +268,19 @@ pub fn Pair.trace(self, question: Question, explaining: Fact? = none) -> Chain {
   claim @differs_on(result.decree) and @has_telling_decree(result.decree)
 
   // That decree is the whole reason for what follows it, and the chain passes no other that is.
-  claim @is_whole_reason(result.decree, fact_after(result.links, explaining))
+  claim @is_whole_reason(result.decree, sequel_after(result.links, explaining))
   claim every at, link in result.links {
-    not @is_whole_reason(link.effect, fact_after(result.links[..at], explaining))
+    not @is_whole_reason(link.effect, sequel_after(result.links[..at], explaining))
   }
 
-  var links = List<Link>(), effect = question, fact = explaining
-  while not @ends_chain(effect, fact) {
+  var links = List<Link>(), effect = question, sequel = explaining
+  while not @ends_chain(effect, sequel) {
     // The walk is always at a difference, with fewer events before it than the last.
     invariant leads(links, question, effect) and @differs_on(effect)
-    invariant fact == fact_after(links, explaining)
+    invariant sequel == sequel_after(links, explaining)
     invariant every link in links { @is_sound(link) }
     invariant every at, link in links {
-      not @is_whole_reason(link.effect, fact_after(links[..at], explaining))
+      not @is_whole_reason(link.effect, sequel_after(links[..at], explaining))
     }
 
     decreases @events_before(effect.turn())
@@ -233,8 +289,8 @@ pub fn Pair.trace(self, question: Question, explaining: Fact? = none) -> Chain {
     cause = @origin(condition.fact, effect.turn())
     links.push(Link { effect, circumstance: condition.fact, cause })
     proof @fewer_events_before(cause, effect.turn())
+    sequel = Sequel { fact: condition.fact, effect }
     effect = cause
-    fact = condition.fact
   }
 
   Chain { links, decree: effect }

@@ -63,8 +63,10 @@ fn expect_all_explained(pair: Pair) {
     if chain.links.first() is some(link) {
       expect link.effect == question
       expect_sound(pair, link)
-      expect pair.trace(link.cause, explaining: link.circumstance)
-        == Chain { links: copy chain.links[1..], decree: chain.decree }
+      expect pair.trace(link.cause, explaining: Sequel {
+        fact: link.circumstance,
+        effect: question,
+      }) == Chain { links: copy chain.links[1..], decree: chain.decree }
     } else {
       expect chain.decree == question
     }

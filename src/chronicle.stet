@@ -137,6 +137,25 @@ pub fn Chronicle.until(self, turn: Turn) -> Chronicle {
   past
 }
 
+// Returns the chronicle as it would be if one event had had other effects, and the rest were the
+// same.
+pub fn Chronicle.supposing(self, question: Question, effects: List<Fact>) -> Chronicle {
+  claim result.events == supposing(@events, question, effects)
+
+  var supposed = Chronicle.new()
+  for at, event in @events {
+    invariant supposed.events == supposing(@events[..at], question, effects)
+
+    supposed.record(if event.question == question { Event { ..event, effects } } else { event })
+  }
+
+  supposed
+}
+
+pub spec fn supposing(events: [Event], question: Question, effects: List<Fact>) -> [Event] {
+  events.map(event => if event.question == question { Event { ..event, effects } } else { event })
+}
+
 pub fn Chronicle.event(self, question: Question) -> read Event? {
   @events.first_where(event => event.question == question)
 }

@@ -206,6 +206,17 @@ test "it still ends at a mayor's ticket for what turned on who held the town hal
     == "A and C differ here because of a decree, 1 step back. {election} | So in 1969, the town hall was held by reformers in C, but was held by the company's friends in A. C1969.2 Drago Barac pays for a union hall. [C only]"
 }
 
+test "it ends at a decreed trade for what needed that trade, though luck's was a trade too" {
+  var session = Session.new(8)
+  _ = session.answer("decree A1878.1 1")
+  _ = session.answer("decree B1939.1 1")
+  shop = "C1939.1 By decree: Richard Pascoe opens a shop on Main Street. [C only]"
+  expect session.says("why C1939.1 A")
+    .ends_with("{shop} Without that decree: Richard Pascoe takes up a farm in the valley.")
+  expect session.says("why C1941.1 A")
+    == "A and C differ here because of a decree, 1 step back. {shop} | So in 1941, Richard Pascoe was a shopkeeper in C, but was without a trade in A. C1941.1 Richard Pascoe boards up his shop. [C only]"
+}
+
 test "why says so when nothing differs" {
   var session = Session.new(8)
   expect session.says("why 1870.1") == "There's only one version so far. Decree something first."

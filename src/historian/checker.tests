@@ -7,8 +7,8 @@ import ../history { History }
 import ../luck
 import ../page { Page }
 import ../people { Person }
-import ../questions { Question, Turn }
-import ../rule { Condition, Outcome }
+import ../questions { Question, Turn, end_of_century }
+import ../rule { Condition, Occasion, Outcome }
 import ../rulebook
 import ../versions { Version }
 
@@ -159,16 +159,38 @@ fn Books.without_decree(self, question: Question) -> Outcome? {
   if @differ_by_decree(question) { book.by_the_dice(question) } else { none }
 }
 
-// Whether a decree here is the whole reason for this entry, or else for a fact that it changed.
-fn Books.is_whole_reason(self, question: Question, fact: Fact?) -> Bool {
+// Whether a decree here is the whole reason for this entry, or else for a fact that it changed and
+// any later difference that came of that.
+fn Books.is_whole_reason(
+  self,
+  question: Question,
+  fact: Fact? = none,
+  later: Question? = none,
+) -> Bool {
   anyway = @without_decree(question) else return @differ_by_decree(question)
   changed = fact else return false
 
-  // It is if the versions would have agreed on that fact after what the dice gave.
+  // It is if what the dice gave would have left the versions agreeing, or ruled out the later
+  // event.
   (book, other) = if @a.events.has(question) { (@a, @b) } else { (@b, @a) }
-  state = anyway.effects.last_where(effect => effect.blank() == changed.blank())
-    else book.history.chronicle.state(changed, question.turn())
-  (state == changed) == other.history.chronicle.holds(changed, question.turn())
+  var past = book.history.chronicle.until(question.turn())
+  past.record(Event { ..book.events[question], effects: anyway.effects })
+  if past.holds(changed, end_of_century)
+      == other.history.chronicle.holds(changed, question.turn()) {
+    return true
+  }
+
+  effect = later else return false
+  for event in book.history.chronicle.events {
+    if event.question.turn() > question.turn() { past.record(event) }
+  }
+
+  rule = rulebook.rule_for(effect)
+  occasion = Occasion { past, question: effect }
+  (book.history.choice(effect) is :outcome(at)
+      and not occasion.meets_all(rule.needs + rule.outcomes[at].needs))
+    or occasion.settle(rule, book.history.seed, book.history.decrees.get(effect))
+      == other.history.choice(effect)
 }
 
 // Returns the question at which a person's two lives stop being the same.
@@ -320,7 +342,7 @@ pub fn Reader.chain(edit self, books: Books, contrasted: [Fact] = []) -> List<Qu
     // It starts at a decree that's the whole reason for what comes next, and passes no other.
     if not @skips("|") {
       if contrasted.is_empty() {
-        expect books.is_whole_reason(cause, none) == is_first
+        expect books.is_whole_reason(cause) == is_first
       } else {
         expect contrasted.any(fact => books.is_whole_reason(cause, fact) == is_first)
       }
@@ -334,7 +356,7 @@ pub fn Reader.chain(edit self, books: Books, contrasted: [Fact] = []) -> List<Qu
       fact => books.is_cause(cause, fact, effect.turn())
         and told == "So in {effect.year}, {books.contrast(fact, effect.turn())}."
     )
-    expect facts.any(fact => books.is_whole_reason(cause, fact) == is_first)
+    expect facts.any(fact => books.is_whole_reason(cause, fact, effect) == is_first)
   }
 }
 

@@ -1,5 +1,5 @@
 // Puts differences and their chains of causes into words.
-import ../causes { Chain, Link, Pair }
+import ../causes { Chain, Link, Pair, Sequel }
 import ../facts { Fact }
 import ../page { Page }
 import ../questions { Question, Turn }
@@ -100,7 +100,9 @@ pub fn Study.write_why(self, edit page: Page, question: Question) {
     "It goes the same way in {@a.name} and {@b.name}, although {@contrast(fact, question.turn())}. This is how that came about:"
   )
   page.gap()
-  @write_chain(edit page, pair.trace(pair.origin(fact, question.turn()), explaining: fact))
+  @write_chain(edit page, pair.trace(pair.origin(fact, question.turn()), explaining: Sequel {
+    fact,
+  }))
 }
 
 // Explains the most prominent difference that mentions the words, and cites the next few.
