@@ -227,6 +227,24 @@ test "why says so when nothing differs" {
   expect session.says("why B1878.1 B") == "It takes two different versions to compare."
 }
 
+test "someone who's spared in one version isn't said to be spared where he was already dead" {
+  var session = Session.new(8)
+  _ = session.answer("decree A1878.1 1")
+  _ = session.answer("decree B1925.1 1")
+  told = session.says("why C1925.1 A")
+  expect told.starts_with(
+    "C1925.1 By decree: John Rodda comes close to death, and lives. The occasion never came in A: John Rodda was living in town in C, but was dead in A. This is how that came about: A1878.1"
+  )
+  expect told.ends_with("A1878.4 John Rodda dies in the cave-in, aged 30. [A only]")
+  expect session.says("why C1925.1 B").starts_with("B and C differ here because you said so.")
+
+  // A miner at a working mine could have been laid off, and wasn't.
+  _ = session.answer("decree B1878.8 2")
+  expect session.says("why D1878.8 A").starts_with(
+    "D1878.8 By decree: Edgar Opie hangs on to his living for another year. It goes the same way in A and D, although the mine was closed in D, but was booming in A."
+  )
+}
+
 test "why sets an event against the last comparison, or else against its version's parent" {
   var session = Session.new(8)
   _ = session.answer("decree A1878.1 1")
@@ -848,6 +866,14 @@ test "never meeting lapses if the two couldn't have met in its year" {
   expect session.says("find Zora Vukovich")
     .ends_with("C1966.1 By decree: Zora Vukovich leaves for Butte.")
   expect session.says("why B1967.2").contains("It goes the same way in B and C, although")
+}
+
+test "two who have met in the other version aren't said to never meet there too" {
+  var session = Session.new(8)
+  _ = session.answer("decree A1952.4 1")
+  _ = session.answer("decree B1953.4 2")
+  expect session.says("why C1953.4 A")
+    == "C1953.4 By decree: {strangers} The occasion never came in A: Slava Juric and Heikki Kangas had never met in C, but had met in A. This is how that came about: A1952.4 {fence} C1952.4 By decree: {miss}"
 }
 
 test "it lapses altogether, so they may meet later" {
