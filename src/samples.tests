@@ -84,8 +84,18 @@ pub fn shelf_of_offices(seed: u64, whim: Whim) -> Shelf {
 }
 
 // Returns versions A to D, where the mine fails in B. C changes one of B's events that A lacks into
-// another event, and D does that to one of A's that B lacks. It picks a kind of question first.
+// another event, and D does that to one of A's that B lacks.
 pub fn shelf_of_variations(seed: u64, whim: Whim) -> Shelf {
+  shelf_of_second_thoughts(seed, whim, is_prevented: false)
+}
+
+// The same, but in C and D nothing happens instead, or the two never meet.
+pub fn shelf_of_preventions(seed: u64, whim: Whim) -> Shelf {
+  shelf_of_second_thoughts(seed, whim, is_prevented: true)
+}
+
+// It picks a kind of question first, so that the rare kinds are tried too.
+fn shelf_of_second_thoughts(seed: u64, whim: Whim, is_prevented: Bool) -> Shelf {
   var shelf = Shelf.new(seed)
   _ = shelf.branch(0, Question { year: 1878, matter: :assay }, :outcome(0))
   for parent in [1, 0] {
@@ -96,7 +106,7 @@ pub fn shelf_of_variations(seed: u64, whim: Whim) -> Shelf {
       .flat_map(
         event => history.alternatives(event.question).map(choice => (event.question, choice))
       )
-      .filter(((question, choice)) => choice != :nothing and question.matter is not :meeting(_, _))
+      .filter(((question, choice)) => is_prevented == (choice == :nothing or question.matter is :meeting(_, _)))
     kinds = decrees.group_by(((question, _)) => question.turn().stage).values()
     of_kind = kinds[Int(whim.choice) % kinds.size]
     (question, choice) = of_kind[Int(whim.event) % of_kind.size]

@@ -1,8 +1,9 @@
+import ../rulebook
 import ../samples {
   Fancy, Whim, eventful_shelf, shelf_of, shelf_of_fancies, shelf_of_near_misses,
-  shelf_of_variations,
+  shelf_of_preventions, shelf_of_variations,
 }
-import ./checker { Book, Books, Reader }
+import ./checker { Book, Books, Reader, meets }
 
 fn expect_true_differences(study: Study, books: Books, years: Years) {
   var page = Page.new()
@@ -36,13 +37,22 @@ fn check_why(edit reader: Reader, books: Books, question: Question, is_parting: 
     if book.entries.has(question) { reader.entry(book, question) }
   }
 
-  changed = books.changed_facts(question)
-  if changed.is_empty() {
+  // Nothing goes the same way in a version that had no occasion for it.
+  needs = rulebook.rule_for(question).needs
+  lacking = [books.a, books.b].first_where(
+    book => needs.any(need => not meets(book.history, need, question))
+  )
+  var changed = books.changed_facts(question)
+  if lacking is some(book) {
+    reader.reads("The occasion never came in {book.name}:")
+    changed.retain(fact => needs.any(need => need.fact == fact))
+  } else if changed.is_empty() {
     reader.reads("It goes the same way in {both}. Nothing that bore on it was different.")
     return
+  } else {
+    reader.reads("It goes the same way in {both}, although")
   }
 
-  reader.reads("It goes the same way in {both}, although")
   told = reader.prose()
   contrasted = changed.filter(
     fact => told == "{books.contrast(fact, question.turn())}. This is how that came about:"
@@ -109,6 +119,20 @@ test "so it does when a decree only changes how something happens, and of all th
         expect_true_why(study, books, question, partings.has(question))
       }
     }
+  }
+}
+
+test "so it does when a decree prevents what only one version had, either way round" (
+  seed: u64,
+  whim: Whim,
+) {
+  set_time_limit(240s)
+  shelf = shelf_of_preventions(seed, whim)
+  for (a, b, prevented) in [(0, 2, 2), (3, 1, 3)] {
+    study = Study { a: shelf.versions[a], b: shelf.versions[b] }
+    books = Books { a: Book.new(study.a), b: Book.new(study.b) }
+    decree = shelf.versions[prevented].origin?.question else panic("it's a branch")
+    expect_true_why(study, books, decree, books.partings().has(decree))
   }
 }
 
