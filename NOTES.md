@@ -29,6 +29,7 @@ None.
 17. If I never decree that, I get the same answers as if it weren't on offer, apart from the offer.
 18. A decree that only changed how something happened is never the whole reason given for its
     happening.
+19. The historian never says that something went the same way in a version where it couldn't have.
 
 ## Other rules that a reader would notice
 - A person is the same person in two versions if they have the same parents and year of birth, or
@@ -80,6 +81,8 @@ None.
   is, after luck's event, with the entries between left as they are, the fact that's named next wouldn't
   have differed, or the next entry would have been impossible or gone as in the other version. So what
   only needed the company out of the town hall goes on back if luck would have put it out too.
+- If a decree of nothing happening, or of never meeting, would have been impossible in the other
+  version, `why` says that "the occasion never came" there, and traces the first thing that it lacked.
 - A lapsed decree cites the event since which its obstacle has differed, as a chain would.
 - The report's account of the town at the end of 1969 cites the latest entry about each thing, which
   isn't always the one that made it differ.

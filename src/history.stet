@@ -177,6 +177,11 @@ pub fn History.occasion(self, question: Question) -> Occasion {
   Occasion { past: @chronicle, question }
 }
 
+// Whether this version had all that the question needs in order to arise.
+pub fn History.has_occasion(self, question: Question) -> Bool {
+  @occasion(question).meets_all(rulebook.rule_for(question).needs)
+}
+
 // Whether there's a decree about this question, and it was possible when its time came.
 pub fn History.is_decreed(self, question: Question) -> Bool {
   claim result == @obeys(question)

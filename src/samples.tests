@@ -106,7 +106,10 @@ fn shelf_of_second_thoughts(seed: u64, whim: Whim, is_prevented: Bool) -> Shelf 
       .flat_map(
         event => history.alternatives(event.question).map(choice => (event.question, choice))
       )
-      .filter(((question, choice)) => is_prevented == (choice == :nothing or question.matter is :meeting(_, _)))
+      .filter(
+        ((question, choice)) => is_prevented
+          == (choice == :nothing or question.matter is :meeting(_, _))
+      )
     kinds = decrees.group_by(((question, _)) => question.turn().stage).values()
     of_kind = kinds[Int(whim.choice) % kinds.size]
     (question, choice) = of_kind[Int(whim.event) % of_kind.size]

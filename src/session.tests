@@ -865,7 +865,8 @@ test "never meeting lapses if the two couldn't have met in its year" {
   )
   expect session.says("find Zora Vukovich")
     .ends_with("C1966.1 By decree: Zora Vukovich leaves for Butte.")
-  expect session.says("why B1967.2").contains("It goes the same way in B and C, although")
+  expect session.says("why B1967.2")
+    .contains("The occasion never came in C: Zora Vukovich had left town in C, but")
 }
 
 test "two who have met in the other version aren't said to never meet there too" {

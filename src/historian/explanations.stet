@@ -96,9 +96,15 @@ pub fn Study.write_why(self, edit page: Page, question: Question) {
     return
   }
 
-  page.paragraph(
-    "It goes the same way in {@a.name} and {@b.name}, although {@contrast(fact, question.turn())}. This is how that came about:"
-  )
+  // A decree that nothing happens is no difference, even if the other version had no such occasion.
+  lead = if [@a, @b].first_where(version => not version.history.has_occasion(question))
+      is some(lacking) {
+    "The occasion never came in {lacking.name}:"
+  } else {
+    "It goes the same way in {@a.name} and {@b.name}, although"
+  }
+
+  page.paragraph("{lead} {@contrast(fact, question.turn())}. This is how that came about:")
   page.gap()
   @write_chain(edit page, pair.trace(pair.origin(fact, question.turn()), explaining: Sequel {
     fact,
