@@ -478,6 +478,21 @@ test "a lapsed decree cites the event since which its obstacle has differed" {
   expect session.says("read 1940").contains("C1940.11 Annie Pascoe meets Niilo Maki")
 }
 
+test "an heir who's decreed to get nothing isn't passed over in a living mother's will" {
+  var session = Session.new(3)
+  nothing = "Emma Trevena inherits nothing this year."
+  expect session.says("decree A1928.11").contains("You could decree instead: 1 {nothing}")
+  expect session.says("decree A1928.11 1")
+    .contains("B1930.1 Emma Trevena inherits the fortune of Ada Opie.")
+  expect not session.says("decree B1928.3 2").contains("lapses")
+  expect session.says("read 1928")
+    .contains("C1928.10 By decree: {nothing} C1928.11 Ada Opie is elected mayor")
+
+  _ = session.answer("decree A1928.3 2")
+  expect session.says("why C1928.10 D")
+    == "C1928.10 By decree: {nothing} It goes the same way in D and C. Nothing that bore on it was different."
+}
+
 test "two versions that came out the same are said to be" {
   var session = Session.new(8)
   _ = session.answer("decree A1870.1 1")
