@@ -180,6 +180,49 @@ test "nor does a possibility that's decreed make anything impossible happen" (
   expect_plausible_town(shelf.versions[2].history)
 }
 
+// Returns what the words for nothing happening take for granted, each with whether it's so.
+fn premises(question: Question, chronicle: Chronicle) -> List<(Str, Bool)> {
+  turn = question.turn()
+  is_mine_open = not chronicle.holds(:mine(:closed), turn)
+  parents: List<Person> = match question.matter {
+    :uprooting(child) | :inheritance(child) | :schooling(child) => [child.mother, child.father]
+    else => []
+  }
+
+  [
+    ("the will", parents.any(parent => chronicle.holds(:presence(parent, :dead), turn))),
+    ("with neighbors", not parents.any(parent => chronicle.holds(:presence(parent, :here), turn))),
+    ("The wind turns", chronicle.holds(:struck(:fire, question.year, true), turn)),
+    ("in the mine", is_mine_open),
+    ("the men go down", is_mine_open),
+    ("cutting wages", is_mine_open),
+    ("looks for work", chronicle.holds(:trade(turn.first, :idle), turn)),
+    ("hangs on to", not chronicle.holds(:trade(turn.first, :idle), turn)),
+    ("stands for mayor", not chronicle.holds(:post(:mayor, turn.first), turn)),
+    ("post of teacher", chronicle.holds(:stands(:school, true), turn)),
+    ("post of doctor", chronicle.holds(:stands(:hospital, true), turn)),
+  ]
+}
+
+test "wherever nothing can be decreed to happen, the words for it take nothing false for granted" (
+  seed: u64,
+  whim: Whim,
+) {
+  set_time_limit(120s)
+  history = altered(History.new(seed), whim)
+  for year in 1870 + Int(whim.choice) % 9..=1969 by 9 {
+    for question in agenda.for_year(history.chronicle, seed, year) {
+      rule = rule_for(question)
+      if not history.occasion(question).allows(rule, :nothing) { continue }
+
+      told = rule.otherwise else panic("nothing happening has words wherever it's allowed")
+      for (words, is_so) in premises(question, history.chronicle) {
+        expect is_so or not told.contains(words)
+      }
+    }
+  }
+}
+
 // A child leaving the town, by any kind of event, and where the parents were by then.
 data Removal { event: Event, child: Child, mother: Presence, father: Presence }
 
