@@ -41,7 +41,8 @@ None.
 - Once neither parent is in town, a child goes to one who's living elsewhere. The mother has first
   claim, however long ago she left, though a decree may give the child to the father.
 - A decree covers one event in one year, unless it's that two people never meet. A couple who miss
-  each other may meet the next year, and someone spared from death may die the next.
+  each other may meet the next year, someone spared from death may die the next, and someone who
+  "inherits nothing this year" may inherit later. That decree stands even with no fortune to inherit.
 - While a decree that two people never meet stands, their later meetings are impossible. So those
   aren't possibilities, and any later decree about their meeting lapses, even a miss or another
   "never meet". The meeting of its own year is still a possibility, which replaces it.

@@ -143,8 +143,8 @@ Proved, for every seed and any decrees:
   - A teacher or a doctor is appointed with no school or hospital, or no vacancy.
   - A closed mine fails, caves in, cuts wages, hires or sees a strike.
 
-  This doesn't cover a decree that nothing happens, such as "stands for mayor, and loses". It isn't
-  proved that such an entry makes sense, and one can be "passed over in the will" of a living parent.
+  This doesn't cover a decree that nothing happens, such as "stands for mayor, and loses". That such an
+  entry makes sense is only tested.
 - After a report, `differences` and `why` with words use that report's two versions, in its order,
   until there's another report.
 - Only `decree` and `switch` change which version you're reading.

@@ -160,7 +160,7 @@ pub fn inheritance(child: Child, year: Year) -> Rule {
   Rule {
     needs: [here(heir), born(child), unless(:means(heir, :rich))],
     outcomes: [inherits(heir, child.father), inherits(heir, child.mother)],
-    otherwise: "{heir} is passed over in the will.",
+    otherwise: "{heir} inherits nothing this year.",
   }
 }
 
