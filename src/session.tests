@@ -436,6 +436,20 @@ test "parents who are still courting aren't said to be apart" {
   )
 }
 
+test "a mother's death isn't told as a childless year" {
+  var session = Session.new(8)
+  _ = session.answer("decree A1879.3 1")
+  lead = "Never born: Ersilia Costa and Marcos Ochoa"
+  parted = "In C: {lead} meet, but are not together in 1879."
+  expect session.says("decree A1877?29").contains(parted)
+
+  told = session.says("person Dolores Ochoa 1879")
+  expect told.contains("In B: {lead} marry, but have no child in 1879. This parts from A in 1879:")
+  expect told.ends_with(
+    "{parted} This parts from A in 1879: C1877.1 By decree: Ersilia Costa dies of an illness, aged 35. [C only] | So in 1879, Ersilia Costa was dead in C, but was living in town in A. A1879.3 Dolores Ochoa is born to Ersilia Costa and Marcos Ochoa. [A only]"
+  )
+}
+
 test "namesakes are told apart by their years of birth" {
   var session = Session.new(8)
   _ = session.answer("decree A1878.1 1")
