@@ -2,14 +2,18 @@ import ../facts { Post }
 import ../history { History }
 import ../people { Child }
 import ../questions { Matter, start_of }
+import ../rule { Choice }
 import ../samples {
-  Fancy, Whim, altered, eventful_shelf, shelf_of, shelf_of_fancies, shelf_of_near_misses,
+  Fancy, Whim, altered, eventful_shelf, meetings, shelf_of, shelf_of_fancies, shelf_of_near_misses,
   shelf_of_offices,
 }
 import ../versions { Version }
 import ./checker { Book, Books, Reader }
 import ./comparison
 import ./obituaries
+
+// This is the one way of dying that's always possible.
+const illness: Choice = :outcome(4)
 
 // Checks that every version is told of once, and truly.
 fn expect_true_lives(shelf: Shelf, books: [Book], person: Person) {
@@ -146,6 +150,35 @@ test "the reason that a couple have no child is true in any year" (seed: u64, wh
       if book.events.has(birth) { continue }
 
       expect absence(birth, book.history.chronicle) == obituaries.reason_for_absence(book, birth)
+    }
+  }
+}
+
+test "a couple aren't together once either or both have died, whether courting or married" (
+  seed: u64,
+  pick: u8,
+  delay: u8,
+) {
+  set_time_limit(240s)
+  original = History.new(seed)
+  meeting = meetings(original)[Int(pick) * 37 % meetings(original).size]
+  :meeting(mother, father) = meeting.matter else panic("it's a meeting")
+  year = Year.of(meeting.year + 1 + Int(delay) % 4) else return
+  choices: List<List<Person>> = [[mother], [father], [mother, father]]
+  for dying in choices {
+    var history = copy original
+    for person in dying {
+      history = history.branch(Question { year, matter: :death(person) }, illness)
+    }
+
+    // Someone who has left town can't be made to die.
+    if dying.all(person => history.chronicle.holds(:presence(person, :gone), start_of(year))) {
+      continue
+    }
+
+    for due in year..=min(year + 2, last_year) {
+      expect absence(Question { year: due, matter: :birth(mother, father) }, history.chronicle)
+        == "Never born: {mother} and {father} meet, but are not together in {due}."
     }
   }
 }

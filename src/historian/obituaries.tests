@@ -82,9 +82,9 @@ pub fn reason_for_absence(book: Book, entrance: Question) -> Text {
       words = "marry, but have no child in {entrance.year}"
     } else if question.matter == :wedding(mother, father)
         or (question.matter == :parting(mother, father) and not is_following(event))
-        or (question.matter == :parting(father, mother)
-          and not is_following(event)
-          and not event.text.contains("buries")) {
+        or (question.matter == :parting(father, mother) and not is_following(event))
+        or (words != "never meet"
+          and (question.matter == :death(mother) or question.matter == :death(father))) {
       // It takes an event that parts them.
       words = "meet, but are not together in {entrance.year}"
     }
