@@ -88,8 +88,9 @@ None.
 - The report's account of the town at the end of 1969 cites the latest entry about each thing, which
   isn't always the one that made it differ.
 - A child who is never born is said to have parents who "have not married by the start of" that year
-  if they were still courting, and who "are not together" if something had parted them. Of a couple
-  who left town together, it goes by how they stood when they left.
+  if they were still courting, and who "are not together" if something had parted them, or if
+  either had died before the birth was due. Of a couple who left town together, it goes by how they
+  stood when they left.
 - `person` tells versions together if the life is the same in them, or is missing for the same reason.
 - Losing an office while in town is an event in the holder's life. For a mayor, that's the election
   of the next one, which a summary gives as "voted out in 1964" each time. Losing to someone else,

@@ -82,9 +82,14 @@ fn milestone(person: Person, fact: Fact, year: Year) -> Text? {
 // Says why someone isn't in a version. `entrance` is how they appear in another.
 pub fn absence(entrance: Question, chronicle: Chronicle) -> Text {
   :birth(mother, father) = entrance.matter else return "Never comes to the town."
-  if chronicle.holds(:bond(mother, :married(father)), entrance.turn()) {
+
+  // The dead keep the bonds that they died with.
+  are_living =
+    not [mother, father].any(parent => chronicle.holds(:presence(parent, :dead), entrance.turn()))
+  if are_living and chronicle.holds(:bond(mother, :married(father)), entrance.turn()) {
     "Never born: {mother} and {father} marry, but have no child in {entrance.year}."
-  } else if chronicle.holds(:bond(mother, :courting(father)), entrance.turn())
+  } else if are_living
+      and chronicle.holds(:bond(mother, :courting(father)), entrance.turn())
       and chronicle.holds(:bond(father, :courting(mother)), entrance.turn()) {
     "Never born: {mother} and {father} meet, but have not married by the start of {entrance.year}."
   } else if chronicle.holds(:met(mother, father, true), entrance.turn()) {
