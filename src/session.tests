@@ -458,6 +458,19 @@ test "namesakes are told apart by their years of birth" {
   expect session.says("person Dolores Ochoa 1945").starts_with("Dolores Ochoa, born 1945")
 }
 
+test "so are namesakes whom a link sets against each other, but only there" {
+  var session = Session.new(1339)
+  chain = """
+    A1956.1   Otto Koski is elected mayor as a reformer.
+    B1956.1   By decree: Otto Koski stands for mayor, and loses by eleven votes.
+       |      So in 1958, the town had Otto Koski (born 1889) as mayor in B, but had
+              Otto Koski (born 1918) as mayor in A.
+    B1958.3   With Otto Koski gone, the town has no mayor. [B only]
+    """
+  expect session.answer("decree A1956.1 1").contains(chain)
+  expect session.answer("why B1958.3").contains(chain)
+}
+
 test "a decree is answered with the historian's report" {
   var session = Session.new(8)
   report = session.answer("decree A1878.1 1")
