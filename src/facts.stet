@@ -163,4 +163,7 @@ pub fn Fact.clause(self) -> Clause {
   }
 }
 
+// Returns two facts about one subject in words, to be set against each other.
+pub fn contrast(first: Fact, second: Fact) -> (Clause, Clause) { (first.clause(), second.clause()) }
+
 fn say(subject: Str, predicate: Str) -> Clause { Clause { subject, predicate } }

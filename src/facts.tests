@@ -50,3 +50,33 @@ test told {
   :mark(bob, :schooled, true)  => "Bob had been to school"
   :mark(bob, :schooled, false) => "Bob had no schooling"
 }
+
+// Returns every fact that sets someone in an office, or beside Ann, and those that set nobody
+// there.
+fn facts_about(people: [Person]) -> List<Fact> {
+  var facts: List<Fact> = [:bond(ann, :single)]
+  for post in Post.all { facts.push(:post(post, none)) }
+  for person in people {
+    facts.extend([:bond(ann, :courting(person)), :bond(ann, :married(person))])
+    for post in Post.all { facts.push(:post(post, person)) }
+  }
+
+  facts
+}
+
+test "a contrast's two halves never read the same, even of namesakes who were born in one year" (
+  one: Person,
+  other: Person,
+) {
+  twin = Person { ..one, tag: one.tag ^ 2 }
+  namesake = Person { ..twin, born: other.born }
+  facts = facts_about([one, each(other, namesake, twin)])
+  for first in facts {
+    for second in facts {
+      if first == second or first.blank() != second.blank() { continue }
+
+      (in_first, in_second) = contrast(first, second)
+      expect in_first.subject == in_second.subject and in_first.predicate != in_second.predicate
+    }
+  }
+}

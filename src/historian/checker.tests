@@ -220,8 +220,11 @@ pub fn Books.changed_facts(self, question: Question) -> List<Fact> {
 }
 
 pub fn Books.contrast(self, subject: Fact, turn: Turn) -> Text {
-  in_a = @a.history.chronicle.state(subject, turn).clause()
-  in_b = @b.history.chronicle.state(subject, turn).clause()
+  (in_b, in_a) = facts.contrast(
+    @b.history.chronicle.state(subject, turn),
+    @a.history.chronicle.state(subject, turn),
+  )
+  expect in_a.predicate != in_b.predicate or not @disagree(subject, turn)
   "{in_b.subject} {in_b.predicate} in {@b.name}, but {in_a.predicate} in {@a.name}"
 }
 

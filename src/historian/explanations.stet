@@ -18,8 +18,10 @@ pub fn Study.cite(self, question: Question) -> Text { @b.citation(question) else
 
 // Says what was true of a fact's subject in each version.
 pub fn Study.contrast(self, subject: Fact, turn: Turn) -> Text {
-  in_a = @a.history.chronicle.state(subject, turn).clause()
-  in_b = @b.history.chronicle.state(subject, turn).clause()
+  (in_b, in_a) = facts.contrast(
+    @b.history.chronicle.state(subject, turn),
+    @a.history.chronicle.state(subject, turn),
+  )
   "{in_b} in {@b.name}, but {in_a.predicate} in {@a.name}"
 }
 
