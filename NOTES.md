@@ -85,6 +85,9 @@ None.
 - If a decree of nothing happening, or of never meeting, would have been impossible in the other
   version, `why` says that "the occasion never came" there, and traces the first thing that it lacked.
 - A lapsed decree cites the event since which its obstacle has differed, as a chain would.
+- Where a contrast sets two people of one name against each other, in an office or as spouses or
+  sweethearts, each has a year, as in "Otto Koski (born 1889)". If those match too, the second is
+  "another Otto Koski (born 1889)". Elsewhere names are bare.
 - The report's account of the town at the end of 1969 cites the latest entry about each thing, which
   isn't always the one that made it differ.
 - A child who is never born is said to have parents who "have not married by the start of" that year

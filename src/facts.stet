@@ -163,7 +163,31 @@ pub fn Fact.clause(self) -> Clause {
   }
 }
 
-// Returns two facts about one subject in words, to be set against each other.
-pub fn contrast(first: Fact, second: Fact) -> (Clause, Clause) { (first.clause(), second.clause()) }
+// Returns two facts about one subject in words, to be set against each other. If they name two
+// people of one name, it tells those apart.
+pub fn contrast(first: Fact, second: Fact) -> (Clause, Clause) {
+  if first.object() is some(one)
+      and second.object() is some(other)
+      and one != other
+      and "{one}" == "{other}" {
+    lead = if one.born == other.born { "another " } else { "" }
+    return (first.clause().with_year_of(one), second.clause().with_year_of(other, lead))
+  }
+
+  (first.clause(), second.clause())
+}
+
+// Returns the person whom this fact's predicate names, if any.
+fn Fact.object(self) -> Person? {
+  match self {
+    :post(_, holder) => holder
+    :bond(_, :courting(partner) | :married(partner)) => partner
+    else => none
+  }
+}
+
+fn Clause.with_year_of(self, person: Person, lead: Str = "") -> Clause {
+  say(@subject, @predicate.replace("{person}", "{lead}{person} (born {person.born})"))
+}
 
 fn say(subject: Str, predicate: Str) -> Clause { Clause { subject, predicate } }

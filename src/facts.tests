@@ -51,6 +51,32 @@ test told {
   :mark(bob, :schooled, false) => "Bob had no schooling"
 }
 
+const young_bob = Person { ..bob, born: 1852, tag: 3 }
+const other_bob = Person { ..bob, tag: 5 }
+
+fn contrasted(first: Fact, second: Fact) -> Text {
+  (in_first, in_second) = contrast(first, second)
+  "{in_first}, but {in_second.predicate}".replace("{ann}", "Ann").replace("{bob}", "Bob")
+}
+
+test "two people of one name are given their years, and one is another if those match" {
+  expect contrasted(:post(:doctor, bob), :post(:doctor, young_bob))
+    == "the town had Bob (born 1850) as doctor, but had Bob (born 1852) as doctor"
+  expect contrasted(:post(:teacher, bob), :post(:teacher, other_bob))
+    == "the town had Bob (born 1850) as teacher, but had another Bob (born 1850) as teacher"
+  expect contrasted(:bond(ann, :courting(young_bob)), :bond(ann, :married(bob)))
+    == "Ann was courting Bob (born 1852), but was married to Bob (born 1850)"
+}
+
+test "other names stay bare" {
+  expect contrasted(:bond(ann, :courting(bob)), :bond(ann, :married(bob)))
+    == "Ann was courting Bob, but was married to Bob"
+  expect contrasted(:post(:mayor, bob), :post(:mayor, ann))
+    == "the town had Bob as mayor, but had Ann as mayor"
+  expect contrasted(:post(:mayor, bob), :post(:mayor, none))
+    == "the town had Bob as mayor, but had no mayor"
+}
+
 // Returns every fact that sets someone in an office, or beside Ann, and those that set nobody
 // there.
 fn facts_about(people: [Person]) -> List<Fact> {
