@@ -14,7 +14,8 @@ None.
 7. When I follow up a report with `differences`, or with `why` and some words, the answer is about
    that report's two versions.
 8. Asking for a comparison or its differences never changes which version I'm reading.
-9. What the historian says is true of every version that it names.
+9. What the historian says is true of every version that it names, apart from README.md's two limits
+   about odds.
 10. The report's count of those who lived differently is exactly the people in both versions whose
     lives `person` tells apart.
 11. If someone holds an office for longer in one version than in another, `person` never tells the
@@ -43,6 +44,10 @@ None.
 - A decree covers one event in one year, unless it's that two people never meet. A couple who miss
   each other may meet the next year, someone spared from death may die the next, and someone who
   "inherits nothing this year" may inherit later. That decree stands even with no fortune to inherit.
+- Nor does a decree cover the year's other occasions. Someone who's decreed to stay may leave with a
+  spouse that year, and after "the men go down as usual" another miner may lead them out.
+- Kin who share a father's or a mother's surname never court, but a woman may marry her father's
+  half-brother. In each town, a homeland sends only women or only men.
 - While a decree that two people never meet stands, their later meetings are impossible. So those
   aren't possibilities, and any later decree about their meeting lapses, even a miss or another
   "never meet". The meeting of its own year is still a possibility, which replaces it.
@@ -89,7 +94,8 @@ None.
   sweethearts, each has a year, as in "Otto Koski (born 1889)". If those match too, the second is
   "another Otto Koski (born 1889)". Elsewhere names are bare.
 - The report's account of the town at the end of 1969 cites the latest entry about each thing, which
-  isn't always the one that made it differ.
+  isn't always the one that made it differ. "Why A ends without…" traces that same entry.
+- A life's summary gives each milestone once, so someone who grew rich again may seem to end poor.
 - A child who is never born is said to have parents who "have not married by the start of" that year
   if they were still courting, and who "are not together" if something had parted them, or if
   either had died before the birth was due. Of a couple who left town together, it goes by how they

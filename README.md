@@ -82,6 +82,13 @@ that no luck could have. After `decree A1968?73`, it's a decree like any other.
 Once an election is won, those who would have stood later have no possibility. You can first decree
 that the winner loses: after `decree A1964.1 1`, `whatif 1964 elected` has Salvador Ochoa too.
 
+## Limits
+The historian weighs odds a fact and an outcome at a time, so two rare answers can mislead:
+- A link can name a fact that worked against its event. A traveler may be said to come because the
+  mine was closed and not running thin, when it was the new railroad that drew her.
+- "Against longer odds" can list an event that was likelier, because an outcome that's tried before it
+  had become less likely.
+
 ## How it works
 Everything that may happen is a *question*, such as whether these two marry in 1877
 (src/questions.stet). Its luck comes from the seed and the question alone. Its *rule* is data that
@@ -156,13 +163,16 @@ Only tested:
   printed report, `why` and `person` for generated decrees, and `differences`, `why` with words and
   `read` for fixed ones. It checks each count, citation, life and link against the chronicles, and that
   the lives shown are the weightiest. Which other examples are the most telling is only checked by
-  quotations from a seed or two. REVIEWS.md has some wrong statements that the checker misses.
+  quotations from a seed or two. It misses the two limits above.
+- That `why` never says that an entry goes the same way in a version that had no occasion for it,
+  that parents are "not together" once either has died, and that a contrast tells namesakes apart.
 - That `whatif` prints the right possibilities in the right order, with the right names and chances.
   A year's list is set against a plain run of the century, and the printed answer against the list.
 - That the report's count of those who lived differently is exactly the people in both versions whom
   `person` tells apart.
-- That the fact at each link is one that the event needed or that moved its odds the right way, and
-  not just one that its rule lists. Likewise, that the fact given for a lapsed decree is one it lacked.
+- That the fact at each link is one that the event needed or that, taken by itself, moved its odds the
+  right way, and not just one that its rule lists. Likewise, that the fact given for a lapsed decree is
+  one it lacked.
 - That a person's life has every event that changed them while they were in town.
 - That a child goes to its mother if she's living, unless a decree says otherwise.
 - That an event's words match the facts that it sets, and that facts about the same thing replace
