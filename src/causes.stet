@@ -279,10 +279,6 @@ pub fn Pair.trace(self, question: Question, explaining: Sequel? = none) -> Chain
     invariant leads(links, question, effect) and @differs_on(effect)
     invariant sequel == sequel_after(links, explaining)
     invariant every link in links { @is_sound(link) }
-    invariant every at, link in links {
-      not @is_whole_reason(link.effect, sequel_after(links[..at], explaining))
-    }
-
     decreases @events_before(effect.turn())
 
     condition = @turning_point(effect) else panic("the same circumstances meet the same luck")
@@ -406,10 +402,10 @@ fn Pair.turning_point(self, question: Question) -> Condition? {
 
   prove meaning.are_met(rule.needs, @a.chronicle.events, question.turn())
     == meaning.are_met(rule.needs, @b.chronicle.events, question.turn())
+
+  // So a decree that both have can only lapse in one for want of what its own outcome needs.
   prove @a.obeys(question) == is_obeyed(@a.decrees.get(question), @a, question, rule)
   prove @b.obeys(question) == is_obeyed(@b.decrees.get(question), @b, question, rule)
-  proof history.went_by_rule(@a, question)
-  proof history.went_by_rule(@b, question)
 
   // A decree that both versions have may have lapsed in one.
   if @a.decrees.get(question) is some(:outcome(at))

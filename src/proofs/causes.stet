@@ -59,15 +59,7 @@ proof fn luck_has_its_way(version: History, question: Question, by_luck: Choice)
 
   require version.is_luck(question, by_luck), agenda.invites_only_travelers(question, version.seed)
 
-  claim every choice: Choice { version.is_luck(question, choice) == (choice == by_luck) } by {
-    if rulebook.rule_for(question) returns rule {
-      if meaning.is_verdict(choice, rule, question, version.seed, none, events) {
-        meaning.alike_pasts_agree(
-          choice, by_luck, rule, question, version.seed, none, events, events,
-        )
-      }
-    }
-  }
+  claim every choice: Choice { version.is_luck(question, choice) == (choice == by_luck) }
 
   claim version.defies_luck(question) == (seen != by_luck)
   claim if version.obeys(question) {
@@ -77,7 +69,6 @@ proof fn luck_has_its_way(version: History, question: Question, by_luck: Choice)
   }
 
   history.went_by_rule(version, question)
-  history.luck_is_seen(version, question)
 }
 
 // A difference is one that luck alone would have made, unless it's down to a decree or to a lapse.
