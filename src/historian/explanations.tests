@@ -111,11 +111,14 @@ test "so it does when a decree only changes how something happens, and of all th
     study = Study { a: shelf.versions[a], b: shelf.versions[b] }
     books = Books { a: Book.new(study.a), b: Book.new(study.b) }
     decree = shelf.versions[varied].origin?.question else panic("it's a branch")
+    event = shelf.versions[varied].history.chronicle.event(decree) else panic("it happens")
+    subjects = event.effects.map(fact => fact.blank())
     partings = books.partings()
     for question in Set.of(books.a.entries.keys() + books.b.entries.keys()) {
       if question == decree
-          or books.changed_facts(question)
-            .any(fact => books.is_cause(decree, fact, question.turn())) {
+          or books.changed_facts(question).any(
+            fact => subjects.has(fact.blank()) and books.is_cause(decree, fact, question.turn())
+          ) {
         expect_true_why(study, books, question, partings.has(question))
       }
     }
