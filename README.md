@@ -44,8 +44,9 @@ With seed 8, `decree A1878.1 1` and then `why B1884.1` gives:
        |      So in 1884, John Rodda was living in town in B, but was dead in A.
     B1884.1   John Rodda is elected mayor as a reformer. [B only]
 
-A chain doesn't stop at a decree that only changed how something happened, such as a mayor's ticket,
-unless the ticket is what mattered. It goes on to why he was elected at all, and adds a remark:
+If only one version elects a mayor, a chain doesn't stop at a decree that just changed his ticket,
+unless the ticket is what mattered. It goes on to why he was elected at all, as it does for any event
+that luck would have brought in another way, and adds a remark:
 
     C1944.1   By decree: Slavko Maric is elected mayor with the company's backing.
               [C only]
