@@ -1,7 +1,8 @@
 import ./chronicle { Chronicle, Event }
-import ./samples { Whim, altered, meetings, never_meet, shelf_of_near_misses, shelf_of_variations }
-
-const first_assay = Question { year: 1878, matter: :assay }
+import ./samples {
+  EventPick, altered, first_assay, meetings, near_misses, never_meet, one_sided_decrees, they_meet,
+  with_failed_mine,
+}
 
 // Reads what was true just before a question straight from the events.
 fn state_before(history: History, subject: Fact, question: Question) -> Fact {
@@ -75,8 +76,8 @@ fn expect_all_explained(pair: Pair) {
 
 test "every difference between a version and its branch leads back to the decree" (
   seed: u64,
-  first: Whim,
-  second: Whim,
+  first: EventPick,
+  second: EventPick,
 ) {
   set_time_limit(240s)
   parent = altered(History.new(seed), first)
@@ -88,33 +89,33 @@ test "so does every difference between distant cousins, whose shared decrees may
   seed: u16 = each(2, 3, 4, 8, 13, 16)
   var trunk = History.new(seed)
   for step in u16(0)..12 {
-    trunk = altered(trunk, Whim { event: seed + step * 5, choice: u8(step) })
+    trunk = altered(trunk, EventPick { event: seed + step * 5, choice: u8(step) })
   }
 
-  left = altered(trunk.branch(first_assay, :outcome(0)), Whim { event: seed, choice: 0 })
-  right = altered(altered(trunk, Whim { event: 1, choice: 1 }), Whim { event: seed, choice: 0 })
+  left = altered(with_failed_mine(trunk), EventPick { event: seed, choice: 0 })
+  right =
+    altered(altered(trunk, EventPick { event: 1, choice: 1 }), EventPick { event: seed, choice: 0 })
   expect_all_explained(Pair { a: left, b: right })
   expect_all_explained(Pair { a: trunk, b: left })
 }
 
 test "past a decree that only changed how something happened, a chain is the one that luck's event has" (
   seed: u64,
-  whim: Whim,
+  pick: EventPick,
 ) {
   set_time_limit(240s)
-  shelf = shelf_of_variations(seed, whim)
-  for (other, parent, varied) in [(0, 1, 2), (1, 0, 3)] {
-    decree = shelf.versions[varied].origin?.question else panic("it's a branch")
-    plain = Pair { a: shelf.versions[other].history, b: shelf.versions[parent].history }
-    pair = Pair { a: shelf.versions[other].history, b: shelf.versions[varied].history }
-    expect pair.trace(decree) == plain.trace(decree)
+  sample = one_sided_decrees(seed, pick, :vary)
+  for side in [sample.after_failure, sample.in_original] {
+    plain = Pair { a: side.lacking.history, b: side.by_luck.history }
+    pair = Pair { a: side.lacking.history, b: side.decreed.history }
+    expect pair.trace(side.question) == plain.trace(side.question)
   }
 }
 
-test "decreeing what happened anyway changes no chain" (seed: u64, whim: Whim) {
+test "decreeing what happened anyway changes no chain" (seed: u64, pick: EventPick) {
   set_time_limit(240s)
   original = History.new(seed)
-  other = altered(original, whim)
+  other = altered(original, pick)
   plain = Pair { a: original, b: other }
   differences = plain.differences()
   question = differences[differences.size / 2]
@@ -125,15 +126,13 @@ test "decreeing what happened anyway changes no chain" (seed: u64, whim: Whim) {
 }
 
 test "a later meeting is traced to the decree that the two never meet, or to why that lapsed" {
-  shelf = shelf_of_near_misses()
-  apart = shelf.versions[2]
-  other = shelf.versions[each(1, 5)]
-  never_entry = (apart.origin else panic("it's a branch")).question
-  later = meetings(other.history).first_where(meeting => meeting.matter == never_entry.matter)
+  sample = near_misses()
+  other = each(sample.missed, sample.with_rival)
+  later = meetings(other.history).first_where(meeting => meeting.matter == sample.meeting.matter)
     else panic("they meet later")
 
-  pair = Pair { a: apart.history, b: other.history }
-  expect pair.matters(never_entry) and not pair.differs_in_event(never_entry)
+  pair = Pair { a: sample.apart.history, b: other.history }
+  expect pair.matters(sample.meeting) and not pair.differs_in_event(sample.meeting)
   expect pair.trace(later).decree == other.origin?.question
   expect_all_explained(pair)
 }
@@ -144,7 +143,7 @@ test "never meeting isn't blamed for a meeting that luck wouldn't have brought" 
   for meeting in meetings(original) {
     closing = Question { year: meeting.year, matter: :closing(:opera_house) }
     dark = original.branch(closing, :outcome(0))
-    if dark.choice(meeting) != :nothing or not dark.alternatives(meeting).has(:outcome(0)) {
+    if dark.choice(meeting) != :nothing or not dark.alternatives(meeting).has(they_meet) {
       continue
     }
 

@@ -9,7 +9,9 @@ import ./people { Year }
 import ./questions { Matter, Question }
 import ./rule { Choice, Condition, Rule }
 import ./rulebook
-import ./samples { Fancy, Whim, altered, decree_for, meetings, never_meet, possibility_for }
+import ./samples {
+  PossibilityPick, EventPick, altered, decree_for, meetings, never_meet, possibility_for,
+}
 
 type Town { state: Map<Fact, Fact> = Map() }
 
@@ -123,7 +125,7 @@ test "a version and its possibilities are what a plain run from 1870 gives with 
   seed: u16 = each(2, 3, 4, 8, 13, 16)
   var history = History.new(seed)
   for step in u16(0)..6 {
-    history = altered(history, Whim { event: seed * 101 + step * 7, choice: u8(step) })
+    history = altered(history, EventPick { event: seed * 101 + step * 7, choice: u8(step) })
   }
 
   expect_as_plain_run(history)
@@ -134,7 +136,8 @@ test "so they are when possibilities are decreed" {
   seed: u8 = each(1, 5, 8)
   var history = History.new(seed)
   for step in u8(0)..12 {
-    possibility = possibility_for(history, Fancy { year: seed + step, kind: step, pick: seed })
+    possibility =
+      possibility_for(history, PossibilityPick { year: seed + step, kind: step, possibility: seed })
     history = history.branch(possibility.question, :outcome(possibility.outcome))
   }
 
@@ -153,8 +156,8 @@ test "so they are when couples are kept apart, and later decrees of that may lap
 
 test "a decree happens, leaves the past alone, and can be taken back" (
   seed: u64,
-  first: Whim,
-  second: Whim,
+  first: EventPick,
+  second: EventPick,
 ) {
   set_time_limit(120s)
   parent = altered(History.new(seed), first)

@@ -5,7 +5,9 @@ import ./facts { Building, Calamity, Post, Presence }
 import ./history { History }
 import ./people { Child, Person }
 import ./questions { Matter, end_of_century, start_of }
-import ./samples { Fancy, Whim, altered, meetings, never_meet, shelf_of_fancies }
+import ./samples {
+  EventPick, PossibilityPick, altered, meeting_for, never_meet, two_possibilities, with_failed_mine,
+}
 
 fn expect_plausible(history: History) {
   var seen = Set<Person>(), present = Set<Person>(), met = Set<(Person, Person)>()
@@ -134,8 +136,8 @@ fn expect_plausible_town(history: History) {
 
 test "only what stands is lost, only what's lacking is built, and a closed mine is quiet" (
   seed: u64,
-  first: Whim,
-  second: Whim,
+  first: EventPick,
+  second: EventPick,
 ) {
   set_time_limit(120s)
   original = History.new(seed)
@@ -156,13 +158,13 @@ test "nor can decrees do otherwise, however they insist" {
   }
 
   expect_plausible_town(history)
-  expect_plausible_town(history.branch(Question { year: 1878, matter: :assay }, :outcome(0)))
+  expect_plausible_town(with_failed_mine(history))
 }
 
 test "nobody is born to strangers, acts while dead or gone, or has two spouses" (
   seed: u64,
-  first: Whim,
-  second: Whim,
+  first: EventPick,
+  second: EventPick,
 ) {
   set_time_limit(120s)
   original = History.new(seed)
@@ -172,12 +174,12 @@ test "nobody is born to strangers, acts while dead or gone, or has two spouses" 
 
 test "nor does a possibility that's decreed make anything impossible happen" (
   seed: u64,
-  fancies: [Fancy; 2],
+  picks: [PossibilityPick; 2],
 ) {
   set_time_limit(120s)
-  shelf = shelf_of_fancies(seed, fancies)
-  expect_plausible(shelf.versions[2].history)
-  expect_plausible_town(shelf.versions[2].history)
+  history = two_possibilities(seed, picks).second.history
+  expect_plausible(history)
+  expect_plausible_town(history)
 }
 
 // Returns what the words for nothing happening take for granted, each with whether it's so.
@@ -206,11 +208,11 @@ fn premises(question: Question, chronicle: Chronicle) -> List<(Str, Bool)> {
 
 test "wherever nothing can be decreed to happen, the words for it take nothing false for granted" (
   seed: u64,
-  whim: Whim,
+  pick: EventPick,
 ) {
   set_time_limit(120s)
-  history = altered(History.new(seed), whim)
-  for year in 1870 + Int(whim.choice) % 9..=1969 by 9 {
+  history = altered(History.new(seed), pick)
+  for year in 1870 + Int(pick.choice) % 9..=1969 by 9 {
     for question in agenda.for_year(history.chronicle, seed, year) {
       rule = rule_for(question)
       if not history.occasion(question).allows(rule, :nothing) { continue }
@@ -248,7 +250,11 @@ fn removals(chronicle: Chronicle) -> List<Removal> {
   found
 }
 
-test "no child is taken away while a parent lives in town" (seed: u64, first: Whim, second: Whim) {
+test "no child is taken away while a parent lives in town" (
+  seed: u64,
+  first: EventPick,
+  second: EventPick,
+) {
   set_time_limit(120s)
   for removal in removals(altered(altered(History.new(seed), first), second).chronicle) {
     expect removal.mother != :here and removal.father != :here
@@ -257,8 +263,8 @@ test "no child is taken away while a parent lives in town" (seed: u64, first: Wh
 
 test "unless it's decreed otherwise, a child goes to its mother if she's living" (
   seed: u64,
-  first: Whim,
-  second: Whim,
+  first: EventPick,
+  second: EventPick,
 ) {
   set_time_limit(120s)
   history = altered(altered(History.new(seed), first), second)
@@ -297,11 +303,11 @@ test "keeping a couple apart removes their children and their grandchildren" {
 
 test "two who are never to meet don't, or marry or have a child, however later decrees insist" (
   seed: u64,
-  pick: u8,
+  couple: u8,
 ) {
   set_time_limit(120s)
   original = History.new(seed)
-  meeting = meetings(original)[Int(pick) * 37 % meetings(original).size]
+  meeting = meeting_for(original, couple)
   :meeting(woman, man) = meeting.matter else panic("it's a meeting")
   theirs: List<Matter> = [meeting.matter, :wedding(woman, man), :birth(woman, man)]
   var history = original.branch(meeting, never_meet)
@@ -319,7 +325,7 @@ test "two who are never to meet don't, or marry or have a child, however later d
 
 test "when the mine fails its miners are out of work that year, and nobody takes their place" {
   original = History.new(each(1, 2, 3))
-  failed = original.branch(Question { year: 1878, matter: :assay }, :outcome(0)).chronicle
+  failed = with_failed_mine(original).chronicle
   expect miner_count(failed, 1878) > 0
   for year in 1879..=1900 {
     if failed.holds(:mine(:closed), start_of(year)) { expect miner_count(failed, year) == 0 }
@@ -335,7 +341,7 @@ test "a town with a mine usually has a school, and one without usually doesn't" 
   var with_mine = 0, without_mine = 0
   for seed in 0..10 {
     original = History.new(u64(seed))
-    failed = original.branch(Question { year: 1878, matter: :assay }, :outcome(0))
+    failed = with_failed_mine(original)
     if original.chronicle.holds(:stands(:school, true), start_of(1905)) { with_mine += 1 }
     if failed.chronicle.holds(:stands(:school, true), start_of(1905)) { without_mine += 1 }
   }
@@ -356,10 +362,10 @@ test "a cave-in that's decreed away takes nobody with it" {
 
 test "every post is held by someone who lives in the town, as each year begins" (
   seed: u64,
-  whim: Whim,
+  pick: EventPick,
 ) {
   set_time_limit(120s)
-  chronicle = altered(History.new(seed), whim).chronicle
+  chronicle = altered(History.new(seed), pick).chronicle
   for year in 1871..=1970 {
     for post in Post.all {
       if chronicle.state(:post(post, none), start_of(year)) is :post(_, some(holder)) {

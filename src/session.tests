@@ -1,5 +1,5 @@
 import ./luck
-import ./samples { Fancy, Whim, decree_for, possibility_for }
+import ./samples { PossibilityPick, EventPick, decree_for, possibility_for }
 
 fn Session.says(edit self, line: Str) -> Text { @answer(line).words().list().join(" ") }
 
@@ -980,11 +980,11 @@ fn expect_tidy(answer: Str) {
   expect answer.lines().all(line => line.size <= 80 and not line.ends_with(" "))
 }
 
-fn expect_answerable_report(seed: u64, whims: [(u8, Whim); 2]) {
+fn expect_answerable_report(seed: u64, picks: [(u8, EventPick); 2]) {
   var session = Session.new(seed), report = ""
-  for (pick, whim) in whims {
-    version = copy session.shelf.versions[Int(pick) % session.shelf.versions.size]
-    (question, choice) = decree_for(version.history, whim)
+  for (parent, pick) in picks {
+    version = copy session.shelf.versions[Int(parent) % session.shelf.versions.size]
+    (question, choice) = decree_for(version.history, pick)
     number =
       (version.history.alternatives(question).find(choice) else panic("it's one of them")) + 1
     report = session.answer("decree {version.cite(question)} {number}")
@@ -1007,20 +1007,20 @@ fn expect_answerable_report(seed: u64, whims: [(u8, Whim); 2]) {
 
 test "whatever is decreed, everything that the report cites can be asked about" (
   seed: u64,
-  whims: [(u8, Whim); 2],
+  picks: [(u8, EventPick); 2],
 ) {
   set_time_limit(240s)
-  expect_answerable_report(seed, whims)
+  expect_answerable_report(seed, picks)
 }
 
 test "decreeing what whatif names makes that very thing happen, after the same past" (
   seed: u64,
-  fancy: Fancy,
+  pick: PossibilityPick,
 ) {
   set_time_limit(240s)
   var session = Session.new(seed)
   original = copy session.shelf.versions[0].history
-  wish = possibility_for(original, fancy)
+  wish = possibility_for(original, pick)
   words = versions.wording(wish.question, :outcome(wish.outcome))
   listed = session.answer("whatif {wish.question.year} {words}")
   expect_tidy(listed)
@@ -1040,8 +1040,8 @@ test "decreeing what whatif names makes that very thing happen, after the same p
 
 test "a mayor elected sooner in one version, and again in the same year as in the other" {
   expect_answerable_report(10, [
-    (0, Whim { event: 0, choice: 0 }),
-    (0, Whim { event: 7, choice: 0 }),
+    (0, EventPick { event: 0, choice: 0 }),
+    (0, EventPick { event: 7, choice: 0 }),
   ])
 }
 

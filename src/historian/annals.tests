@@ -1,4 +1,4 @@
-import ../samples { Whim, shelf_of }
+import ../samples { EventPick, two_changed_events }
 import ./checker { Book, Reader }
 import ./obituaries
 
@@ -25,8 +25,8 @@ fn expect_true_outline(version: Version, book: Book) {
 test "a version is read out in full, and its outline has the right entries and head counts" {
   set_time_limit(120s)
   seed: u16 = each(2, 3, 4, 8)
-  shelf = shelf_of(seed, Whim { event: 0, choice: 0 }, Whim { event: seed, choice: 1 }, true)
-  version = shelf.versions[2]
+  picks = [EventPick { event: 0, choice: 0 }, EventPick { event: seed, choice: 1 }]
+  version = two_changed_events(seed, picks, is_in_a_row: true).second
   book = Book.new(version)
   expect_true_outline(version, book)
 

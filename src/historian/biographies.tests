@@ -4,8 +4,8 @@ import ../people { Child }
 import ../questions { Matter, start_of }
 import ../rule { Choice }
 import ../samples {
-  Fancy, Whim, altered, eventful_shelf, meetings, shelf_of, shelf_of_fancies, shelf_of_near_misses,
-  shelf_of_offices,
+  ChangedOffice, EventPick, PossibilityPick, altered, changed_office, fates_of_the_mine,
+  meeting_for, near_misses, they_meet, they_miss, two_changed_events, two_possibilities,
 }
 import ../versions { Version }
 import ./checker { Book, Books, Reader }
@@ -62,30 +62,33 @@ fn expect_true_biographies(shelf: Shelf, stride: Size) {
 
 test "whatever is decreed, what's said of a person is true of each version" (
   seed: u64,
-  whims: [Whim; 2],
+  picks: [EventPick; 2],
   is_in_a_row: Bool,
 ) {
   set_time_limit(240s)
-  expect_true_biographies(shelf_of(seed, whims[0], whims[1], is_in_a_row), stride: 25)
+  expect_true_biographies(two_changed_events(seed, picks, is_in_a_row).shelf, stride: 25)
 }
 
-test "so it is of those to whom a possibility is made to happen" (seed: u64, fancies: [Fancy; 2]) {
+test "so it is of those to whom a possibility is made to happen" (
+  seed: u64,
+  picks: [PossibilityPick; 2],
+) {
   set_time_limit(240s)
-  shelf = shelf_of_fancies(seed, fancies)
-  books = shelf.versions.map(version => Book.new(version))
-  for question, _ in books[2].history.decrees {
-    for person in question.subjects() { expect_true_lives(shelf, books, person) }
+  sample = two_possibilities(seed, picks)
+  books = sample.shelf.versions.map(version => Book.new(version))
+  for question, _ in sample.second.history.decrees {
+    for person in question.subjects() { expect_true_lives(sample.shelf, books, person) }
   }
 }
 
 test "so it is of everyone in versions that are far apart" {
   set_time_limit(120s)
-  expect_true_biographies(eventful_shelf(each(3, 8)), stride: 1)
+  expect_true_biographies(fates_of_the_mine(each(3, 8)).shelf, stride: 1)
 }
 
 test "so it is of those who never meet, and of their children" {
   set_time_limit(120s)
-  expect_true_biographies(shelf_of_near_misses(), stride: 1)
+  expect_true_biographies(near_misses().shelf, stride: 1)
 }
 
 // Whether `person` prints one life for versions A and B.
@@ -97,11 +100,11 @@ fn is_told_as_one(shelf: Shelf, person: Person) -> Bool {
 
 test "the report counts exactly the people in both versions whose lives are told apart" (
   seed: u64,
-  whim: Whim,
+  pick: EventPick,
 ) {
   set_time_limit(240s)
-  shelf = shelf_of_offices(seed, whim)
-  study = Study { a: shelf.versions[0], b: shelf.versions[1] }
+  ChangedOffice { shelf, original, changed } = changed_office(seed, pick)
+  study = Study { a: original, b: changed }
   in_both = Set.of(Book.new(study.a).cast()).intersection(Set.of(Book.new(study.b).cast()))
   told_apart = in_both.count(person => not is_told_as_one(shelf, person))
 
@@ -127,22 +130,22 @@ fn tenures(chronicle: Chronicle) -> Map<Person, List<(Post, Int)>> {
 
 test "whoever holds an office for longer in one version is told of twice, and truly" (
   seed: u64,
-  whim: Whim,
+  pick: EventPick,
 ) {
   set_time_limit(240s)
-  shelf = shelf_of_offices(seed, whim)
+  ChangedOffice { shelf, original, changed } = changed_office(seed, pick)
   books = shelf.versions.map(version => Book.new(version))
-  in_a = tenures(books[0].history.chronicle)
-  in_b = tenures(books[1].history.chronicle)
+  in_a = tenures(original.history.chronicle)
+  in_b = tenures(changed.history.chronicle)
   for person in Set.of(in_a.keys() + in_b.keys()) {
     expect in_a.get(person) == in_b.get(person) or not is_told_as_one(shelf, person)
     expect_true_lives(shelf, books, person)
   }
 }
 
-test "the reason that a couple have no child is true in any year" (seed: u64, whim: Whim) {
+test "the reason that a couple have no child is true in any year" (seed: u64, pick: EventPick) {
   set_time_limit(120s)
-  book = Book.new(Version { name: "B", history: altered(History.new(seed), whim), origin: none })
+  book = Book.new(Version { name: "B", history: altered(History.new(seed), pick), origin: none })
   for meeting, _ in book.events {
     :meeting(mother, father) = meeting.matter else continue
     for year in meeting.year..=min(meeting.year + 10, people.last_year) {
@@ -156,12 +159,12 @@ test "the reason that a couple have no child is true in any year" (seed: u64, wh
 
 test "a couple aren't together once either or both have died, whether courting or married" (
   seed: u64,
-  pick: u8,
+  couple: u8,
   delay: u8,
 ) {
   set_time_limit(240s)
   original = History.new(seed)
-  meeting = meetings(original)[Int(pick) * 37 % meetings(original).size]
+  meeting = meeting_for(original, couple)
   :meeting(mother, father) = meeting.matter else panic("it's a meeting")
   year = Year.of(meeting.year + 1 + Int(delay) % 4) else return
   choices: List<List<Person>> = [[mother], [father], [mother, father]]
@@ -191,9 +194,12 @@ fn who_is_changed_by(fact: Fact) -> Person? {
   }
 }
 
-test "whatever changes someone who's in town is an event in their life" (seed: u64, whim: Whim) {
+test "whatever changes someone who's in town is an event in their life" (
+  seed: u64,
+  pick: EventPick,
+) {
   set_time_limit(120s)
-  chronicle = altered(History.new(seed), whim).chronicle
+  chronicle = altered(History.new(seed), pick).chronicle
   lives = Map.of(chronicle.cast(), person => (person, life_of(person, chronicle)))
   for event in chronicle.events {
     for person in event.effects.filter_map(fact => who_is_changed_by(fact)) {
@@ -209,11 +215,11 @@ test "whatever changes someone who's in town is an event in their life" (seed: u
 fn with_late_meeting(original: History, child: Child) -> History? {
   meeting = Matter.meeting(child.mother, child.father)
   too_late = Question { year: child.born, matter: meeting }
-  var history = original.branch(too_late, :outcome(0))
+  var history = original.branch(too_late, they_meet)
   while history.chronicle.events.first_where(event => event.question.matter == meeting)
       is some(first) {
     if first.question == too_late { return history }
-    history = history.branch(first.question, :nothing)
+    history = history.branch(first.question, they_miss)
   }
 
   none

@@ -3,10 +3,10 @@
 // will do.
 import ../rule { Outcome }
 import ../samples {
-  Fancy, Whim, eventful_shelf, shelf_of, shelf_of_fancies, shelf_of_near_misses, shelf_of_offices,
-  shelf_of_strangers, shelf_of_variations,
+  EventPick, FatesOfTheMine, PossibilityPick, add_branch, changed_office, couple_kept_apart,
+  fates_of_the_mine, first_assay, mine_fails, near_misses, new_shelf, one_sided_decrees, they_meet,
+  they_miss, two_changed_events, two_possibilities,
 }
-import ../versions { Shelf }
 import ./checker { Book, Books, Reader, meets, whose_event }
 import ./obituaries
 
@@ -307,67 +307,66 @@ fn check_untouched(edit reader: Reader, books: Books, shared: [Question]) {
 
 test "whatever is decreed, every statement in the report is true" (
   seed: u64,
-  whims: [Whim; 2],
+  picks: [EventPick; 2],
   is_in_a_row: Bool,
 ) {
   set_time_limit(240s)
-  shelf = shelf_of(seed, whims[0], whims[1], is_in_a_row)
-  expect_true_report(Study { a: shelf.versions[1], b: shelf.versions[2] })
+  sample = two_changed_events(seed, picks, is_in_a_row)
+  expect_true_report(Study { a: sample.first, b: sample.second })
 }
 
-test "so it is when the decree is about an office" (seed: u64, whim: Whim) {
+test "so it is when the decree is about an office" (seed: u64, pick: EventPick) {
   set_time_limit(240s)
-  shelf = shelf_of_offices(seed, whim)
-  expect_true_report(Study { a: shelf.versions[0], b: shelf.versions[1] })
+  sample = changed_office(seed, pick)
+  expect_true_report(Study { a: sample.original, b: sample.changed })
 }
 
-test "so it is when what's decreed had never happened" (seed: u64, fancies: [Fancy; 2]) {
+test "so it is when what's decreed had never happened" (seed: u64, picks: [PossibilityPick; 2]) {
   set_time_limit(240s)
-  shelf = shelf_of_fancies(seed, fancies)
-  expect_true_report(Study { a: shelf.versions[1], b: shelf.versions[2] })
+  sample = two_possibilities(seed, picks)
+  expect_true_report(Study { a: sample.first, b: sample.second })
 }
 
-test "so it is when a decree only changes how something happens" (seed: u64, whim: Whim) {
+test "so it is when a decree only changes how something happens" (seed: u64, pick: EventPick) {
   set_time_limit(240s)
-  shelf = shelf_of_variations(seed, whim)
-  expect_true_report(Study { a: shelf.versions[0], b: shelf.versions[2] })
+  sample = one_sided_decrees(seed, pick, :vary).after_failure
+  expect_true_report(Study { a: sample.lacking, b: sample.decreed })
 }
 
 test "so it is for versions that are far apart, either way round" {
   set_time_limit(120s)
-  shelf = eventful_shelf(each(3, 8))
-  (a, b) = each((0, 2), (1, 2), (2, 1), (3, 1))
-  expect_true_report(Study { a: shelf.versions[a], b: shelf.versions[b] })
+  FatesOfTheMine { original, booming, failed, thin, .. } = fates_of_the_mine(each(3, 8))
+  (a, b) = each((original, failed), (booming, failed), (failed, booming), (thin, booming))
+  expect_true_report(Study { a, b })
 }
 
 test "so it is when a decree changes little, or has been taken back" {
   set_time_limit(120s)
-  var shelf = Shelf.new(8)
-  original = copy shelf.versions[0].history
-  question = original.chronicle.events.last_where(
+  var (shelf, original) = new_shelf(8)
+  meeting = original.history.chronicle.events.last_where(
     event => event.question.year < 1965 and event.question.matter is :meeting(_, _)
   )?.question else panic("somebody meets")
-  _ = shelf.branch(0, question, :nothing)
-  _ = shelf.branch(1, question, original.choice(question))
-  mine_fails = shelf.branch(0, Question { year: 1878, matter: :assay }, :outcome(0))
-  (a, b) = each((0, 1), (0, 2), (2, mine_fails))
-  expect_true_report(Study { a: shelf.versions[a], b: shelf.versions[b] })
+  missed = add_branch(edit shelf, original, meeting, they_miss)
+  restored = add_branch(edit shelf, missed, meeting, they_meet)
+  failed = add_branch(edit shelf, original, first_assay, mine_fails)
+  (a, b) = each((original, missed), (original, restored), (restored, failed))
+  expect_true_report(Study { a, b })
 }
 
 test "so it is when two people never meet, set against a miss or another branch" (
   seed: u64,
-  pick: u8,
-  whim: Whim,
+  couple: u8,
+  pick: EventPick,
 ) {
   set_time_limit(240s)
-  shelf = shelf_of_strangers(seed, pick, whim)
-  expect_true_report(Study { a: shelf.versions[1], b: shelf.versions[2] })
-  expect_true_report(Study { a: shelf.versions[2], b: shelf.versions[3] })
+  sample = couple_kept_apart(seed, couple, pick)
+  expect_true_report(Study { a: sample.missed, b: sample.apart })
+  expect_true_report(Study { a: sample.apart, b: sample.branch })
 }
 
 test "so it is of any two ways of keeping one couple apart" {
   set_time_limit(120s)
-  shelf = shelf_of_near_misses()
+  shelf = near_misses().shelf
   for a in shelf.versions {
     for b in shelf.versions {
       if a.name != b.name { expect_true_report(Study { a, b }) }

@@ -1,5 +1,5 @@
 import ../history { Possibility }
-import ../samples { Fancy, shelf_of_fancies }
+import ../samples { PossibilityPick, two_possibilities }
 import ./checker { Reader, meets }
 
 // What a fact checker would list. The chance is a plain fraction of a thousand to the sixth.
@@ -82,11 +82,10 @@ fn expect_true_listing(version: Version, years: Years, word: Str) {
 
 test "whatif lists the right possibilities, with their true chances" (
   seed: u64,
-  fancies: [Fancy; 2],
+  picks: [PossibilityPick; 2],
 ) {
   set_time_limit(240s)
-  shelf = shelf_of_fancies(seed, fancies)
-  version = shelf.versions[2]
+  version = two_possibilities(seed, picks).second
   year = (version.origin else panic("it's a branch")).question.year
   years = Years { from: year, to: min(year + 2, last_year) }
   for word in [".", "mine", "dies", "leaves", "shop", "fortune", "mayor", "school", " and "] {

@@ -1,13 +1,26 @@
 import ../rulebook
 import ../samples {
-  Fancy, Whim, eventful_shelf, shelf_of, shelf_of_fancies, shelf_of_near_misses,
-  shelf_of_preventions, shelf_of_variations,
+  EventPick, FatesOfTheMine, OneSidedDecree, OneSidedDecrees, PossibilityPick, add_branch,
+  fates_of_the_mine, meetings, near_misses, one_sided_decrees, they_miss, two_changed_events,
+  two_possibilities,
 }
 import ./checker { Book, Books, Reader, meets }
 
-fn expect_true_differences(study: Study, books: Books, years: Years) {
+// Two versions, both as the historian studies them and as the fact checker has read them.
+type Audit { a: read Version, b: read Version, book_a: Book, book_b: Book }
+
+fn Audit.new(a: Version, b: Version) -> Audit {
+  Audit { a, b, book_a: Book.new(a), book_b: Book.new(b) }
+}
+
+fn Audit.study(self) -> Study { Study { a: @a, b: @b } }
+
+fn Audit.books(self) -> Books { Books { a: @book_a, b: @book_b } }
+
+fn Audit.expect_true_differences(self, years: Years) {
+  books = @books()
   var page = Page.new()
-  study.write_differences(edit page, years)
+  @study().write_differences(edit page, years)
   var reader = Reader.new(page)
   expected = books.differences().filter(question => years.from <= question.year <= years.to)
   for question in expected { reader.difference(books, question) }
@@ -61,100 +74,95 @@ fn check_why(edit reader: Reader, books: Books, question: Question, is_parting: 
   expect contrasted.any(fact => books.is_cause(cause, fact, question.turn()))
 }
 
-fn expect_true_why(study: Study, books: Books, question: Question, is_parting: Bool) {
-  var page = Page.new()
-  study.write_why(edit page, question)
-  var reader = Reader.new(page)
-  check_why(edit reader, books, question, is_parting)
-  reader.finishes()
+// Asks why of each of the questions.
+fn Audit.expect_true_why(self, questions: [Question]) {
+  partings = @books().partings()
+  for question in questions {
+    var page = Page.new()
+    @study().write_why(edit page, question)
+    var reader = Reader.new(page)
+    check_why(edit reader, @books(), question, partings.has(question))
+    reader.finishes()
+  }
 }
 
 // Asks why of the decrees, and of entries from all through each chronicle.
-fn expect_true_explanations(study: Study, stride: Size) {
-  a = Book.new(study.a)
-  b = Book.new(study.b)
-  books = Books { a, b }
-  expect_true_differences(study, books, Years { from: 1878, to: 1880 })
-  partings = books.partings()
-  for book in [a, b] {
+fn Audit.expect_true_explanations(self, stride: Size) {
+  @expect_true_differences(Years { from: 1878, to: 1880 })
+  var asked = List<Question>()
+  for book in [@book_a, @book_b] {
     for at, question in book.entries.keys() {
-      if at % stride == 0 or book.is_by_decree(question) {
-        expect_true_why(study, books, question, partings.has(question))
-      }
+      if at % stride == 0 or book.is_by_decree(question) { asked.push(question) }
     }
   }
+
+  @expect_true_why(asked)
 }
 
 test "whatever is decreed, why tells the truth about both chronicles" (
   seed: u64,
-  whims: [Whim; 2],
+  picks: [EventPick; 2],
   is_in_a_row: Bool,
 ) {
   set_time_limit(240s)
-  shelf = shelf_of(seed, whims[0], whims[1], is_in_a_row)
-  expect_true_explanations(Study { a: shelf.versions[1], b: shelf.versions[2] }, stride: 60)
+  sample = two_changed_events(seed, picks, is_in_a_row)
+  Audit(sample.first, sample.second).expect_true_explanations(stride: 60)
 }
 
-test "so it does when what's decreed had never happened" (seed: u64, fancies: [Fancy; 2]) {
+test "so it does when what's decreed had never happened" (seed: u64, picks: [PossibilityPick; 2]) {
   set_time_limit(240s)
-  shelf = shelf_of_fancies(seed, fancies)
-  expect_true_explanations(Study { a: shelf.versions[0], b: shelf.versions[2] }, stride: 60)
+  sample = two_possibilities(seed, picks)
+  Audit(sample.original, sample.second).expect_true_explanations(stride: 60)
 }
 
 test "so it does when a decree only changes how something happens, and of all that it bears on" (
   seed: u64,
-  whim: Whim,
+  pick: EventPick,
 ) {
   set_time_limit(240s)
-  shelf = shelf_of_variations(seed, whim)
-  for (a, b, varied) in [(0, 2, 2), (3, 1, 3)] {
-    study = Study { a: shelf.versions[a], b: shelf.versions[b] }
-    books = Books { a: Book.new(study.a), b: Book.new(study.b) }
-    decree = shelf.versions[varied].origin?.question else panic("it's a branch")
-    event = shelf.versions[varied].history.chronicle.event(decree) else panic("it happens")
-    subjects = event.effects.map(fact => fact.blank())
-    partings = books.partings()
-    for question in Set.of(books.a.entries.keys() + books.b.entries.keys()) {
-      if question == decree
-          or books.changed_facts(question).any(
-            fact => subjects.has(fact.blank()) and books.is_cause(decree, fact, question.turn())
-          ) {
-        expect_true_why(study, books, question, partings.has(question))
-      }
-    }
-  }
+  OneSidedDecrees { after_failure, in_original } = one_sided_decrees(seed, pick, :vary)
+  Audit(after_failure.lacking, after_failure.decreed).expect_true_sequels(after_failure)
+  Audit(in_original.decreed, in_original.lacking).expect_true_sequels(in_original)
+}
+
+// Asks why of the decreed entry, and of each entry that one of its effects bore on.
+fn Audit.expect_true_sequels(self, decree: OneSidedDecree) {
+  books = @books()
+  event = decree.decreed.history.chronicle.event(decree.question) else panic("it happens")
+  subjects = event.effects.map(fact => fact.blank())
+  entries = Set.of(books.a.entries.keys() + books.b.entries.keys()).keys()
+  @expect_true_why(entries.filter(question => {
+    question == decree.question
+      or books.changed_facts(question).any(
+        fact => subjects.has(fact.blank())
+          and books.is_cause(decree.question, fact, question.turn())
+      )
+  }))
 }
 
 test "so it does when a decree prevents what only one version had, either way round" (
   seed: u64,
-  whim: Whim,
+  pick: EventPick,
 ) {
   set_time_limit(240s)
-  shelf = shelf_of_preventions(seed, whim)
-  for (a, b, prevented) in [(0, 2, 2), (3, 1, 3)] {
-    study = Study { a: shelf.versions[a], b: shelf.versions[b] }
-    books = Books { a: Book.new(study.a), b: Book.new(study.b) }
-    decree = shelf.versions[prevented].origin?.question else panic("it's a branch")
-    expect_true_why(study, books, decree, books.partings().has(decree))
-  }
+  OneSidedDecrees { after_failure, in_original } = one_sided_decrees(seed, pick, :prevent)
+  Audit(after_failure.lacking, after_failure.decreed).expect_true_why([after_failure.question])
+  Audit(in_original.decreed, in_original.lacking).expect_true_why([in_original.question])
 }
 
 test "so it does of versions that are far apart, and every difference is listed" {
   set_time_limit(120s)
-  shelf = eventful_shelf(each(3, 8))
-  (a, b) = each((0, 2), (2, 1), (3, 1))
-  study = Study { a: shelf.versions[a], b: shelf.versions[b] }
-  expect_true_explanations(study, stride: 5)
-  expect_true_differences(
-    study,
-    Books { a: Book.new(study.a), b: Book.new(study.b) },
-    annals.century,
-  )
+  FatesOfTheMine { original, booming, failed, thin, .. } = fates_of_the_mine(each(3, 8))
+  (a, b) = each((original, failed), (failed, booming), (thin, booming))
+  audit = Audit(a, b)
+  audit.expect_true_explanations(stride: 5)
+  audit.expect_true_differences(annals.century)
 }
 
-fn expect_true_search(study: Study, books: Books, words: Str) {
+fn Audit.expect_true_search(self, words: Str) {
+  books = @books()
   var page = Page.new()
-  study.write_why_of_words(edit page, words.words().map(word => "{word}"))
+  @study().write_why_of_words(edit page, words.words().map(word => "{word}"))
   var reader = Reader.new(page)
   matches = books.partings().filter(question => {
     [books.a, books.b].any(
@@ -186,30 +194,25 @@ fn expect_true_search(study: Study, books: Books, words: Str) {
 
 test "why with words accounts for every difference that mentions them" {
   set_time_limit(120s)
-  var shelf = eventful_shelf(each(3, 8))
-  meeting = shelf.versions[0].history.chronicle.events.first_where(
-    event => event.question.matter is :meeting(_, _)
-  ) else panic("somebody meets")
-  kept_apart = shelf.branch(0, meeting.question, :nothing)
-
-  study = Study { a: shelf.versions[0], b: shelf.versions[each(2, kept_apart)] }
-  a = Book.new(study.a)
-  b = Book.new(study.b)
+  var sample = fates_of_the_mine(each(3, 8))
+  meeting = meetings(sample.original.history)[0]
+  missed = add_branch(edit sample.shelf, sample.original, meeting, they_miss)
+  other = each(sample.failed, missed)
+  audit = Audit(sample.original, other)
   for words in ["school", "mayor reformer", "mine fails", "miss each other", "decree", "dragons"] {
-    expect_true_search(study, Books { a, b }, words)
+    audit.expect_true_search(words)
   }
 }
 
 test "why and differences are true of any two ways of keeping one couple apart" {
   set_time_limit(120s)
-  shelf = shelf_of_near_misses()
+  shelf = near_misses().shelf
   for at, a in shelf.versions {
     for b in shelf.versions[at + 1..] {
-      study = Study { a, b }
-      books = Books { a: Book.new(a), b: Book.new(b) }
-      expect_true_explanations(study, stride: 200)
-      expect_true_differences(study, books, annals.century)
-      for words in ["never meet", "lucia bruno"] { expect_true_search(study, books, words) }
+      audit = Audit(a, b)
+      audit.expect_true_explanations(stride: 200)
+      audit.expect_true_differences(annals.century)
+      for words in ["never meet", "lucia bruno"] { audit.expect_true_search(words) }
     }
   }
 }
