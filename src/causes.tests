@@ -84,7 +84,7 @@ test "every difference between a version and its branch leads back to the decree
   expect_all_explained(Pair { a: parent, b: altered(parent, second) })
 }
 
-test "so does every difference between distant cousins, whose shared decrees may lapse" {
+test "every difference between distant cousins leads back to a decree, though shared ones lapse" {
   set_time_limit(120s)
   seed: u16 = each(2, 3, 4, 8, 13, 16)
   var trunk = History.new(seed)

@@ -131,7 +131,7 @@ test "a version and its possibilities are what a plain run from 1870 gives with 
   expect_as_plain_run(history)
 }
 
-test "so they are when possibilities are decreed" {
+test "a plain run agrees with a version in which possibilities are decreed" {
   set_time_limit(120s)
   seed: u8 = each(1, 5, 8)
   var history = History.new(seed)
@@ -144,7 +144,7 @@ test "so they are when possibilities are decreed" {
   expect_as_plain_run(history)
 }
 
-test "so they are when couples are kept apart, and later decrees of that may lapse" {
+test "a plain run agrees with a version that keeps couples apart, where such decrees may lapse" {
   set_time_limit(120s)
   var history = History.new(each(2, 8))
   for at, meeting in reverse meetings(history) {

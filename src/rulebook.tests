@@ -145,7 +145,7 @@ test "only what stands is lost, only what's lacking is built, and a closed mine 
   expect_plausible_town(altered(altered(original, first), second))
 }
 
-test "nor can decrees do otherwise, however they insist" {
+test "decrees can't build what stands, lose what doesn't or cave in a closed mine" {
   set_time_limit(120s)
   var history = History.new(each(1, 2, 3))
   for year in 1885..=1969 by 12 {
@@ -172,7 +172,7 @@ test "nobody is born to strangers, acts while dead or gone, or has two spouses" 
   expect_plausible(altered(altered(original, first), second))
 }
 
-test "nor does a possibility that's decreed make anything impossible happen" (
+test "a possibility that's decreed makes nothing impossible happen" (
   seed: u64,
   picks: [PossibilityPick; 2],
 ) {

@@ -168,7 +168,7 @@ test "a chain goes on past a decree that only changed a mayor's ticket" {
     == "A and C differ here because of a decree, 5 steps back.\n\n{chain}"
 }
 
-test "it goes on past a decree that only changed how someone died" {
+test "a chain goes on past a decree that only changed how someone died" {
   var session = Session.new(8)
   _ = session.answer("decree A1878.1 1")
   _ = session.answer("decree A1878.4 1")
@@ -192,7 +192,7 @@ test "it goes on past a decree that only changed how someone died" {
   expect not session.says("why B1884.1 A").contains("Without that decree")
 }
 
-test "it still ends at a mayor's ticket for what turned on who held the town hall" {
+test "a chain ends at a mayor's decreed ticket for what turned on who held the town hall" {
   var session = Session.new(14)
   _ = session.answer("decree A1941.1 2")
   _ = session.answer("decree B1968.7 1")
@@ -206,7 +206,7 @@ test "it still ends at a mayor's ticket for what turned on who held the town hal
     == "A and C differ here because of a decree, 1 step back. {election} | So in 1969, the town hall was held by reformers in C, but was held by the company's friends in A. C1969.2 Drago Barac pays for a union hall. [C only]"
 }
 
-test "it ends at a decreed trade for what needed that trade, though luck's was a trade too" {
+test "a chain ends at a decreed trade for what needed that trade, though luck's was a trade too" {
   var session = Session.new(8)
   _ = session.answer("decree A1878.1 1")
   _ = session.answer("decree B1939.1 1")
@@ -458,7 +458,7 @@ test "namesakes are told apart by their years of birth" {
   expect session.says("person Dolores Ochoa 1945").starts_with("Dolores Ochoa, born 1945")
 }
 
-test "so are namesakes whom a link sets against each other, but only there" {
+test "a link that sets namesakes against each other gives their years, and its entries don't" {
   var session = Session.new(1339)
   chain = """
     A1956.1   Otto Koski is elected mayor as a reformer.
@@ -919,7 +919,7 @@ test "two who have met in the other version aren't said to never meet there too"
     == "C1953.4 By decree: {strangers} The occasion never came in A: Slava Juric and Heikki Kangas had never met in C, but had met in A. This is how that came about: A1952.4 {fence} C1952.4 By decree: {miss}"
 }
 
-test "it lapses altogether, so they may meet later" {
+test "two people may meet later once a decree that they never meet has lapsed" {
   var session = Session.new(8)
   _ = session.answer("decree A1944.10 2")
   expect session.says("decree B1944?159").contains("A decree for 1944 lapses in C:")
@@ -1038,7 +1038,7 @@ test "decreeing what whatif names makes that very thing happen, after the same p
     == original.chronicle.events.filter(event => event.question.turn() < events[at].question.turn())
 }
 
-test "a mayor elected sooner in one version, and again in the same year as in the other" {
+test "a report can be asked about when a mayor is elected sooner in one version, and then in both" {
   expect_answerable_report(10, [
     (0, EventPick { event: 0, choice: 0 }),
     (0, EventPick { event: 7, choice: 0 }),

@@ -69,7 +69,7 @@ test "whatever is decreed, what's said of a person is true of each version" (
   expect_true_biographies(two_changed_events(seed, picks, is_in_a_row).shelf, stride: 25)
 }
 
-test "so it is of those to whom a possibility is made to happen" (
+test "person tells the truth of those to whom a possibility is made to happen" (
   seed: u64,
   picks: [PossibilityPick; 2],
 ) {
@@ -81,12 +81,12 @@ test "so it is of those to whom a possibility is made to happen" (
   }
 }
 
-test "so it is of everyone in versions that are far apart" {
+test "person tells the truth of everyone in versions that are far apart" {
   set_time_limit(120s)
   expect_true_biographies(fates_of_the_mine(each(3, 8)).shelf, stride: 1)
 }
 
-test "so it is of those who never meet, and of their children" {
+test "person tells the truth of those who never meet, and of their children" {
   set_time_limit(120s)
   expect_true_biographies(near_misses().shelf, stride: 1)
 }

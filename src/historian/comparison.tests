@@ -315,32 +315,38 @@ test "whatever is decreed, every statement in the report is true" (
   expect_true_report(Study { a: sample.first, b: sample.second })
 }
 
-test "so it is when the decree is about an office" (seed: u64, pick: EventPick) {
+test "the report is true when the decree is about an office" (seed: u64, pick: EventPick) {
   set_time_limit(240s)
   sample = changed_office(seed, pick)
   expect_true_report(Study { a: sample.original, b: sample.changed })
 }
 
-test "so it is when what's decreed had never happened" (seed: u64, picks: [PossibilityPick; 2]) {
+test "the report is true when what's decreed had never happened" (
+  seed: u64,
+  picks: [PossibilityPick; 2],
+) {
   set_time_limit(240s)
   sample = two_possibilities(seed, picks)
   expect_true_report(Study { a: sample.first, b: sample.second })
 }
 
-test "so it is when a decree only changes how something happens" (seed: u64, pick: EventPick) {
+test "the report is true when a decree only changes how something happens" (
+  seed: u64,
+  pick: EventPick,
+) {
   set_time_limit(240s)
   sample = one_sided_decrees(seed, pick, :vary).after_failure
   expect_true_report(Study { a: sample.lacking, b: sample.decreed })
 }
 
-test "so it is for versions that are far apart, either way round" {
+test "the report is true of versions that are far apart, either way round" {
   set_time_limit(120s)
   FatesOfTheMine { original, booming, failed, thin, .. } = fates_of_the_mine(each(3, 8))
   (a, b) = each((original, failed), (booming, failed), (failed, booming), (thin, booming))
   expect_true_report(Study { a, b })
 }
 
-test "so it is when a decree changes little, or has been taken back" {
+test "the report is true when a decree changes little, or has been taken back" {
   set_time_limit(120s)
   var (shelf, original) = new_shelf(8)
   meeting = original.history.chronicle.events.last_where(
@@ -353,7 +359,7 @@ test "so it is when a decree changes little, or has been taken back" {
   expect_true_report(Study { a, b })
 }
 
-test "so it is when two people never meet, set against a miss or another branch" (
+test "the report is true when two people never meet, set against a miss or another branch" (
   seed: u64,
   couple: u8,
   pick: EventPick,
@@ -364,7 +370,7 @@ test "so it is when two people never meet, set against a miss or another branch"
   expect_true_report(Study { a: sample.apart, b: sample.branch })
 }
 
-test "so it is of any two ways of keeping one couple apart" {
+test "the report is true of any two ways of keeping one couple apart" {
   set_time_limit(120s)
   shelf = near_misses().shelf
   for a in shelf.versions {

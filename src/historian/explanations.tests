@@ -109,13 +109,16 @@ test "whatever is decreed, why tells the truth about both chronicles" (
   Audit(sample.first, sample.second).expect_true_explanations(stride: 60)
 }
 
-test "so it does when what's decreed had never happened" (seed: u64, picks: [PossibilityPick; 2]) {
+test "why tells the truth when what's decreed had never happened" (
+  seed: u64,
+  picks: [PossibilityPick; 2],
+) {
   set_time_limit(240s)
   sample = two_possibilities(seed, picks)
   Audit(sample.original, sample.second).expect_true_explanations(stride: 60)
 }
 
-test "so it does when a decree only changes how something happens, and of all that it bears on" (
+test "why tells the truth of a decree that only changes how something happens, and of its sequels" (
   seed: u64,
   pick: EventPick,
 ) {
@@ -140,7 +143,7 @@ fn Audit.expect_true_sequels(self, decree: OneSidedDecree) {
   }))
 }
 
-test "so it does when a decree prevents what only one version had, either way round" (
+test "why tells the truth when a decree prevents what only one version had, either way round" (
   seed: u64,
   pick: EventPick,
 ) {
@@ -150,7 +153,7 @@ test "so it does when a decree prevents what only one version had, either way ro
   Audit(in_original.decreed, in_original.lacking).expect_true_why([in_original.question])
 }
 
-test "so it does of versions that are far apart, and every difference is listed" {
+test "why tells the truth of versions that are far apart, and every difference is listed" {
   set_time_limit(120s)
   FatesOfTheMine { original, booming, failed, thin, .. } = fates_of_the_mine(each(3, 8))
   (a, b) = each((original, failed), (failed, booming), (thin, booming))
