@@ -283,7 +283,7 @@ pub fn Reader.skips(edit self, text: Str) -> Bool {
 
 pub fn Reader.finishes(self) { expect @upcoming(20) == "" }
 
-fn is_citation(word: Str) -> Bool {
+pub fn is_citation(word: Str) -> Bool {
   word.size > 6 and word[0] is 'A'..='Z' and word[1] == '1' and word[5] == '.'
 }
 
