@@ -34,6 +34,12 @@ test "what a decree prevented is listed, and can be decreed back" {
   expect sitting.says("find meets").replace("C1", "A1") == original
 }
 
+test "an event that could have gone no other way offers no outcome" {
+  var sitting = Sitting.new(8)
+  expect sitting.says("decree A1878.5")
+    == "A1878.5 Josephine Quinn buries her husband, John Rodda. As things stood, nothing else could have happened. Change an earlier event."
+}
+
 test "a decree that can't be made starts no version" {
   var sitting = Sitting.new(8)
   for number in ["0", "4", "9223372036854775807"] {

@@ -7,7 +7,7 @@ const josephine_misses_john = "Josephine Quinn and John Rodda miss each other by
 
 test "there's nothing to follow up until there's a second version" {
   var sitting = Sitting.new(8)
-  for line in ["differences", "differences 1884", "why John Rodda"] {
+  for line in ["differences", "differences 1884", "why John Rodda", "compare"] {
     expect sitting.says(line) == "There's only one version so far. Decree something first."
   }
 }

@@ -136,6 +136,30 @@ test "set against a miss, never meeting only matters if they'd have met later" {
   expect sitting.says("decree D1967.2 2").contains("They are the same in every event.")
 }
 
+test "a miss and never meeting go the same way, if the two wouldn't have met later" {
+  var sitting = Sitting.new(8)
+  _ = sitting.answer("decree A1967.2 1")
+  _ = sitting.answer("decree B1967.2 2")
+  couple = "Zora Vukovich and Matthew Polglase"
+  expect sitting.says("differences") == "B and C agree on all of that."
+  expect sitting.says("why C1967.2")
+    == "B1967.2 By decree: {couple} miss each other by a minute. C1967.2 By decree: {couple} never meet. It goes the same way in B and C. Nothing that bore on it was different."
+}
+
+test "a life parts at the meeting that was ruled out, and not at the decree" {
+  var sitting = Sitting.new(8)
+  _ = sitting.answer("decree A1952.4 1")
+  _ = sitting.answer("decree B1952.4 2")
+  told = sitting.says("person Slava Juric")
+  expect told.contains(
+    "In B: Came in 1946; a dressmaker; married Heikki Kangas; left in 1958. This parts from A in 1952:"
+  )
+  expect told.contains(
+    "In C: Came in 1946; a dressmaker; left in 1958. This parts from B in 1953: B1952.4 By decree: {slava_misses_heikki} C1952.4 By decree: {slava_never_meets_heikki} |"
+  )
+  expect told.ends_with("[B only] And then, in C: C1958.1 Slava Juric leaves for the Klondike.")
+}
+
 test "whatif lists neither never meeting nor a meeting that it has ruled out" {
   var sitting = Sitting.new(8)
   expect sitting.says("whatif never") == "A has no such possibility."

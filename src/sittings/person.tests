@@ -99,7 +99,12 @@ test "parents who are still courting aren't said to be apart" {
   var sitting = Sitting.new(3)
   _ = sitting.answer("decree A1941.1 1")
   expect sitting.says("read 1943").contains("Livia Actis marries Otto Lehto.")
-  expect sitting.says("person Antti Lehto 1943").contains(
+  told = sitting.says("person Antti Lehto 1943")
+  expect told.contains("In A: Born in 1943; died in 1950, aged 7.")
+  expect told.ends_with(
+    "was courting Otto Lehto in B, but was married to Otto Lehto in A. A1943.2 Antti Lehto is born to Livia Actis and Otto Lehto. [A only]"
+  )
+  expect told.contains(
     "In B: Never born: Livia Actis and Otto Lehto meet, but have not married by the start of 1943."
   )
 }

@@ -15,6 +15,14 @@ test "the outline leaves out everyday events, which their years have" {
   expect sitting.says("READ 1870-1871") == "{sitting.says("read 1870")} {sitting.says("read 1871")}"
 }
 
+test "a branch's outline has its own events and head counts" {
+  var sitting = Sitting.new(8)
+  _ = sitting.answer("decree A1878.1 1")
+  outline = sitting.says("read")
+  expect outline.contains("B1877.4 Josephine Quinn marries John Rodda. B1878.1 By decree: The mine")
+  expect outline.contains("Perran Tregear. The 1880s, with 30 people in the chronicle")
+}
+
 test "find looks for all of its words, in any case" {
   var sitting = Sitting.new(8)
   expect sitting.answer("find MINE fails").starts_with("A1941.")

@@ -34,6 +34,7 @@ test "a decree that was taken back isn't blamed for what another one did" {
   told = sitting.says("why C1877.4 D")
   expect told.starts_with("D and C differ here because of a decree, 1 step back.")
   expect told.contains("D1874.9 By decree: John Rodda never comes to the town.")
+  expect told.ends_with("in D. C1877.4 By decree: Josephine Quinn marries John Rodda. [C only]")
 }
 
 test "a chain goes on past a decree that only changed a mayor's ticket" {
@@ -113,8 +114,9 @@ test "a chain ends at a decreed trade for what needed that trade, though luck's 
   _ = sitting.answer("decree A1878.1 1")
   _ = sitting.answer("decree B1939.1 1")
   shop = "C1939.1 By decree: Richard Pascoe opens a shop on Main Street. [C only]"
-  expect sitting.says("why C1939.1 A")
-    .ends_with("{shop} Without that decree: Richard Pascoe takes up a farm in the valley.")
+  told = sitting.says("why C1939.1 A")
+  expect told.starts_with("A and C differ here because of a decree, 4 steps back.")
+  expect told.ends_with("{shop} Without that decree: Richard Pascoe takes up a farm in the valley.")
   expect sitting.says("why C1941.1 A")
     == "A and C differ here because of a decree, 1 step back. {shop} | So in 1941, Richard Pascoe was a shopkeeper in C, but was without a trade in A. C1941.1 Richard Pascoe boards up his shop. [C only]"
 }
@@ -130,6 +132,23 @@ test "a link that sets namesakes against each other gives their years, and its e
     """
   expect sitting.answer("decree A1956.1 1").contains(chain)
   expect sitting.answer("why B1958.3").contains(chain)
+}
+
+test "why with words explains the foremost difference, cites five more and counts the rest" {
+  var sitting = Sitting.new(8)
+  _ = sitting.answer("decree A1878.1 1")
+  expect sitting.answer("why school").trim().ends_with("""
+    A1885.5   Rodolfo Pacheco raises a subscription for a school. [A only]
+
+    You might also ask about
+    ------------------------
+    A1893.2   The fire takes the school. [A only]
+    A1908.4   Maeve Harrington raises a subscription for a school. [A only]
+    A1923.4   The school closes its doors. [A only]
+    A1930.1   Juana Pacheco pays for a school. [A only]
+    A1946.3   The school closes its doors. [A only]
+              And 14 more.
+    """)
 }
 
 test "why says so when nothing differs" {
