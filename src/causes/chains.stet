@@ -1,0 +1,48 @@
+// Walks back from a difference to its decree.
+part of causes
+
+// `cause` went two ways, so the circumstance differed when `effect` came up, and it went two ways.
+pub data Link { effect: Question, circumstance: Fact, cause: Question }
+
+// The links run backward in time, from the difference that was asked about to the decree.
+pub data Chain { links: List<Link>, decree: Question }
+
+// Follows a difference back to its decree. If it's only of interest for what came of it, pass that
+// as `explaining`.
+pub fn Pair.trace(self, question: Question, explaining: Sequel? = none) -> Chain {
+  proved require @differs_on(question)
+
+  // Every difference has a chain.
+  claim never panics
+  claim terminates
+
+  // The chain has no gaps, every link in it is real, and it ends at a decree that made a
+  // difference.
+  claim leads(result.links, question, result.decree)
+  claim every link in result.links { @is_sound(link) }
+  claim @differs_on(result.decree) and @has_telling_decree(result.decree)
+
+  // That decree is the whole reason for what follows it, and the chain passes no other that is.
+  claim @is_whole_reason(result.decree, sequel_after(result.links, explaining))
+  claim every at, link in result.links {
+    not @is_whole_reason(link.effect, sequel_after(result.links[..at], explaining))
+  }
+
+  var links = List<Link>(), effect = question, sequel = explaining
+  while not @ends_chain(effect, sequel) {
+    // The walk is always at a difference, with fewer events before it than the last.
+    invariant leads(links, question, effect) and @differs_on(effect)
+    invariant sequel == sequel_after(links, explaining)
+    invariant every link in links { @is_sound(link) }
+    decreases @events_before(effect.turn())
+
+    condition = @turning_point(effect) else panic("the same circumstances meet the same luck")
+    cause = @origin(condition.fact, effect.turn())
+    links.push(Link { effect, circumstance: condition.fact, cause })
+    proof @fewer_events_before(cause, effect.turn())
+    sequel = Sequel { fact: condition.fact, effect }
+    effect = cause
+  }
+
+  Chain { links, decree: effect }
+}
