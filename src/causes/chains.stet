@@ -16,20 +16,19 @@ pub fn Pair.trace(self, question: Question, explaining: Sequel? = none) -> Chain
   claim never panics
   claim terminates
 
-  // The chain has no gaps, every link in it is real, and it ends at a decree that made a
-  // difference.
+  // The chain has no gaps, every link in it is real, and it ends at a difference.
   claim leads(result.links, question, result.decree)
   claim every link in result.links { @is_sound(link) }
-  claim @differs_on(result.decree) and @has_telling_decree(result.decree)
+  claim @differs_on(result.decree)
 
-  // That decree is the whole reason for what follows it, and the chain passes no other that is.
-  claim @is_whole_reason(result.decree, sequel_after(result.links, explaining))
+  // A decree there is the whole reason for what follows, and the chain passes no other that is.
+  claim @is_whole_reason_spec(result.decree, sequel_after(result.links, explaining))
   claim every at, link in result.links {
-    not @is_whole_reason(link.effect, sequel_after(result.links[..at], explaining))
+    not @is_whole_reason_spec(link.effect, sequel_after(result.links[..at], explaining))
   }
 
   var links = List<Link>(), effect = question, sequel = explaining
-  while not @ends_chain(effect, sequel) {
+  while not @is_whole_reason(effect, sequel) {
     // The walk is always at a difference, with fewer events before it than the last.
     invariant leads(links, question, effect) and @differs_on(effect)
     invariant sequel == sequel_after(links, explaining)
@@ -37,7 +36,7 @@ pub fn Pair.trace(self, question: Question, explaining: Sequel? = none) -> Chain
     decreases @events_before(effect.turn())
 
     condition = @turning_point(effect) else panic("the same circumstances meet the same luck")
-    cause = @origin(condition.fact, effect.turn())
+    cause = @cause_of(condition.fact, effect.turn())
     links.push(Link { effect, circumstance: condition.fact, cause })
     proof @fewer_events_before(cause, effect.turn())
     sequel = Sequel { fact: condition.fact, effect }

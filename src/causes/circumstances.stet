@@ -23,8 +23,8 @@ pub fn Pair.changed_circumstance(self, question: Question) -> Fact? {
 // decree hadn't changed how it happened.
 fn Pair.turning_point(self, question: Question) -> Condition? {
   proved require @differs_on(question)
-  proved require not @has_telling_decree(question)
-    or any variation: Variation { @is_varied(question, variation) }
+  proved require not @is_parted_by_decree_spec(question)
+    or any variation: Variation { @is_variation_spec(question, variation) }
   claim result is not none
   claim never panics
   claim if result is some(condition) {

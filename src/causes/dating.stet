@@ -3,7 +3,7 @@ part of causes
 
 // Returns the question that made this fact true in one version and not in the other, as of a turn.
 // Events that left it as true or as false as it was are passed over, since they caused nothing.
-pub fn Pair.origin(self, fact: Fact, turn: Turn) -> Question {
+pub fn Pair.cause_of(self, fact: Fact, turn: Turn) -> Question {
   proved require @a.chronicle.holds(fact, turn) != @b.chronicle.holds(fact, turn)
   claim result.turn() < turn and @differs_on(result) and @sets(result, fact)
   claim @dates_from(result, fact, turn)
@@ -18,7 +18,7 @@ pub fn Pair.origin(self, fact: Fact, turn: Turn) -> Question {
 
     decreases @events_before(since)
 
-    latest = @latest_word(fact, since)
+    latest = @last_to_set(fact, since)
     proof @fewer_events_before(latest, since)
     since = latest.turn()
     if @a.chronicle.holds(fact, since) != @a.chronicle.holds(fact, turn)
@@ -30,7 +30,7 @@ pub fn Pair.origin(self, fact: Fact, turn: Turn) -> Question {
 
 // Returns the entry to cite for a fact that's true in only one version as of a turn. That's the
 // last word on it where it's true, unless both versions have that event.
-pub fn Pair.source(self, fact: Fact, turn: Turn) -> Question {
+pub fn Pair.entry_to_cite(self, fact: Fact, turn: Turn) -> Question {
   proved require @a.chronicle.holds(fact, turn) != @b.chronicle.holds(fact, turn)
   claim result.turn() < turn and @differs_on(result) and @sets(result, fact)
 
@@ -39,11 +39,11 @@ pub fn Pair.source(self, fact: Fact, turn: Turn) -> Question {
     return setting.question
   }
 
-  @latest_word(fact, turn)
+  @last_to_set(fact, turn)
 }
 
 // Returns the last question before the turn at which either version set the fact's subject.
-fn Pair.latest_word(self, fact: Fact, turn: Turn) -> Question {
+fn Pair.last_to_set(self, fact: Fact, turn: Turn) -> Question {
   proved require @a.chronicle.holds(fact, turn) != @b.chronicle.holds(fact, turn)
   claim result.turn() < turn and @differs_on(result) and @sets(result, fact)
   claim every since: Turn {

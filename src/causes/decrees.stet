@@ -13,7 +13,7 @@ pub data Sequel { fact: Fact, effect: Question? = none }
 // Whether a decree that only one version has went against this question's luck there, or else keeps
 // apart two people who met on this occasion in neither.
 pub fn Pair.is_parted_by_decree(self, question: Question) -> Bool {
-  claim result == @has_telling_decree(question)
+  claim result == @is_parted_by_decree_spec(question)
 
   @a.decrees.get(question) != @b.decrees.get(question)
     and (@a.is_overruled(question)
@@ -23,7 +23,9 @@ pub fn Pair.is_parted_by_decree(self, question: Question) -> Bool {
 
 // If a decree only changed how this question's event happened, returns what it changed.
 pub fn Pair.variation(self, question: Question) -> Variation? {
-  claim every variation: Variation { (result == variation) == @is_varied(question, variation) }
+  claim every variation: Variation {
+    (result == variation) == @is_variation_spec(question, variation)
+  }
 
   if @a.decrees.get(question) == @b.decrees.get(question) { return none }
   variation_in(@a, @b, question) else variation_in(@b, @a, question)
@@ -36,9 +38,10 @@ fn variation_in(version: History, other: History, question: Question) -> Variati
   Variation { decreed, by_luck }
 }
 
-// Whether a chain goes no further back than this question.
-fn Pair.ends_chain(self, question: Question, sequel: Sequel?) -> Bool {
-  claim result == @is_whole_reason(question, sequel)
+// Whether a decree on this question is all there is to say of its sequel or, if there's none, of
+// its own entry. If so, a chain goes no further back.
+fn Pair.is_whole_reason(self, question: Question, sequel: Sequel?) -> Bool {
+  claim result == @is_whole_reason_spec(question, sequel)
 
   variation = @variation(question) else return @is_parted_by_decree(question)
   Sequel { fact, effect } = sequel else return false
@@ -49,21 +52,21 @@ fn Pair.ends_chain(self, question: Question, sequel: Sequel?) -> Bool {
   // Luck's event would have done as much for the fact, but perhaps not for what came of it.
   later = effect else return false
   if @a.is_decreed(question) {
-    is_undone(question, by_luck, later, @a, @b)
+    would_undo(question, by_luck, later, @a, @b)
   } else {
-    is_undone(question, by_luck, later, @b, @a)
+    would_undo(question, by_luck, later, @b, @a)
   }
 }
 
 // Asks a later question again, supposing that one of a version's events had had another outcome.
-fn is_undone(
+fn would_undo(
   question: Question,
   instead: Outcome,
   later: Question,
   version: History,
   other: History,
 ) -> Bool {
-  claim result == would_undo(question, instead, later, version, other)
+  claim result == would_undo_spec(question, instead, later, version, other)
 
   past = version.chronicle.supposing(question, instead.effects)
   occasion = Occasion { past, question: later }

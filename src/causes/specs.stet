@@ -1,14 +1,17 @@
-// What the claims in the other parts mean. Only claims and proofs use this file.
+// What the claims in the other parts mean. Only claims and proofs use this file. A name that ends
+// in `_spec` says what the function of that name has to answer, and is written apart from it so
+// that one slip can't change both.
 part of causes
 
-pub spec fn Pair.has_telling_decree(self, question: Question) -> Bool {
+pub spec fn Pair.is_parted_by_decree_spec(self, question: Question) -> Bool {
   @a.decrees.get(question) != @b.decrees.get(question)
     and ((@a.obeys(question) and @a.defies_luck(question))
       or (@b.obeys(question) and @b.defies_luck(question))
       or (@differs_on(question) and not @differs_in_event(question)))
 }
 
-pub spec fn Pair.is_varied(self, question: Question, variation: Variation) -> Bool {
+// Whether `variation` has to return this one.
+pub spec fn Pair.is_variation_spec(self, question: Question, variation: Variation) -> Bool {
   @a.decrees.get(question) != @b.decrees.get(question)
     and (is_varied_in(@a, @b, question, variation) or is_varied_in(@b, @a, question, variation))
 }
@@ -30,20 +33,20 @@ spec fn is_varied_in(
 // Whether a decree on this question is all there is to say of its sequel or, if there's none, of
 // its own entry. One that only changed how something happened never explains its happening. It only
 // explains a sequel that needed its outcome, and not luck's.
-pub spec fn Pair.is_whole_reason(self, question: Question, sequel: Sequel?) -> Bool {
-  @has_telling_decree(question)
+pub spec fn Pair.is_whole_reason_spec(self, question: Question, sequel: Sequel?) -> Bool {
+  @is_parted_by_decree_spec(question)
     and if rulebook.rule_for(question) returns rule {
       every variation: Variation {
-        if @is_varied(question, variation) {
+        if @is_variation_spec(question, variation) {
           sequel is some(Sequel { fact, effect })
             and (makes_true(rule, variation.decreed, fact)
                 != makes_true(rule, variation.by_luck, fact)
               or (effect is some(later)
                 and rule.outcomes.get(variation.by_luck) is some(by_luck)
                 and if @a.obeys(question) {
-                  would_undo(question, by_luck, later, @a, @b)
+                  would_undo_spec(question, by_luck, later, @a, @b)
                 } else {
-                  would_undo(question, by_luck, later, @b, @a)
+                  would_undo_spec(question, by_luck, later, @b, @a)
                 }))
         }
       }
@@ -52,7 +55,7 @@ pub spec fn Pair.is_whole_reason(self, question: Question, sequel: Sequel?) -> B
 
 // Whether, if a version's event had had the effects of another outcome, its later event would have
 // been impossible, or that question would have gone as it did in the other version.
-spec fn would_undo(
+spec fn would_undo_spec(
   question: Question,
   instead: Outcome,
   later: Question,

@@ -69,7 +69,7 @@ fn write_lapsed_decrees(edit page: Page, study: Study) {
     page.paragraph(
       "A decree for {question.year} lapses in {version.name}: \"{versions.wording(question, choice)}\""
     )
-    cause = study.pair().origin(obstacle, question.turn())
+    cause = study.pair().cause_of(obstacle, question.turn())
     write_contrast(edit page, study, obstacle, question.turn(), cause)
   }
 }
@@ -106,8 +106,8 @@ fn write_final_state(edit page: Page, study: Study) {
   for subject in subjects {
     fact = study.b.history.chronicle.state(subject, end_of_century)
     if not study.a.history.chronicle.holds(fact, end_of_century) {
-      source = study.pair().source(fact, end_of_century)
-      write_contrast(edit page, study, fact, end_of_century, source)
+      cited = study.pair().entry_to_cite(fact, end_of_century)
+      write_contrast(edit page, study, fact, end_of_century, cited)
     } else if fact is :stands(building, true) {
       alike.push(building.some)
     }
@@ -149,7 +149,7 @@ fn lost_building(study: Study) -> (Text, Question)? {
           and not other.history.chronicle.holds(lack, end_of_century) {
         return (
           "Why {version.name} ends without {building.the}",
-          study.pair().source(lack, end_of_century),
+          study.pair().entry_to_cite(lack, end_of_century),
         )
       }
     }

@@ -108,7 +108,7 @@ pub fn Study.write_why(self, edit page: Page, question: Question) {
 
   page.paragraph("{lead} {@contrast(fact, question.turn())}. This is how that came about:")
   page.gap()
-  @write_chain(edit page, pair.trace(pair.origin(fact, question.turn()), explaining: Sequel {
+  @write_chain(edit page, pair.trace(pair.cause_of(fact, question.turn()), explaining: Sequel {
     fact,
   }))
 }

@@ -74,8 +74,8 @@ proof fn luck_has_its_way(version: History, question: Question, by_luck: Choice)
 // A difference is one that luck alone would have made, unless it's down to a decree or to a lapse.
 proof fn Pair.luck_parts_them(self, question: Question, in_a: Choice, in_b: Choice) {
   require @differs_on(question), @a.is_luck(question, in_a), @b.is_luck(question, in_b)
-  require not @has_telling_decree(question)
-    or any variation: Variation { @is_varied(question, variation) }
+  require not @is_parted_by_decree_spec(question)
+    or any variation: Variation { @is_variation_spec(question, variation) }
   require @a.decrees.get(question) != @b.decrees.get(question)
     or @a.obeys(question) == @b.obeys(question)
 
