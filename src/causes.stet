@@ -19,3 +19,13 @@ import ./rulebook
 
 // Two versions of the same town.
 pub data Pair { a: read History, b: read History } where a.seed == b.seed
+
+pub type Side = a | b
+
+fn Pair.version_on(self, side: Side) -> read History {
+  if side == :a { @a } else { @b }
+}
+
+fn Pair.version_opposite(self, side: Side) -> read History {
+  if side == :a { @b } else { @a }
+}

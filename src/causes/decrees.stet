@@ -3,8 +3,11 @@ part of causes
 
 // A decree that only changed how something happened. One version has the event by a decree that the
 // other doesn't share, the other has no entry for it, and luck would have brought another event.
-// These are positions among the outcomes of the question's rule.
-pub data Variation { decreed: Size, by_luck: Size }
+pub data Variation {
+  side: Side,     // the version that has the decree
+  decreed: Size,  // a position among the outcomes of the question's rule
+  by_luck: Size,  // likewise
+}
 
 // What a chain is explaining as it comes back to a question: a fact that the question changed, and
 // the later difference that this led to, if any.
@@ -28,14 +31,18 @@ pub fn Pair.variation(self, question: Question) -> Variation? {
   }
 
   if @a.decrees.get(question) == @b.decrees.get(question) { return none }
-  variation_in(@a, @b, question) else variation_in(@b, @a, question)
+  @variation_on(:a, question) else @variation_on(:b, question)
 }
 
-fn variation_in(version: History, other: History, question: Question) -> Variation? {
-  if not version.is_overruled(question) or other.has_entry(question) { return none }
+fn Pair.variation_on(self, side: Side, question: Question) -> Variation? {
+  version = @version_on(side)
+  if not version.is_overruled(question) or @version_opposite(side).has_entry(question) {
+    return none
+  }
+
   (:outcome(decreed), :outcome(by_luck)) =
     (version.seen(question), version.by_luck(question)) else return none
-  Variation { decreed, by_luck }
+  Variation { side, decreed, by_luck }
 }
 
 // Whether a decree on this question is all there is to say of its sequel or, if there's none, of
@@ -51,11 +58,13 @@ fn Pair.is_whole_reason(self, question: Question, sequel: Sequel?) -> Bool {
 
   // Luck's event would have done as much for the fact, but perhaps not for what came of it.
   later = effect else return false
-  if @a.is_decreed(question) {
-    would_undo(question, by_luck, later, @a, @b)
-  } else {
-    would_undo(question, by_luck, later, @b, @a)
-  }
+  would_undo(
+    question,
+    by_luck,
+    later,
+    @version_on(variation.side),
+    @version_opposite(variation.side),
+  )
 }
 
 // Asks a later question again, supposing that one of a version's events had had another outcome.

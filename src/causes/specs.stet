@@ -12,8 +12,10 @@ pub spec fn Pair.is_parted_by_decree_spec(self, question: Question) -> Bool {
 
 // Whether `variation` has to return this one.
 pub spec fn Pair.is_variation_spec(self, question: Question, variation: Variation) -> Bool {
-  @a.decrees.get(question) != @b.decrees.get(question)
-    and (is_varied_in(@a, @b, question, variation) or is_varied_in(@b, @a, question, variation))
+  @a.decrees.get(question) != @b.decrees.get(question) and match variation.side {
+    :a => is_varied_in(@a, @b, question, variation)
+    :b => is_varied_in(@b, @a, question, variation)
+  }
 }
 
 spec fn is_varied_in(
