@@ -8,7 +8,7 @@ part causes/differences, causes/decrees, causes/circumstances, causes/dating, ca
 part causes/specs, proofs/causes
 
 import ./agenda
-import ./chronicle { Setting, last_word }
+import ./chronicle { Event, Setting, last_word }
 import ./facts { Fact }
 import ./history { History, choice_in, seen_in }
 import ./luck

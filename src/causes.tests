@@ -1,4 +1,4 @@
-import ./chronicle { Chronicle, Event }
+import ./chronicle { Chronicle }
 import ./samples {
   EventPick, altered, first_assay, meetings, near_misses, never_meet, one_sided_decrees, they_meet,
   with_failed_mine,
@@ -49,13 +49,17 @@ fn favors(link: Link, history: History, other: History) -> Bool {
 }
 
 fn expect_all_explained(pair: Pair) {
-  differences = pair.differences()
+  var unshared = List<Event>()
   for event in pair.a.chronicle.events + pair.b.chronicle.events {
     is_shared = pair.a.chronicle.events.has(event) and pair.b.chronicle.events.has(event)
-    expect differences.has(event.question) != is_shared
+    expect pair.goes_two_ways(event.question) != is_shared
+    if not is_shared { unshared.push(event) }
   }
 
-  for question in differences {
+  expect Set.of(pair.differences())
+    == Set.of(unshared.filter(event => not event.is_nonevent).map(event => event.question))
+
+  for question in Set.of(unshared.map(event => event.question)) {
     chain = pair.trace(question)
     expect pair.a.decrees.get(chain.decree) != pair.b.decrees.get(chain.decree)
 
@@ -132,7 +136,7 @@ test "a later meeting is traced to the decree that the two never meet, or to why
     else panic("they meet later")
 
   pair = Pair { a: sample.apart.history, b: other.history }
-  expect pair.matters(sample.meeting) and not pair.differs_in_event(sample.meeting)
+  expect pair.is_parting(sample.meeting) and not pair.is_difference(sample.meeting)
   expect pair.trace(later).decree == other.origin?.question
   expect_all_explained(pair)
 }

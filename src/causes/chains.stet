@@ -10,7 +10,7 @@ pub data Chain { links: List<Link>, decree: Question }
 // Follows a difference back to its decree. If it's only of interest for what came of it, pass that
 // as `explaining`.
 pub fn Pair.trace(self, question: Question, explaining: Sequel? = none) -> Chain {
-  proved require @differs_on(question)
+  proved require @goes_two_ways(question)
 
   // Every difference has a chain.
   claim never panics
@@ -19,7 +19,7 @@ pub fn Pair.trace(self, question: Question, explaining: Sequel? = none) -> Chain
   // The chain has no gaps, every link in it is real, and it ends at a difference.
   claim leads(result.links, question, result.decree)
   claim every link in result.links { @is_sound(link) }
-  claim @differs_on(result.decree)
+  claim @goes_two_ways(result.decree)
 
   // A decree there is the whole reason for what follows, and the chain passes no other that is.
   claim @is_whole_reason_spec(result.decree, sequel_after(result.links, explaining))
@@ -30,7 +30,7 @@ pub fn Pair.trace(self, question: Question, explaining: Sequel? = none) -> Chain
   var links = List<Link>(), effect = question, sequel = explaining
   while not @is_whole_reason(effect, sequel) {
     // The walk is always at a difference, with fewer events before it than the last.
-    invariant leads(links, question, effect) and @differs_on(effect)
+    invariant leads(links, question, effect) and @goes_two_ways(effect)
     invariant sequel == sequel_after(links, explaining)
     invariant every link in links { @is_sound(link) }
     decreases @events_before(effect.turn())

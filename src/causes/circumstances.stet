@@ -22,7 +22,7 @@ pub fn Pair.changed_circumstance(self, question: Question) -> Fact? {
 // Returns the condition that did most to send this question two ways, or that would have if a
 // decree hadn't changed how it happened.
 fn Pair.turning_point(self, question: Question) -> Condition? {
-  proved require @differs_on(question)
+  proved require @goes_two_ways(question)
   proved require not @is_parted_by_decree_spec(question)
     or any variation: Variation { @is_variation_spec(question, variation) }
   claim result is not none

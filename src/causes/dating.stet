@@ -5,7 +5,7 @@ part of causes
 // Events that left it as true or as false as it was are passed over, since they caused nothing.
 pub fn Pair.cause_of(self, fact: Fact, turn: Turn) -> Question {
   proved require @a.chronicle.holds(fact, turn) != @b.chronicle.holds(fact, turn)
-  claim result.turn() < turn and @differs_on(result) and @sets(result, fact)
+  claim result.turn() < turn and @goes_two_ways(result) and @sets(result, fact)
   claim @dates_from(result, fact, turn)
   claim never panics
   claim terminates
@@ -32,10 +32,10 @@ pub fn Pair.cause_of(self, fact: Fact, turn: Turn) -> Question {
 // last word on it where it's true, unless both versions have that event.
 pub fn Pair.entry_to_cite(self, fact: Fact, turn: Turn) -> Question {
   proved require @a.chronicle.holds(fact, turn) != @b.chronicle.holds(fact, turn)
-  claim result.turn() < turn and @differs_on(result) and @sets(result, fact)
+  claim result.turn() < turn and @goes_two_ways(result) and @sets(result, fact)
 
   version = if @a.chronicle.holds(fact, turn) { @a } else { @b }
-  if version.chronicle.setting(fact, turn) is some(setting) and @differs_on(setting.question) {
+  if version.chronicle.setting(fact, turn) is some(setting) and @goes_two_ways(setting.question) {
     return setting.question
   }
 
@@ -45,7 +45,7 @@ pub fn Pair.entry_to_cite(self, fact: Fact, turn: Turn) -> Question {
 // Returns the last question before the turn at which either version set the fact's subject.
 fn Pair.last_to_set(self, fact: Fact, turn: Turn) -> Question {
   proved require @a.chronicle.holds(fact, turn) != @b.chronicle.holds(fact, turn)
-  claim result.turn() < turn and @differs_on(result) and @sets(result, fact)
+  claim result.turn() < turn and @goes_two_ways(result) and @sets(result, fact)
   claim every since: Turn {
     if result.turn() < since <= turn { @truths(fact, since) == @truths(fact, turn) }
   }

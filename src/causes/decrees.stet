@@ -19,9 +19,7 @@ pub fn Pair.is_parted_by_decree(self, question: Question) -> Bool {
   claim result == @is_parted_by_decree_spec(question)
 
   @a.decrees.get(question) != @b.decrees.get(question)
-    and (@a.is_overruled(question)
-      or @b.is_overruled(question)
-      or (@differs_on(question) and not @differs_in_event(question)))
+    and (@a.is_overruled(question) or @b.is_overruled(question) or @keeps_apart_in_one(question))
 }
 
 // If a decree only changed how this question's event happened, returns what it changed.

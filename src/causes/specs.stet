@@ -7,7 +7,7 @@ pub spec fn Pair.is_parted_by_decree_spec(self, question: Question) -> Bool {
   @a.decrees.get(question) != @b.decrees.get(question)
     and ((@a.obeys(question) and @a.defies_luck(question))
       or (@b.obeys(question) and @b.defies_luck(question))
-      or (@differs_on(question) and not @differs_in_event(question)))
+      or (@goes_two_ways(question) and not @is_difference(question)))
 }
 
 // Whether `variation` has to return this one.
@@ -84,7 +84,7 @@ spec fn makes_true(rule: Rule, at: Size, fact: Fact) -> Bool? {
 pub spec fn Pair.is_sound(self, link: Link) -> Bool {
   turn = link.effect.turn()
   link.cause.turn() < turn
-    and @differs_on(link.cause)
+    and @goes_two_ways(link.cause)
     and @sets(link.cause, link.circumstance)
     and rulebook.rule_for(link.effect).lists(link.circumstance)
     and @a.chronicle.holds(link.circumstance, turn) != @b.chronicle.holds(link.circumstance, turn)

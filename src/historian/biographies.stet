@@ -31,10 +31,10 @@ fn puts_out_of_office(event: Event, person: Person, chronicle: Chronicle) -> Boo
     and chronicle.holds(:presence(person, :here), turn)
 }
 
-// Returns the first question that went two ways for this person, if any did.
+// Returns the first difference in this person's life, if there is one.
 pub fn fork_in_life(person: Person, pair: Pair) -> Question? {
   events = life_of(person, pair.a.chronicle) + life_of(person, pair.b.chronicle)
-  forks = events.map(event => event.question).filter(question => pair.differs_on(question))
+  forks = events.map(event => event.question).filter(question => pair.is_difference(question))
   forks.min_by(question => question.turn())
 }
 

@@ -14,8 +14,7 @@ import ./explanations { Study, examples_per_list }
 import ./survivals
 
 pub fn write_report(edit page: Page, study: Study) {
-  partings = study.pair().differences().filter(question => study.pair().matters(question))
-  differences = partings.filter(question => study.pair().differs_in_event(question))
+  differences = study.pair().differences()
   page.heading("The historian compares {study.b.name} with {study.a.name}")
   if differences.is_empty() {
     page.paragraph("They are the same in every event.")
@@ -23,37 +22,32 @@ pub fn write_report(edit page: Page, study: Study) {
     return
   }
 
-  write_parting(edit page, study, partings, differences)
+  partings = study.pair().partings()
+  shared = study.pair().shared_events(after: partings[0].turn())
+  write_decrees(edit page, study, partings)
+  page.gap()
+  page.paragraph(
+    "Nothing differs until that moment in {partings[0].year}. From there on, the two agree on {shared.size.with_noun("event", "events")} and differ on {differences.size.with_commas()}."
+  )
   write_lapsed_decrees(edit page, study)
   write_final_state(edit page, study)
   write_threads(edit page, study, differences)
   write_lives(edit page, study)
-  survivals.write_what_happened_anyway(edit page, study, partings[0].turn())
+  survivals.write_what_happened_anyway(edit page, study, shared)
 }
 
-// `partings` has the differences, and any entry that prevents one by keeping two people apart.
-fn write_parting(edit page: Page, study: Study, partings: [Question], differences: [Question]) {
+// Tells of the decrees that part the versions.
+fn write_decrees(edit page: Page, study: Study, partings: [Question]) {
   for question in partings {
     if study.pair().is_parted_by_decree(question) { study.write_difference(edit page, question) }
   }
-
-  first = partings[0]
-  shared = study.b.history.chronicle.events.count(
-    event => event.question.turn() > first.turn()
-      and not event.is_nonevent
-      and not differences.has(event.question)
-  )
-  page.gap()
-  page.paragraph(
-    "Nothing differs until that moment in {first.year}. From there on, the two agree on {shared.with_noun("event", "events")} and differ on {differences.size.with_commas()}."
-  )
 }
 
 // Tells of the decrees that both versions have, but that were possible in only one.
 fn write_lapsed_decrees(edit page: Page, study: Study) {
   // Like a link in a chain, it cites the event since which the obstacle has differed.
   claim before write_contrast(_, _, fact, turn, cited) {
-    study.pair().differs_on(cited) and study.pair().dates_from(cited, fact, turn)
+    study.pair().goes_two_ways(cited) and study.pair().dates_from(cited, fact, turn)
   }
 
   for question, choice in study.a.history.decrees {
@@ -123,7 +117,7 @@ fn write_final_state(edit page: Page, study: Study) {
 
 // Follows the two most telling differences from their decrees.
 fn write_threads(edit page: Page, study: Study, differences: [Question]) {
-  proved require every question in differences { study.pair().differs_on(question) }
+  proved require every question in differences { study.pair().goes_two_ways(question) }
 
   threads = [lost_building(study), new_mayor(study, differences)].filter_map(thread => thread)
   for (title, question) in threads {
@@ -140,7 +134,7 @@ fn write_threads(edit page: Page, study: Study, differences: [Question]) {
 }
 
 fn lost_building(study: Study) -> (Text, Question)? {
-  claim if result is some((_, question)) { study.pair().differs_on(question) }
+  claim if result is some((_, question)) { study.pair().goes_two_ways(question) }
 
   for (version, other) in [(study.b, study.a), (study.a, study.b)] {
     for building in Building.all {
@@ -208,7 +202,7 @@ fn write_lives(edit page: Page, study: Study) {
 fn unshared_events(study: Study, person: Person) -> List<Event> {
   events = biographies.life_of(person, study.a.history.chronicle)
     + biographies.life_of(person, study.b.history.chronicle)
-  events.filter(event => study.pair().differs_on(event.question))
+  events.filter(event => study.pair().is_difference(event.question))
 }
 
 // Weighs events of this person's life. Being voted out adds nothing, since it's the winner's

@@ -34,11 +34,7 @@ pub fn Study.write_difference(self, edit page: Page, question: Question) {
 }
 
 pub fn Study.write_differences(self, edit page: Page, years: Years) {
-  differences = @pair()
-    .differences()
-    .filter(
-      question => years.from <= question.year <= years.to and @pair().differs_in_event(question)
-    )
+  differences = @pair().differences().filter(question => years.from <= question.year <= years.to)
   for question in differences { @write_difference(edit page, question) }
   if differences.is_empty() {
     page.paragraph("{@a.name} and {@b.name} agree on all of that.")
@@ -65,13 +61,13 @@ fn Study.write_link(self, edit page: Page, link: Link) {
 // Explains why an entry of either version is missing from the other, or why it isn't.
 pub fn Study.write_why(self, edit page: Page, question: Question) {
   // A difference is always answered with a chain, which is that very difference's.
-  claim if @pair().matters(question) { Study.write_chain called }
+  claim if @pair().is_parting(question) { Study.write_chain called }
   claim before Study.write_chain(_, _, chain) {
-    not @pair().matters(question) or causes.leads(chain.links, question, chain.decree)
+    not @pair().is_parting(question) or causes.leads(chain.links, question, chain.decree)
   }
 
   pair = @pair()
-  if pair.matters(question) {
+  if pair.is_parting(question) {
     chain = pair.trace(question)
     steps = chain.links.size
     page.paragraph(
@@ -115,11 +111,11 @@ pub fn Study.write_why(self, edit page: Page, question: Question) {
 
 // Explains the most prominent difference that mentions the words, and cites the next few.
 pub fn Study.write_why_of_words(self, edit page: Page, words: [Text]) {
-  var matches = @pair().differences().filter(question => {
+  var matches = @pair().partings().filter(question => {
     [@a, @b].any(
       version => version.history.has_entry(question)
         and annals.mentions(version.telling(question), words)
-    ) and @pair().matters(question)
+    )
   })
 
   matches.sort_by(question => @obscurity(question))

@@ -3,18 +3,12 @@ import ../causes
 import ../chronicle { Chronicle, Event }
 import ../facts { Fact }
 import ../page { Page }
-import ../questions { Turn }
 import ../rulebook
 import ./annals
 import ./explanations { Study, examples_per_list }
 
-// Looks at what came after `parting`, the turn of the first difference.
-pub fn write_what_happened_anyway(edit page: Page, study: Study, parting: Turn) {
-  shared = study.b.history.chronicle.events.filter(
-    event => event.question.turn() > parting
-      and not event.is_nonevent
-      and not study.pair().differs_on(event.question)
-  )
+// `shared` has the events that are in both versions, since they first parted.
+pub fn write_what_happened_anyway(edit page: Page, study: Study, shared: [Event]) {
   if shared.is_empty() { return }
 
   page.heading("What happened anyway")
@@ -66,7 +60,7 @@ fn write_sooner_or_later(edit page: Page, study: Study) {
     if first_to_reach(fact, study.a.history.chronicle) != event { continue }
 
     other = first_to_reach(fact, study.b.history.chronicle) else continue
-    do_both_differ = [event, other].all(each => study.pair().differs_on(each.question))
+    do_both_differ = [event, other].all(each => study.pair().is_difference(each.question))
     if do_both_differ and other.question.year != event.question.year {
       detours.push((event, other))
     }

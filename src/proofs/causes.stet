@@ -6,13 +6,13 @@ spec fn Pair.events_before(self, turn: Turn) -> Int {
 }
 
 proof fn Pair.fewer_events_before(self, cause: Question, turn: Turn) {
-  require @differs_on(cause), cause.turn() < turn
+  require @goes_two_ways(cause), cause.turn() < turn
   claim @events_before(cause.turn()) < @events_before(turn)
 
   fewer_before(@a.chronicle.events + @b.chronicle.events, cause, turn)
 }
 
-proof fn fewer_before(events: [chronicle.Event], cause: Question, turn: Turn) {
+proof fn fewer_before(events: [Event], cause: Question, turn: Turn) {
   require cause.turn() < turn
 
   spec before_cause = events.count(event => event.question.turn() < cause.turn())
@@ -28,21 +28,21 @@ proof fn fewer_before(events: [chronicle.Event], cause: Question, turn: Turn) {
 proof fn Pair.shared_last_words_agree(self, blank: Fact, turn: Turn) {
   spec in_a = last_word(@a.chronicle.events, blank, turn)
   spec in_b = last_word(@b.chronicle.events, blank, turn)
-  claim if in_a is some(one) and not @differs_on(one.question) {
+  claim if in_a is some(one) and not @goes_two_ways(one.question) {
     in_b is some(other) and (one.question.turn() < other.question.turn() or one == other)
   }
 
-  claim if in_b is some(other) and not @differs_on(other.question) {
+  claim if in_b is some(other) and not @goes_two_ways(other.question) {
     in_a is some(one) and (other.question.turn() < one.question.turn() or one == other)
   }
 
   chronicle.last_word_is_latest(@a.chronicle.events, blank, turn)
   chronicle.last_word_is_latest(@b.chronicle.events, blank, turn)
-  if in_a is some(one) and not @differs_on(one.question) {
+  if in_a is some(one) and not @goes_two_ways(one.question) {
     history.same_choice_same_event(@a, @b, one.question)
   }
 
-  if in_b is some(other) and not @differs_on(other.question) {
+  if in_b is some(other) and not @goes_two_ways(other.question) {
     history.same_choice_same_event(@b, @a, other.question)
   }
 }
@@ -73,7 +73,7 @@ proof fn luck_has_its_way(version: History, question: Question, by_luck: Choice)
 
 // A difference is one that luck alone would have made, unless it's down to a decree or to a lapse.
 proof fn Pair.luck_parts_them(self, question: Question, in_a: Choice, in_b: Choice) {
-  require @differs_on(question), @a.is_luck(question, in_a), @b.is_luck(question, in_b)
+  require @goes_two_ways(question), @a.is_luck(question, in_a), @b.is_luck(question, in_b)
   require not @is_parted_by_decree_spec(question)
     or any variation: Variation { @is_variation_spec(question, variation) }
   require @a.decrees.get(question) != @b.decrees.get(question)
