@@ -215,6 +215,29 @@ pub fn History.has_entry(self, question: Question) -> Bool {
   @choice(question) != :nothing or @is_decreed(question)
 }
 
+// Returns the year's entries, in order.
+pub fn History.entries(self, year: Year) -> List<Question> {
+  claim every question in result { agenda.invites_only_travelers(question, @seed) }
+  claim every question: Question {
+    result.has(question) == (question.year == year and @has_entry(question))
+  }
+
+  // Every event has an entry, so only the other decrees have to be asked about.
+  var entries = @chronicle.events.filter_map(event => if event.question.year == year {
+    event.question
+  } else {
+    none
+  })
+
+  for question, _ in @decrees {
+    if question.year == year and not entries.has(question) and @has_entry(question) {
+      entries.push(question)
+    }
+  }
+
+  entries.sorted_by(question => question.turn())
+}
+
 // Returns the other ways that this question could have gone, as things stood. Nothing happening
 // comes after the events, and nonevents last of all.
 pub fn History.alternatives(self, question: Question) -> List<Choice> {

@@ -253,7 +253,7 @@ fn Session.version_meant(self, letters: Text?) -> Size {
 fn Session.look_up(self, citation: Citation) -> (Size, Question) {
   at = @version_meant(citation.version)
   version = @shelf.versions[at]
-  question = version.entries(citation.year).get(citation.number - 1) else fail Refusal {
+  question = version.history.entries(citation.year).get(citation.number - 1) else fail Refusal {
     advice: "The chronicle of {version.name} has no such event in {citation.year}.",
   }
 

@@ -65,33 +65,11 @@ fn name_at(at: Size) -> Text {
   if at < 26 { "{letter}" } else { "{name_at(at / 26 - 1)}{letter}" }
 }
 
-// Returns the questions that the chronicle lists for a year, in order. Those are its events, and
-// whatever was prevented by decree.
-pub fn Version.entries(self, year: Year) -> List<Question> {
-  claim every question in result { agenda.invites_only_travelers(question, @history.seed) }
-
-  var entries = @history.chronicle.events.filter_map(event => if event.question.year == year {
-    event.question
-  } else {
-    none
-  })
-
-  for question, choice in @history.decrees {
-    if question.year == year and choice == :nothing and @history.is_decreed(question) {
-      entries.push(question)
-    }
-  }
-
-  entries.sorted_by(question => question.turn())
-}
-
 // Returns a citation such as B1884.3, for the third entry of 1884 in version B.
-pub fn Version.citation(self, question: Question) -> Text? {
-  "{@name}{question.year}.{(try @entries(question.year).find(question)) + 1}"
-}
-
 pub fn Version.cite(self, question: Question) -> Text {
-  @citation(question) else panic("a version only cites its own entries")
+  at = @history.entries(question.year).find(question)
+    else panic("a version only cites its own entries")
+  "{@name}{question.year}.{at + 1}"
 }
 
 // Returns a name such as B1884?30, for the thirtieth possibility of 1884 in version B.

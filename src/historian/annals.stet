@@ -22,7 +22,7 @@ pub fn write_outline(edit page: Page, version: Version) {
       )
     }
 
-    for question in version.entries(year) {
+    for question in version.history.entries(year) {
       is_everyday = version.history.chronicle.event(question)?.prominence == :everyday
       if not is_everyday or version.history.is_decreed(question) {
         write_entry(edit page, version, question)
@@ -35,7 +35,7 @@ pub fn write_outline(edit page: Page, version: Version) {
 pub fn write_entries(edit page: Page, version: Version, years: Years, words: [Text] = []) {
   var count = 0
   for year in years.from..=years.to {
-    for question in version.entries(year) {
+    for question in version.history.entries(year) {
       if not mentions(version.telling(question), words) { continue }
       write_entry(edit page, version, question)
       count += 1

@@ -14,7 +14,9 @@ pub data Study { a: read Version, b: read Version } where a.history.seed == b.hi
 pub fn Study.pair(self) -> Pair { Pair { a: @a.history, b: @b.history } }
 
 // Cites a question that at least one of the versions has an entry for.
-pub fn Study.cite(self, question: Question) -> Text { @b.citation(question) else @a.cite(question) }
+pub fn Study.cite(self, question: Question) -> Text {
+  if @b.history.has_entry(question) { @b.cite(question) } else { @a.cite(question) }
+}
 
 // Says what was true of a fact's subject in each version.
 pub fn Study.contrast(self, subject: Fact, turn: Turn) -> Text {
@@ -27,9 +29,10 @@ pub fn Study.contrast(self, subject: Fact, turn: Turn) -> Text {
 
 pub fn Study.write_difference(self, edit page: Page, question: Question) {
   for (version, other) in [(@a, @b), (@b, @a)] {
-    citation = version.citation(question) else continue
-    aside = if other.citation(question) is none { " [{version.name}~only]" } else { "" }
-    page.entry(citation, "{version.telling(question)}{aside}")
+    if not version.history.has_entry(question) { continue }
+
+    aside = if other.history.has_entry(question) { "" } else { " [{version.name}~only]" }
+    page.entry(version.cite(question), "{version.telling(question)}{aside}")
   }
 }
 
@@ -83,7 +86,7 @@ pub fn Study.write_why(self, edit page: Page, question: Question) {
   }
 
   for version in [@a, @b] {
-    if version.citation(question) is not none { annals.write_entry(edit page, version, question) }
+    if version.history.has_entry(question) { annals.write_entry(edit page, version, question) }
   }
 
   page.gap()
