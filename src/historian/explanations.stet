@@ -8,6 +8,9 @@ import ./annals { Years }
 
 pub const examples_per_list = 3
 
+// How many more differences `why` with words cites, after the one that it explains.
+const most_suggested = 5
+
 // Two versions under study. The historian speaks of how `b` departs from `a`.
 pub data Study { a: read Version, b: read Version } where a.history.seed == b.history.seed
 
@@ -69,47 +72,72 @@ pub fn Study.write_why(self, edit page: Page, question: Question) {
     not @pair().is_parting(question) or causes.leads(chain.links, question, chain.decree)
   }
 
-  pair = @pair()
-  if pair.is_parting(question) {
-    chain = pair.trace(question)
-    steps = chain.links.size
-    page.paragraph(
-      if steps == 0 {
-        "{@a.name} and {@b.name} differ here because you said so."
-      } else {
-        "{@a.name} and {@b.name} differ here because of a decree, {steps.with_noun("step", "steps")} back."
-      }
-    )
-    page.gap()
-    @write_chain(edit page, chain)
-    return
+  if @pair().is_parting(question) {
+    @write_why_it_differs(edit page, question)
+  } else if [@a, @b].first_where(version => not version.history.has_occasion(question))
+      is some(lacking) {
+    @write_why_it_never_came(edit page, question, lacking)
+  } else {
+    @write_why_it_is_the_same(edit page, question)
   }
+}
 
+fn Study.write_why_it_differs(self, edit page: Page, question: Question) {
+  proved require @pair().is_parting(question)
+
+  chain = @pair().trace(question)
+  steps = chain.links.size
+  page.paragraph(
+    if steps == 0 {
+      "{@a.name} and {@b.name} differ here because you said so."
+    } else {
+      "{@a.name} and {@b.name} differ here because of a decree, {steps.with_noun("step", "steps")} back."
+    }
+  )
+  page.gap()
+  @write_chain(edit page, chain)
+}
+
+// A decree that nothing happens is no difference, even if the other version had no such occasion.
+fn Study.write_why_it_never_came(self, edit page: Page, question: Question, lacking: Version) {
+  @write_entries(edit page, question)
+  fact =
+    @pair().changed_circumstance(question) else panic("the version with the entry had the occasion")
+  @write_contrast_and_cause(
+    edit page,
+    "The occasion never came in {lacking.name}:",
+    fact,
+    question.turn(),
+  )
+}
+
+fn Study.write_why_it_is_the_same(self, edit page: Page, question: Question) {
+  @write_entries(edit page, question)
+  verdict = "It goes the same way in {@a.name} and {@b.name}"
+  if @pair().changed_circumstance(question) is some(fact) {
+    @write_contrast_and_cause(edit page, "{verdict}, although", fact, question.turn())
+  } else {
+    page.paragraph("{verdict}. Nothing that bore on it was different.")
+  }
+}
+
+// Writes each version's entry for a question on which they don't differ.
+fn Study.write_entries(self, edit page: Page, question: Question) {
   for version in [@a, @b] {
     if version.history.has_entry(question) { annals.write_entry(edit page, version, question) }
   }
 
   page.gap()
-  fact = pair.changed_circumstance(question) else {
-    page.paragraph(
-      "It goes the same way in {@a.name} and {@b.name}. Nothing that bore on it was different."
-    )
-    return
-  }
+}
 
-  // A decree that nothing happens is no difference, even if the other version had no such occasion.
-  lead = if [@a, @b].first_where(version => not version.history.has_occasion(question))
-      is some(lacking) {
-    "The occasion never came in {lacking.name}:"
-  } else {
-    "It goes the same way in {@a.name} and {@b.name}, although"
-  }
+// Ends a sentence with a fact that was true in only one version, and traces that to its decree.
+fn Study.write_contrast_and_cause(self, edit page: Page, lead: Str, fact: Fact, turn: Turn) {
+  proved require @a.history.chronicle.holds(fact, turn) != @b.history.chronicle.holds(fact, turn)
 
-  page.paragraph("{lead} {@contrast(fact, question.turn())}. This is how that came about:")
+  page.paragraph("{lead} {@contrast(fact, turn)}. This is how that came about:")
   page.gap()
-  @write_chain(edit page, pair.trace(pair.cause_of(fact, question.turn()), explaining: Sequel {
-    fact,
-  }))
+  cause = @pair().cause_of(fact, turn)
+  @write_chain(edit page, @pair().trace(cause, explaining: Sequel { fact }))
 }
 
 // Explains the most prominent difference that mentions the words, and cites the next few.
@@ -128,11 +156,12 @@ pub fn Study.write_why_of_words(self, edit page: Page, words: [Text]) {
   }
 
   @write_why(edit page, first)
-  if matches.size > 1 {
-    page.heading("You might also ask about")
-    for question in matches[1..].first_items(5) { @write_difference(edit page, question) }
-    if matches.size > 6 { page.remark("And {matches.size - 6} more.") }
-  }
+  others = matches[1..]
+  if others.is_empty() { return }
+
+  page.heading("You might also ask about")
+  for question in others.first_items(most_suggested) { @write_difference(edit page, question) }
+  if others.size > most_suggested { page.remark("And {others.size - most_suggested} more.") }
 }
 
 // Orders questions from the headlines down, by the more prominent of their two events.
