@@ -1,6 +1,6 @@
 // Tells how one person fared, in one version or across them all.
 import ../causes { Pair }
-import ../chronicle { Chronicle, Event }
+import ../chronicle { Chronicle, Event, Setting }
 import ../facts { Fact }
 import ../offices
 import ../page { Page, in_prose }
@@ -47,23 +47,28 @@ pub fn epitaph(person: Person, chronicle: Chronicle) -> Text {
   ]
   for event in life {
     for fact in event.effects {
-      if milestone(person, fact, event.question.year) is some(part) { parts.push_unique(part) }
+      if highlight(person, fact, event.question.year) is some(part) { parts.push_unique(part) }
     }
   }
 
   children = life[1..].count(event => event.question.matter is :birth(_, _))
-  has_ended = not chronicle.holds(:presence(person, :here), end_of_century)
-  ending = if has_ended {
-    parts.pop() else panic("a life that ends has an ending")
-  } else {
-    "still there in {last_year}"
-  }
-
   if children > 0 { parts.push(children.with_noun("child", "children")) }
-  "{parts.join("; ")}; {ending}."
+  parts.push(ending(person, chronicle))
+  "{parts.join("; ")}."
 }
 
-fn milestone(person: Person, fact: Fact, year: Year) -> Text? {
+// Nobody comes back, so the last word on whether someone is in town is how their life there ended.
+fn ending(person: Person, chronicle: Chronicle) -> Text {
+  match chronicle.setting(:presence(person, :here), end_of_century) {
+    some(Setting { question, fact: :presence(_, :gone) }) => "left in {question.year}"
+    some(Setting { question, fact: :presence(_, :dead) }) =>
+      "died in {question.year}, aged {person.age(question.year)}"
+    else => "still there in {last_year}"
+  }
+}
+
+// Returns what an epitaph says of a fact that was set in this person's life, if anything.
+fn highlight(person: Person, fact: Fact, year: Year) -> Text? {
   match fact {
     :trade(who, trade) if who == person and trade != :idle => "{trade.title}"
     :bond(who, :married(spouse)) if who == person => "married {spouse}"
@@ -73,8 +78,6 @@ fn milestone(person: Person, fact: Fact, year: Year) -> Text? {
     :post(:mayor, some(_)) => "voted out in {year}"
     :stands(building, true) => "founded {building.the}"
     :walkout(_, :won | :broken) => "led the strike of {year}"
-    :presence(who, :gone) if who == person => "left in {year}"
-    :presence(who, :dead) if who == person => "died in {year}, aged {person.age(year)}"
     else => none
   }
 }
@@ -126,54 +129,73 @@ pub fn write_people(edit page: Page, shelf: Shelf, words: [Text]) {
   }
 }
 
+// What became of a person in one version.
+type Fate = lived(life: List<Event>) | absent(reason: Text)
+
+// A fate, and the positions on the shelf of all the versions that give it to the person.
+data Account { fate: Fate, versions: List<Size> }
+
+fn write_person(edit page: Page, shelf: Shelf, person: Person) {
+  page.heading("{person}, born {person.born}")
+  for account in accounts_of(person, shelf) { write_account(edit page, shelf, person, account) }
+}
+
 // Versions are told together if the person led the same life in them, or is absent for the same
 // reason.
-fn write_person(edit page: Page, shelf: Shelf, person: Person) {
-  lives = shelf.versions.map(
-    version => life_of(person, version.history.chronicle)
-      .map(event => (event.question, event.outcome))
-  )
-  (entrance, _) =
-    lives.filter_map(life => life.first()).first() else panic("the person is in some version")
-  fates = List.filled_by(lives.size, at => {
-    chronicle = shelf.versions[at].history.chronicle
-    (lives[at], if lives[at].is_empty() { absence(entrance, chronicle) } else { "" })
-  })
+fn accounts_of(person: Person, shelf: Shelf) -> List<Account> {
+  lives = shelf.versions.map(version => life_of(person, version.history.chronicle))
+  entrance = lives.filter_map(life => life.first()?.question).first()
+    else panic("the person is in some version")
 
-  page.heading("{person}, born {person.born}")
-  for at, version in shelf.versions {
-    if fates.find(fates[at]) != at { continue }
-
-    var names = List<Text>()
-    for other, fate in fates {
-      if fate == fates[at] { names.push(shelf.versions[other].name) }
-    }
-
-    (life, reason_for_absence) = fates[at]
-    summary = if life.is_empty() {
-      reason_for_absence
+  var accounts = List<Account>()
+  for at, life in take lives {
+    fate: Fate = if life.is_empty() {
+      :absent(absence(entrance, shelf.versions[at].history.chronicle))
     } else {
-      epitaph(person, version.history.chronicle)
+      :lived(life)
     }
 
-    page.gap()
-    page.paragraph("In {in_prose(names)}: {summary}")
-    if version.origin is not some(origin) {
-      for (question, _) in life { annals.write_entry(edit page, version, question) }
-    } else if life != lives[origin.parent] {
-      write_departure(edit page, Study { a: shelf.versions[origin.parent], b: version }, person)
+    if accounts.find_where(account => account.fate == fate) is some(same) {
+      accounts[same].versions.push(at)
+    } else {
+      accounts.push(Account { fate, versions: [at] })
     }
+  }
+
+  accounts
+}
+
+// An account is told from the first of its versions: in full if that's the original, and otherwise
+// from where it parts from its parent.
+fn write_account(edit page: Page, shelf: Shelf, person: Person, account: Account) {
+  version = shelf.versions[account.versions[0]]
+  names = in_prose(account.versions.map(at => shelf.versions[at].name))
+  page.gap()
+  match account.fate {
+    :lived(_) => page.paragraph("In {names}: {epitaph(person, version.history.chronicle)}")
+    :absent(reason) => page.paragraph("In {names}: {reason}")
+  }
+
+  if version.origin is some(origin) {
+    study = Study { a: shelf.versions[origin.parent], b: version }
+    write_departure(edit page, study, person, account.fate.life())
+  } else {
+    for event in account.fate.life() { annals.write_entry(edit page, version, event.question) }
   }
 }
 
-// Tells how a life in `b` came to part from the one in `a`, and the rest of it from there.
-fn write_departure(edit page: Page, study: Study, person: Person) {
-  fork = fork_in_life(person, study.pair()) else panic("the two lives differ")
+fn Fate.life(self) -> [Event] {
+  if self is :lived(life) { life } else { [] }
+}
+
+// Tells how the life in `b` came to part from the one in `a`, and the rest of it from there.
+fn write_departure(edit page: Page, study: Study, person: Person, life: [Event]) {
+  // Someone who's absent from both, for different reasons, has no life to part.
+  fork = fork_in_life(person, study.pair()) else return
   page.paragraph("This parts from {study.a.name} in {fork.year}:")
   study.write_chain(edit page, study.pair().trace(fork))
 
-  rest =
-    life_of(person, study.b.history.chronicle).filter(event => event.question.turn() > fork.turn())
+  rest = life.filter(event => event.question.turn() > fork.turn())
   if not rest.is_empty() { page.paragraph("And then, in {study.b.name}:") }
   for event in rest { annals.write_entry(edit page, study.b, event.question) }
 }
