@@ -125,7 +125,18 @@ pub Clause is Shown {
   fn text(self) -> Text { "{@subject} {@predicate}" }
 }
 
-pub fn Fact.clause(self) -> Clause {
+// How a predicate names a person. A bare name will do, unless it's set against a namesake.
+pub type Naming = bare | with_year | another_with_year
+
+fn Naming.name_for(self, person: Person) -> Text {
+  match self {
+    :bare => "{person}"
+    :with_year => "{person} (born {person.born})"
+    :another_with_year => "another {person} (born {person.born})"
+  }
+}
+
+pub fn Fact.clause(self, naming: Naming = :bare) -> Clause {
   match self {
     :mine(mine) => say("the mine", "was {mine.state}")
     :price(price) => say("the price of copper", "was {price.name}")
@@ -144,7 +155,7 @@ pub fn Fact.clause(self) -> Clause {
     :elected(_, false) => say("the election", "was still open")
     :town_hall(some(party)) => say("the town hall", "was held by {party.holders}")
     :town_hall(none) => say("the town hall", "was held by no party")
-    :post(post, some(person)) => say("the town", "had {person} as {post.name}")
+    :post(post, some(person)) => say("the town", "had {naming.name_for(person)} as {post.name}")
     :post(post, none) => say("the town", "had no {post.name}")
     :presence(person, presence) => say("{person}", presence.state)
     :born(child, true) => say("{child.person()}", "had been born")
@@ -154,8 +165,8 @@ pub fn Fact.clause(self) -> Clause {
     :kept_apart(woman, man, true) => say("{woman} and {man}", "were kept apart for good")
     :kept_apart(woman, man, false) => say("{woman} and {man}", "were not kept apart for good")
     :bond(person, :single) => say("{person}", "was unattached")
-    :bond(person, :courting(other)) => say("{person}", "was courting {other}")
-    :bond(person, :married(other)) => say("{person}", "was married to {other}")
+    :bond(person, :courting(other)) => say("{person}", "was courting {naming.name_for(other)}")
+    :bond(person, :married(other)) => say("{person}", "was married to {naming.name_for(other)}")
     :trade(person, trade) => say("{person}", "was {trade.title}")
     :means(person, means) => say("{person}", "was {means.state}")
     :mark(person, mark, true) => say("{person}", mark.with_it)
@@ -170,8 +181,8 @@ pub fn contrast(first: Fact, second: Fact) -> (Clause, Clause) {
       and second.object() is some(other)
       and one != other
       and "{one}" == "{other}" {
-    lead = if one.born == other.born { "another " } else { "" }
-    return (first.clause().with_year_of(one), second.clause().with_year_of(other, lead))
+    second_naming: Naming = if one.born == other.born { :another_with_year } else { :with_year }
+    return (first.clause(:with_year), second.clause(second_naming))
   }
 
   (first.clause(), second.clause())
@@ -184,10 +195,6 @@ fn Fact.object(self) -> Person? {
     :bond(_, :courting(partner) | :married(partner)) => partner
     else => none
   }
-}
-
-fn Clause.with_year_of(self, person: Person, lead: Str = "") -> Clause {
-  say(@subject, @predicate.replace("{person}", "{lead}{person} (born {person.born})"))
 }
 
 fn say(subject: Str, predicate: Str) -> Clause { Clause { subject, predicate } }
