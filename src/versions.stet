@@ -1,8 +1,10 @@
 // The versions that a reader has made, and the citations by which their events are named.
 import ./agenda
+import ./chronicle { Chronicle }
+import ./facts { Fact }
 import ./history { History }
-import ./people { Year }
-import ./questions { Question }
+import ./people { Person, Year }
+import ./questions { Question, Turn, end_of_century }
 import ./rule { Choice }
 import ./rulebook
 
@@ -64,6 +66,19 @@ fn name_at(at: Size) -> Text {
   letter = Char(u8('A' + at % 26))
   if at < 26 { "{letter}" } else { "{name_at(at / 26 - 1)}{letter}" }
 }
+
+pub fn Version.chronicle(self) -> read Chronicle { @history.chronicle }
+
+pub fn Version.cast(self) -> List<Person> { @chronicle().cast() }
+
+pub fn Version.head_count(self, turn: Turn) -> Size { @chronicle().residents(turn).size }
+
+// Returns what's true of this fact's subject at the end of the century.
+pub fn Version.final_state(self, subject: Fact) -> Fact {
+  @chronicle().state(subject, end_of_century)
+}
+
+pub fn Version.ends_with(self, fact: Fact) -> Bool { @final_state(fact) == fact }
 
 // Returns a citation such as B1884.3, for the third entry of 1884 in version B.
 pub fn Version.cite(self, question: Question) -> Text {

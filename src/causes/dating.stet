@@ -4,7 +4,7 @@ part of causes
 // Returns the question that made this fact true in one version and not in the other, as of a turn.
 // Events that left it as true or as false as it was are passed over, since they caused nothing.
 pub fn Pair.cause_of(self, fact: Fact, turn: Turn) -> Question {
-  proved require @a.chronicle.holds(fact, turn) != @b.chronicle.holds(fact, turn)
+  proved require @disagrees_on(fact, turn)
   claim result.turn() < turn and @goes_two_ways(result) and @sets(result, fact)
   claim @dates_from(result, fact, turn)
   claim never panics
@@ -31,7 +31,7 @@ pub fn Pair.cause_of(self, fact: Fact, turn: Turn) -> Question {
 // Returns the entry to cite for a fact that's true in only one version as of a turn. That's the
 // last word on it where it's true, unless both versions have that event.
 pub fn Pair.entry_to_cite(self, fact: Fact, turn: Turn) -> Question {
-  proved require @a.chronicle.holds(fact, turn) != @b.chronicle.holds(fact, turn)
+  proved require @disagrees_on(fact, turn)
   claim result.turn() < turn and @goes_two_ways(result) and @sets(result, fact)
 
   version = if @a.chronicle.holds(fact, turn) { @a } else { @b }
@@ -44,7 +44,7 @@ pub fn Pair.entry_to_cite(self, fact: Fact, turn: Turn) -> Question {
 
 // Returns the last question before the turn at which either version set the fact's subject.
 fn Pair.last_to_set(self, fact: Fact, turn: Turn) -> Question {
-  proved require @a.chronicle.holds(fact, turn) != @b.chronicle.holds(fact, turn)
+  proved require @disagrees_on(fact, turn)
   claim result.turn() < turn and @goes_two_ways(result) and @sets(result, fact)
   claim every since: Turn {
     if result.turn() < since <= turn { @truths(fact, since) == @truths(fact, turn) }

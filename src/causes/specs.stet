@@ -91,6 +91,11 @@ pub spec fn Pair.is_sound(self, link: Link) -> Bool {
     and @dates_from(link.cause, link.circumstance, turn)
 }
 
+// Whether a fact is true in only one version as of a turn.
+pub spec fn Pair.disagrees_on(self, fact: Fact, turn: Turn) -> Bool {
+  @a.chronicle.holds(fact, turn) != @b.chronicle.holds(fact, turn)
+}
+
 // Whether this question changed where a fact is true, and nothing has changed that since.
 pub spec fn Pair.dates_from(self, question: Question, fact: Fact, turn: Turn) -> Bool {
   @truths(fact, question.turn()) != @truths(fact, turn) and every since: Turn {

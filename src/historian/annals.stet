@@ -16,14 +16,12 @@ pub fn write_entry(edit page: Page, version: Version, question: Question) {
 pub fn write_outline(edit page: Page, version: Version) {
   for year in first_year..=last_year {
     if year % 10 == 0 {
-      residents = version.history.chronicle.residents(start_of(year + 1))
-      page.heading(
-        "The {year}s, with {residents.size.with_noun("person", "people")} in the chronicle"
-      )
+      head_count = version.head_count(start_of(year + 1))
+      page.heading("The {year}s, with {head_count.with_noun("person", "people")} in the chronicle")
     }
 
     for question in version.history.entries(year) {
-      is_everyday = version.history.chronicle.event(question)?.prominence == :everyday
+      is_everyday = version.chronicle().event(question)?.prominence == :everyday
       if not is_everyday or version.history.is_decreed(question) {
         write_entry(edit page, version, question)
       }

@@ -31,11 +31,19 @@ fn puts_out_of_office(event: Event, person: Person, chronicle: Chronicle) -> Boo
     and chronicle.holds(:presence(person, :here), turn)
 }
 
+pub fn lived_differently(person: Person, pair: Pair) -> Bool {
+  life_of(person, pair.a.chronicle) != life_of(person, pair.b.chronicle)
+}
+
+// Returns the events that are in only one version of a life.
+pub fn unshared_events(person: Person, pair: Pair) -> List<Event> {
+  events = life_of(person, pair.a.chronicle) + life_of(person, pair.b.chronicle)
+  events.filter(event => pair.is_difference(event.question))
+}
+
 // Returns the first difference in this person's life, if there is one.
 pub fn fork_in_life(person: Person, pair: Pair) -> Question? {
-  events = life_of(person, pair.a.chronicle) + life_of(person, pair.b.chronicle)
-  forks = events.map(event => event.question).filter(question => pair.is_difference(question))
-  forks.min_by(question => question.turn())
+  unshared_events(person, pair).map(event => event.question).min_by(question => question.turn())
 }
 
 // Sums up a life in a sentence or two.
@@ -107,7 +115,7 @@ pub fn absence(entrance: Question, chronicle: Chronicle) -> Text {
 // Tells of everyone whose name and year of birth include all the words, or asks which is meant.
 pub fn write_people(edit page: Page, shelf: Shelf, words: [Text]) {
   var everyone = Set<Person>()
-  for version in shelf.versions { everyone.extend(version.history.chronicle.cast()) }
+  for version in shelf.versions { everyone.extend(version.cast()) }
   matches = everyone.keys()
     .filter(person => {
       label = "{person} {person.born}".lower_ascii()
@@ -143,14 +151,14 @@ fn write_person(edit page: Page, shelf: Shelf, person: Person) {
 // Versions are told together if the person led the same life in them, or is absent for the same
 // reason.
 fn accounts_of(person: Person, shelf: Shelf) -> List<Account> {
-  lives = shelf.versions.map(version => life_of(person, version.history.chronicle))
+  lives = shelf.versions.map(version => life_of(person, version.chronicle()))
   entrance = lives.filter_map(life => life.first()?.question).first()
     else panic("the person is in some version")
 
   var accounts = List<Account>()
   for at, life in take lives {
     fate: Fate = if life.is_empty() {
-      :absent(absence(entrance, shelf.versions[at].history.chronicle))
+      :absent(absence(entrance, shelf.versions[at].chronicle()))
     } else {
       :lived(life)
     }
@@ -172,7 +180,7 @@ fn write_account(edit page: Page, shelf: Shelf, person: Person, account: Account
   names = in_prose(account.versions.map(at => shelf.versions[at].name))
   page.gap()
   match account.fate {
-    :lived(_) => page.paragraph("In {names}: {epitaph(person, version.history.chronicle)}")
+    :lived(_) => page.paragraph("In {names}: {epitaph(person, version.chronicle())}")
     :absent(reason) => page.paragraph("In {names}: {reason}")
   }
 

@@ -72,7 +72,7 @@ fn unmet_need(version: Version, question: Question, choice: Choice) -> Fact {
   claim every other: History {
     if other.could_go(question, choice) {
       other.chronicle.holds(result, question.turn())
-        != version.history.chronicle.holds(result, question.turn())
+        != version.chronicle().holds(result, question.turn())
     }
   }
 
@@ -84,8 +84,7 @@ fn unmet_need(version: Version, question: Question, choice: Choice) -> Fact {
 
 // Tells of a fact that was true in only one version, under the citation of an entry about it.
 fn write_contrast(edit page: Page, study: Study, fact: Fact, turn: Turn, cited: Question) {
-  proved require study.a.history.chronicle.holds(fact, turn)
-    != study.b.history.chronicle.holds(fact, turn)
+  proved require study.pair().disagrees_on(fact, turn)
 
   sentence = study.contrast(fact, turn)
   page.entry(study.cite(cited), "{sentence[..1].upper_ascii()}{sentence[1..]}.")
@@ -98,8 +97,8 @@ fn write_final_state(edit page: Page, study: Study) {
 
   var alike = List<Text>()
   for subject in subjects {
-    fact = study.b.history.chronicle.state(subject, end_of_century)
-    if not study.a.history.chronicle.holds(fact, end_of_century) {
+    fact = study.b.final_state(subject)
+    if not study.a.ends_with(fact) {
       cited = study.pair().entry_to_cite(fact, end_of_century)
       write_contrast(edit page, study, fact, end_of_century, cited)
     } else if fact is :stands(building, true) {
@@ -108,8 +107,8 @@ fn write_final_state(edit page: Page, study: Study) {
   }
 
   if not alike.is_empty() { page.remark("In both it had {in_prose(alike)}.") }
-  in_a = study.a.history.chronicle.residents(end_of_century).size
-  in_b = study.b.history.chronicle.residents(end_of_century).size
+  in_a = study.a.head_count(end_of_century)
+  in_b = study.b.head_count(end_of_century)
   page.remark(
     "Of the chronicle's people, {in_b} lived there in {study.b.name} and {in_a} in {study.a.name}."
   )
@@ -139,8 +138,7 @@ fn lost_building(study: Study) -> (Text, Question)? {
   for (version, other) in [(study.b, study.a), (study.a, study.b)] {
     for building in Building.all {
       lack = Fact.stands(building, false)
-      if version.history.chronicle.holds(lack, end_of_century)
-          and not other.history.chronicle.holds(lack, end_of_century) {
+      if version.ends_with(lack) and not other.ends_with(lack) {
         return (
           "Why {version.name} ends without {building.the}",
           study.pair().entry_to_cite(lack, end_of_century),
@@ -158,12 +156,12 @@ fn new_mayor(study: Study, differences: [Question]) -> (Text, Question)? {
 
   elections = differences.filter_map(question => {
     :candidacy(mayor) = question.matter else return none
-    is_new = study.b.history.chronicle.event(question) is not none
-      and study.a.history.chronicle.event(question) is none
+    is_new = study.b.chronicle().event(question) is not none
+      and study.a.chronicle().event(question) is none
     if is_new { (mayor, question) } else { none }
   })
 
-  known = study.a.history.chronicle.cast()
+  known = study.a.cast()
   if elections.first_where(((mayor, _)) => not known.has(mayor)) is some((stranger, question)) {
     return ("Why {stranger}, a stranger to {study.a.name}, became mayor", question)
   }
@@ -173,36 +171,26 @@ fn new_mayor(study: Study, differences: [Question]) -> (Text, Question)? {
 }
 
 fn write_lives(edit page: Page, study: Study) {
-  cast_a = study.a.history.chronicle.cast()
-  cast_b = study.b.history.chronicle.cast()
+  cast_a = study.a.cast()
+  cast_b = study.b.cast()
   in_both = cast_a.filter(person => cast_b.has(person))
-  changed = in_both.filter(
-    person => biographies.life_of(person, study.a.history.chronicle)
-      != biographies.life_of(person, study.b.history.chronicle)
-  )
+  changed = in_both.filter(person => biographies.lived_differently(person, study.pair()))
 
   page.heading("Lives")
   page.paragraph("Of the {in_both.size} people who are in both, {changed.size} lived differently.")
   for person in changed
-      .sorted_by(person => -weight(person, unshared_events(study, person)))
+      .sorted_by(person => -weight(person, biographies.unshared_events(person, study.pair())))
       .first_items(examples_per_list) {
     fork = biographies.fork_in_life(person, study.pair()) else panic("this life changed")
     page.gap()
     page.entry(study.cite(fork), "{person}, whose two lives part in {fork.year}.")
     for version in [study.a, study.b] {
-      page.remark("In {version.name}: {biographies.epitaph(person, version.history.chronicle)}")
+      page.remark("In {version.name}: {biographies.epitaph(person, version.chronicle())}")
     }
   }
 
   write_missing(edit page, study.a, study.b, cast_a.filter(person => not cast_b.has(person)))
   write_missing(edit page, study.b, study.a, cast_b.filter(person => not cast_a.has(person)))
-}
-
-// Returns the events that are in only one version of a life.
-fn unshared_events(study: Study, person: Person) -> List<Event> {
-  events = biographies.life_of(person, study.a.history.chronicle)
-    + biographies.life_of(person, study.b.history.chronicle)
-  events.filter(event => study.pair().is_difference(event.question))
 }
 
 // Weighs events of this person's life. Being voted out adds nothing, since it's the winner's
@@ -220,7 +208,7 @@ fn weight(person: Person, events: [Event]) -> Int {
 fn write_missing(edit page: Page, version: Version, other: Version, missing: [Person]) {
   if missing.is_empty() { return }
 
-  chronicle = version.history.chronicle
+  chronicle = version.chronicle()
   page.gap()
   page.paragraph(
     "{missing.size.with_noun("person is", "people are")} only in {version.name}{if missing.size > examples_per_list { ", among them" } else { "" }}:"
@@ -230,6 +218,6 @@ fn write_missing(edit page: Page, version: Version, other: Version, missing: [Pe
       .first_items(examples_per_list) {
     entrance = biographies.life_of(person, chronicle)[0].question
     page.entry(version.cite(entrance), "{person}. {biographies.epitaph(person, chronicle)}")
-    page.remark("In {other.name}: {biographies.absence(entrance, other.history.chronicle)}")
+    page.remark("In {other.name}: {biographies.absence(entrance, other.chronicle())}")
   }
 }

@@ -23,10 +23,8 @@ pub fn Study.cite(self, question: Question) -> Text {
 
 // Says what was true of a fact's subject in each version.
 pub fn Study.contrast(self, subject: Fact, turn: Turn) -> Text {
-  (in_b, in_a) = facts.contrast(
-    @b.history.chronicle.state(subject, turn),
-    @a.history.chronicle.state(subject, turn),
-  )
+  (in_b, in_a) =
+    facts.contrast(@b.chronicle().state(subject, turn), @a.chronicle().state(subject, turn))
   "{in_b} in {@b.name}, but {in_a.predicate} in {@a.name}"
 }
 
@@ -132,7 +130,7 @@ fn Study.write_entries(self, edit page: Page, question: Question) {
 
 // Ends a sentence with a fact that was true in only one version, and traces that to its decree.
 fn Study.write_contrast_and_cause(self, edit page: Page, lead: Str, fact: Fact, turn: Turn) {
-  proved require @a.history.chronicle.holds(fact, turn) != @b.history.chronicle.holds(fact, turn)
+  proved require @pair().disagrees_on(fact, turn)
 
   page.paragraph("{lead} {@contrast(fact, turn)}. This is how that came about:")
   page.gap()
@@ -167,7 +165,7 @@ pub fn Study.write_why_of_words(self, edit page: Page, words: [Text]) {
 // Orders questions from the headlines down, by the more prominent of their two events.
 pub fn Study.obscurity(self, question: Question) -> Int {
   ranks = [@a, @b].filter_map(
-    version => version.history.chronicle.event(question).map(event => Int(event.prominence))
+    version => version.chronicle().event(question).map(event => Int(event.prominence))
   )
   ranks.min() else panic("one of the versions has an event for it")
 }

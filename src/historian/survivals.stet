@@ -55,11 +55,11 @@ fn hindrance(study: Study, event: Event) -> Fact? {
 // Tells of milestones that both versions reached, but in different years.
 fn write_sooner_or_later(edit page: Page, study: Study) {
   var detours = List<(Event, Event)>()
-  for event in study.a.history.chronicle.events {
+  for event in study.a.chronicle().events {
     fact = milestone(event) else continue
-    if first_to_reach(fact, study.a.history.chronicle) != event { continue }
+    if first_to_reach(fact, study.a.chronicle()) != event { continue }
 
-    other = first_to_reach(fact, study.b.history.chronicle) else continue
+    other = first_to_reach(fact, study.b.chronicle()) else continue
     do_both_differ = [event, other].all(each => study.pair().is_difference(each.question))
     if do_both_differ and other.question.year != event.question.year {
       detours.push((event, other))
