@@ -79,17 +79,23 @@ pub proof fn people_were_there_all_year(question: Question, events: [Event]) {
   }
 }
 
-// Whether a fact can't be brought about earlier in the year than the question.
+// Whether a fact can't be brought about earlier in the year than the question, because the first
+// kind of matter that could do that has a later stage.
 spec fn is_too_soon_for(fact: Fact, question: Question) -> Bool {
-  stage = question.turn().stage
   match fact {
-    :post(_, some(_)) => stage < 15
-    :presence(person, :here) => stage < 21 or (stage < 24 and person.born < question.year)
-    :born(_, true) => stage < 21
-    :bond(_, :married(_)) => stage < 22
-    :bond(_, :courting(_)) => stage < 23
+    :post(_, some(holder)) => is_staged_before(question, :candidacy(holder))
+    :presence(person, :here) => is_staged_before(question, :birth(person, person))
+      or (is_staged_before(question, :arrival(person)) and person.born < question.year)
+    :born(child, true) => is_staged_before(question, :birth(child.mother, child.father))
+    :bond(person, :married(spouse)) => is_staged_before(question, :wedding(person, spouse))
+    :bond(person, :courting(other)) => is_staged_before(question, :meeting(person, other))
     else => false
   }
+}
+
+// Only the matter's kind decides its stage, so it makes no difference whom it names.
+spec fn is_staged_before(question: Question, matter: Matter) -> Bool {
+  question.turn().stage < Question { year: question.year, matter }.turn().stage
 }
 
 proof fn was_true_all_year(fact: Fact, question: Question, events: [Event]) {
