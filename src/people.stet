@@ -48,7 +48,9 @@ pub fn Person.whim(self, year: Year, count: Size) -> Size {
   luck.pick(luck.blend(@tag, u64(year)), count)
 }
 
-// Brothers and sisters, parents, aunts, uncles and first cousins all share one of two surnames.
+// Whether two people share a father's or a mother's surname. That covers parents, brothers and
+// sisters, half or full, and the full brothers and sisters of a parent and their children. It
+// misses a parent's half-brother or half-sister by the same mother, so those can be married.
 pub fn are_kin(a: Person, b: Person) -> Bool {
   [a.family, a.mothers_family].any(family => family == b.family or family == b.mothers_family)
 }

@@ -1,6 +1,15 @@
 // A fact checker, who reads the historian's printed words from first to last, and checks each
 // statement against the two chronicles. It uses none of the historian's code, nor src/causes.stet,
-// and it doesn't depend on the rules' odds, so it needs no new quotations when those change.
+// and it needs no new quotations when the rules' odds change.
+//
+// It shares these with the program, and takes them on trust, so it would miss a slip in one:
+// - The rules, the dice and the order of questions (`rule_for`, `luck.roll`, `Question.turn`).
+// - A history's events and decrees, and its chronicle's lookups, such as `holds` and `state`.
+//   src/model.tests and src/chronicle.tests check those.
+// - `Occasion.settle` and `meets_all`, when it asks what would have followed luck's event. They're
+//   proved to agree with src/meaning.stet.
+// - `facts.contrast`, for the words of a contrast. src/facts.tests spells those out.
+// - Who a child is, and how a name or a list is written (`people.child_of`, `in_prose`).
 import ../chronicle { Event }
 import ../facts { Fact }
 import ../history { History }
