@@ -229,7 +229,18 @@ pub fn History.entries(self, year: Year) -> List<Question> {
     none
   })
 
+  prove every event in @chronicle.events {
+    event.question.year != year or entries.has(event.question)
+  }
+
   for question, _ in @decrees {
+    invariant every other: Question {
+      entries.has(other)
+        == (other.year == year
+          and (choice_in(@chronicle.events, other) != :nothing
+            or (@obeys(other) and not _rest.has(other))))
+    }
+
     if question.year == year and not entries.has(question) and @has_entry(question) {
       entries.push(question)
     }
