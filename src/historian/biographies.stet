@@ -199,7 +199,9 @@ fn Fate.life(self) -> [Event] {
 // Tells how the life in `b` came to part from the one in `a`, and the rest of it from there.
 fn write_departure(edit page: Page, study: Study, person: Person, life: [Event]) {
   // Someone who's absent from both, for different reasons, has no life to part.
-  fork = fork_in_life(person, study.pair()) else return
+  if life.is_empty() and study.a.ends_with(:presence(person, :unknown)) { return }
+
+  fork = fork_in_life(person, study.pair()) else panic("the two lives differ")
   page.paragraph("This parts from {study.a.name} in {fork.year}:")
   study.write_chain(edit page, study.pair().trace(fork))
 
