@@ -39,7 +39,10 @@ fn Pair.prevents_later_meeting(self, question: Question) -> Bool {
 
 // Returns every difference, in order of time.
 pub fn Pair.differences(self) -> List<Question> {
-  claim every question: Question { result.has(question) == @is_difference(question) }
+  claim every question: Question {
+    result.has(question)
+      == (seen_in(@a.chronicle.events, question) != seen_in(@b.chronicle.events, question))
+  }
 
   @questions_where(question => @is_difference(question))
 }
