@@ -4,6 +4,10 @@
 // differs. A fact can only differ if an earlier question went two ways. Following those two steps
 // back has to end at a decree. If that decree only changed how something happened, then luck would
 // have sent the question two ways too, so the walk can go on.
+//
+// Start with causes/differences.stet, which says what a difference is, and then `trace` in
+// causes/chains.stet. Each step of that walk asks the other parts whether a decree ends it, which
+// circumstance to name, and which event that dates from.
 part causes/differences, causes/decrees, causes/circumstances, causes/dating, causes/chains
 part causes/specs, proofs/causes
 

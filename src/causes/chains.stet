@@ -16,7 +16,7 @@ pub fn Pair.trace(self, question: Question, explaining: Sequel? = none) -> Chain
   claim never panics
   claim terminates
 
-  // The chain has no gaps, every link in it is real, and it ends at a difference.
+  // The chain has no gaps, every link in it is real, and its last question went two ways.
   claim leads(result.links, question, result.decree)
   claim every link in result.links { @is_sound(link) }
   claim @goes_two_ways(result.decree)
@@ -29,7 +29,7 @@ pub fn Pair.trace(self, question: Question, explaining: Sequel? = none) -> Chain
 
   var links = List<Link>(), effect = question, sequel = explaining
   while not @is_whole_reason(effect, sequel) {
-    // The walk is always at a difference, with fewer events before it than the last.
+    // The walk is always at a question that went two ways, with fewer events before it each time.
     invariant leads(links, question, effect) and @goes_two_ways(effect)
     invariant sequel == sequel_after(links, explaining)
     invariant every link in links { @is_sound(link) }
