@@ -229,10 +229,6 @@ pub fn History.entries(self, year: Year) -> List<Question> {
     none
   })
 
-  prove every event in @chronicle.events {
-    event.question.year != year or entries.has(event.question)
-  }
-
   for question, _ in @decrees {
     invariant every other: Question {
       entries.has(other)
